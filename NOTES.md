@@ -1,0 +1,13 @@
+# Notes
+
+## Open questions about the spec
+- **How large is a "large" repeat?** The spec doesn't say. A copy is at least 512 bytes here, and anything shorter is left for the compressor that follows.
+- **Does "streaming" include pipes?** Packing rereads earlier places in its input, and restoring rereads earlier places in its output, so those two have to be regular files. The packed data may go through a pipe both ways.
+
+## Rules that must always hold
+1. Restoring a packed file gives me exactly my original file.
+2. A copy is only written after its bytes have been compared, so a hash collision can't corrupt my file.
+3. The index never takes more memory than I allowed, however large the file is.
+4. A large repeat is found however far back its original is, even after the index has filled.
+5. If the packed data is damaged or cut short, I'm told so, and get neither a wrong file nor a crash.
+6. A run that fails or is killed leaves my files as they were.
