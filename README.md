@@ -1,0 +1,3 @@
+# distant
+
+Removes large repeats from a file, however far apart they are. SPEC.md describes it.
