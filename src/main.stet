@@ -1,18 +1,30 @@
 // The command line. Only this module opens files.
 import cli
+import file_changes
 import io
+import system
 import ./pack
+import ./packed
+import ./restore
 
 // Removes large repeats from a file, however far apart they are.
-type Command = pack(file: cli.File, Pack)  // replace a file's repeats with copies
+type Command =
+  | pack(file: cli.File, Pack)         // replace a file's repeats with copies
+  | restore(file: cli.File?, Restore)  // rebuild the original, from FILE or standard input
 
 data Pack {
   out: cli.File?,  // where to write, in place of standard output
 }
 
+data Restore {
+  out: cli.File,  // where to write the original
+}
+
 Command is cli.Cli
 Pack is cli.Cli { out as "-o --out" }
+Restore is cli.Cli { out as "-o --out" }
 
+const exit_damaged: u8 = 1
 const exit_usage: u8 = 2
 const exit_io: u8 = 3
 
@@ -25,13 +37,42 @@ fn pack_file(path: Path, options: Pack) -> u8 {
   0
 }
 
+fn restore_file(path: Path?, out: cli.File) -> u8 {
+  if path is some(named) and io.is_same_file(named, out.path()) {
+    return refuse_overwriting_input()
+  }
+
+  // The file only gets its name once its checksum has matched. `io.save_with` would do that too,
+  // but copies have to read the file while it's being written.
+  folder = io.Folder.open_to_edit("{out.setting().parent_folder()}")
+  (before_slash, after_slash) = out.text().cut_last('/')
+  options = file_changes.SaveOptions { mode: 0o666 }
+  file_changes.with_uncommitted_file_in(folder, after_slash else before_slash, options, pending => {
+    restore.restore(io.reader_or_stdin(path), pending.file) catch system.FsError(reason) {
+      fail io.error(out.path(), reason)
+    }
+
+    pending.commit()
+  })
+
+  0
+}
+
 fn refuse_overwriting_input() -> u8 { io.report(exit_usage, "distant: --out is the input file") }
+
+fn run(command: Command) -> u8 {
+  match command {
+    :pack(file, options) => pack_file(file.path(), options)
+    :restore(file, options) => restore_file(file?.path(), options.out)
+  }
+}
 
 fn main() -> u8 {
   command = cli.read<Command>("distant") catch e { return cli.report(e) }
-  match command {
-    :pack(file, options) => pack_file(file.path(), options)
-  } catch e {
-    io.report(exit_io, "distant: {e}")
+  run(command) catch e {
+    match e {
+      packed.Damage(damage) => io.report(exit_damaged, "distant: can't restore: {damage.message}")
+      io.Error(error) => io.report(exit_io, "distant: {error}")
+    }
   }
 }

@@ -29,3 +29,25 @@ test "pack refuses what it can't do" with scenarios {
     expect run_command("--help").stdout.contains("usage")
   })
 }
+
+test "restore undoes pack, from a file or standard input" with scenarios {
+  with_tool(() => {
+    expect run_command("pack in -o packed") == CommandResult {}
+    expect run_command("restore packed -o a") == CommandResult {}
+    expect run_command("restore -o ./b", input: read_file_bytes("packed") else [])
+      == CommandResult {}
+    expect read_file("a") == "abc" and read_file("b") == "abc"
+  })
+}
+
+test "a restore that fails leaves its output as it was" with scenarios {
+  with_tool(() => {
+    expect run_command("restore -o in", input: "hello")
+      == failure(1, "can't restore: it isn't packed data")
+    expect run_command("restore -o in", input: "DRR\u{1}\u{1}\u{2}xchecksum")
+      == failure(1, "can't restore: it's damaged: the checksum doesn't match")
+    expect run_command("restore x -o in") == failure(3, "\"x\": no such file or folder")
+    expect run_command("restore in -o in") == failure(2, "--out is the input file")
+    expect read_file("in") == "abc"
+  })
+}

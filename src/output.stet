@@ -1,0 +1,81 @@
+// The file that's being restored. Its newest bytes are in memory, and older ones are reread.
+import system { FileId, FsError }
+import xxh
+
+pub type Output {
+  file: FileId,
+  written: Size = 0,  // how many bytes are in the file
+  buffer: List<u8>,
+  held: Size = 0,  // how many more are at the start of the buffer
+  hash: xxh.Xxh64 = xxh.Xxh64.new(),
+} where held <= buffer.size, buffer.size > 0
+
+// `file` has to be empty, and open for both reading and writing.
+pub fn Output.new(file: FileId, buffer_size: Size) -> Output {
+  require buffer_size > 0
+
+  Output { file, buffer: List.filled(buffer_size, u8(0)) }
+}
+
+pub fn Output.size(self) -> Size { @written + @held }
+
+pub fn Output.add(edit self, bytes: [u8]) {
+  var done = 0
+  while done < bytes.size {
+    count = min(bytes.size - done, @make_room())
+    @buffer[@held..@held + count].copy_from(bytes[done..done + count])
+    @held += count
+    done += count
+  }
+}
+
+// Adds `size` bytes, each of which is the same as the one `distance` before it.
+pub fn Output.repeat(edit self, size: Size, distance: Size) {
+  require 1 <= distance <= @size()
+
+  var from = @size() - distance, left = size
+  while left > 0 {
+    behind = @size() - from
+    count = @add_earlier(from, min(left, behind))
+    left -= count
+
+    // Once all the bytes since `from` have been repeated, they're there twice. So staying at `from`
+    // doubles the next step, and a long run of one byte doesn't take a step for each.
+    if count < behind { from += count }
+  }
+}
+
+// Writes what's left, and returns the checksum of all the bytes.
+pub fn Output.finish(edit self) -> u64 {
+  @flush()
+  @hash.digest()
+}
+
+// Adds some of the `most` bytes at `from`, as many as one step can move, and returns how many.
+fn Output.add_earlier(edit self, from: Size, most: Size) -> Size {
+  require from + most <= @size()
+
+  var count = min(most, @make_room())
+  if from >= @written {
+    @buffer.copy_items(from - @written, @held, count)
+  } else {
+    count = min(count, @written - from)
+    if @file.read(from, edit @buffer[@held..@held + count]) < count { fail FsError.changed }
+  }
+
+  @held += count
+  count
+}
+
+// Returns the number of free bytes in the buffer, after emptying it if there were none.
+fn Output.make_room(edit self) -> Size {
+  if @held == @buffer.size { @flush() }
+  @buffer.size - @held
+}
+
+fn Output.flush(edit self) {
+  @file.write_at(@written, @buffer[..@held])
+  @hash.add(@buffer[..@held])
+  @written += @held
+  @held = 0
+}
