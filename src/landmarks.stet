@@ -1,0 +1,53 @@
+// Chooses landmarks: places that are picked by the bytes just before them and by nothing else, so
+// that a repeat has the same landmarks as its original.
+import splitmix
+import xxh
+
+// A landmark stands for this many bytes. That's far more than the rolling hash covers, so that a
+// short phrase that's all over a file doesn't send the search back to each place where it occurs.
+pub const context_size = 512
+
+// The rolling hash shifts by a bit for each byte, so it forgets all but the last 64.
+const window_size = 64
+
+// One place in `spacing` has a rolling hash below the limit.
+pub const spacing = 512
+const hash_limit = u64.max_value() / spacing + 1
+
+const byte_hashes: List<u64> = List.filled_by(256, byte => splitmix.mix(u64(byte + 1)))
+
+// `key` is a hash of the `context_size` bytes that end at `end`.
+pub data Landmark { end: Size, key: u64 }
+
+// Returns the landmarks that end after `from` and at or before `to`, in order. `bytes` are the
+// file's bytes from `offset` on, and they have to include those landmarks' contexts.
+pub fn find(bytes: [u8], offset: Size, from: Size, to: Size) -> List<Landmark> {
+  require offset <= max(from - context_size, 0), to <= offset + bytes.size
+
+  var found = List<Landmark>()
+  first = max(from + 1, context_size) - offset
+  if first > to - offset { return found }
+
+  // Starting two windows early fills the hash, and then sees any hit that's too close to the first.
+  var previous = 0
+  each_hit(bytes[..to - offset], first - 2 * window_size, end => {
+    // In a run such as "aaaa…" every place can be a hit, and only the first is worth a key.
+    if end >= first and end - previous > window_size {
+      found.push(Landmark { end: offset + end, key: xxh.xxh64(bytes[end - context_size..end]) })
+    }
+
+    previous = end
+  })
+
+  found
+}
+
+// Rolls the hash over the bytes from `start` on, and passes `visit` each place where it's small.
+inline fn each_hit(bytes: [u8], start: Size, visit: fn(Size)) {
+  hashes = byte_hashes[..256]
+  var hash = u64(0)
+  for at in start..bytes.size {
+    hash = (hash <<% 1) +% hashes[Int(bytes[at])]
+    if hash < hash_limit { visit(at + 1) }
+  }
+}
