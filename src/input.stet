@@ -1,32 +1,115 @@
 // The file that's being packed. One block of it is in memory, and the rest is reread when needed.
+//
+// Every copy comes from this module, which only makes one of bytes that it has compared.
 import io
+
+// Most repeats are short, so a comparison starts with a small step and doubles it from there.
+const first_step = 2 << 10
+const max_step = 256 << 10
+
+// The bytes from `start` to `end` are the same as those `distance` before them.
+pub type Repeat { pub readonly start: Size, pub readonly end: Size, pub readonly distance: Size }
+  where 1 <= distance <= start <= end
+
+pub fn Repeat.size(self) -> Size { @end - @start }
+
+// A part of the file that's in memory.
+pub type Block { pub readonly start: Size = 0, pub readonly bytes: List<u8> = [] }
+
+pub fn Block.end(self) -> Int { @start + @bytes.size }
+
+fn Block.has(self, start: Size, end: Size) -> Bool { @start <= start and end <= @end() }
+
+fn Block.part(self, start: Size, end: Size) -> [u8] { @bytes[start - @start..end - @start] }
+
+fn Block.load(edit self, file: io.File, start: Size, end: Size) {
+  require start <= end
+
+  @start = start
+  @bytes.truncate(end - start)
+  @bytes.grow_to(end - start, 0)
+  if file.read_at(start, edit @bytes) < @bytes.size { fail file.error(:changed) }
+}
 
 pub type Input {
   file: read io.File,
   pub readonly size: Size,
-  pub readonly start: Size = 0,  // where `block` is in the file
-  pub readonly block: List<u8> = [],
+  pub readonly block: Block = Block {},
+
+  // The two sides of a comparison, where they're outside the block.
+  earlier: Block = Block {},
+  later: Block = Block {},
 }
 
 pub fn Input.new(file: io.File) -> Input { Input { file, size: file.size() } }
 
-pub fn Input.end(self) -> Size { @start + @block.size }
-
 // Replaces the block with the file's bytes from `start` to `end`.
-pub fn Input.load(edit self, start: Size, end: Size) {
-  require start <= end
-
-  @start = start
-  @block.truncate(end - start)
-  @block.grow_to(end - start, 0)
-  read_whole(@file, start, edit @block)
-}
+pub fn Input.load(edit self, start: Size, end: Size) { @block.load(@file, start, end) }
 
 // Fails if the file goes on past its size, as one in /proc does.
 pub fn Input.check_end(self) {
   if @file.read_exact(@size, 1) is not none { fail @file.error(:changed) }
 }
 
-fn read_whole(file: io.File, at: Size, edit into: [u8]) {
-  if file.read_at(at, edit into) < into.size { fail file.error(:changed) }
+// Returns the longest repeat at this distance that touches `at`, starts no earlier than `floor`,
+// and ends within the block. It's empty if the distance was a wrong guess.
+pub fn Input.repeat_around(edit self, at: Size, distance: Size, floor: Size) -> Repeat {
+  require 1 <= distance <= at, floor <= at
+
+  repeat = @extend_backward(Repeat { start: at, end: at, distance }, floor)
+  @extend_forward(repeat)
+}
+
+// Returns the repeat with its end moved to the first byte that differs, or to the end of the block.
+pub fn Input.extend_forward(edit self, repeat: Repeat) -> Repeat {
+  var end = repeat.end, step = first_step
+  while end < @block.end() {
+    count = min(step, @block.end() - end)
+    @fetch(end, end + count, repeat.distance)
+    (earlier, later) = @sides(end, end + count, repeat.distance)
+    same = later.common_prefix(earlier).size
+    end += same
+    if same < count { break }
+    step = min(2 * step, max_step)
+  }
+
+  Repeat { ..repeat, end }
+}
+
+fn Input.extend_backward(edit self, repeat: Repeat, floor: Size) -> Repeat {
+  lowest = max(floor, repeat.distance)
+  var start = repeat.start, step = first_step
+  while start > lowest {
+    count = min(step, start - lowest)
+    @fetch(start - count, start, repeat.distance)
+    (earlier, later) = @sides(start - count, start, repeat.distance)
+    same = later.common_suffix(earlier).size
+    start -= same
+    if same < count { break }
+    step = min(2 * step, max_step)
+  }
+
+  Repeat { ..repeat, start }
+}
+
+// Brings the bytes from `start` to `end` into memory, and those `distance` before them. It reads a
+// little more, so that one read serves the first step backward and the first step forward.
+fn Input.fetch(edit self, start: Size, end: Size, distance: Size) {
+  ample_end = max(end, min(end + first_step, @size))
+  if not @block.has(start, end) and not @later.has(start, end) {
+    @later.load(@file, start, ample_end)
+  }
+
+  (from, to) = (start - distance, end - distance)
+  if not @block.has(from, to) and not @earlier.has(from, to) {
+    @earlier.load(@file, from, ample_end - distance)
+  }
+}
+
+// Returns the earlier and the later bytes that `fetch` brought in.
+fn Input.sides(self, start: Size, end: Size, distance: Size) -> ([u8], [u8]) {
+  (from, to) = (start - distance, end - distance)
+  earlier = if @block.has(from, to) { @block.part(from, to) } else { @earlier.part(from, to) }
+  later = if @block.has(start, end) { @block.part(start, end) } else { @later.part(start, end) }
+  (earlier, later)
 }

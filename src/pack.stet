@@ -15,9 +15,9 @@ pub fn pack(file: io.File, settings: Settings, add: fn([u8]) fails io.Error) {
     add(packed.header(input.size))
     for start in 0..input.size by settings.block_size {
       input.load(start, min(start + settings.block_size, input.size))
-      checksum.add(input.block)
-      add(Piece.remainder(input.block.size).head())
-      add(input.block)
+      checksum.add(input.block.bytes)
+      add(Piece.remainder(input.block.bytes.size).head())
+      add(input.block.bytes)
     }
 
     input.check_end()
