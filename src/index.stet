@@ -18,7 +18,7 @@ import ./landmarks { Landmark }
 const slots_per_bucket = 8  // a cache line
 const slot_bytes = 8
 const rank_shift = 58
-const max_rank = 63
+const max_rank = 47  // the largest file has about one landmark of this rank
 
 pub const min_memory = slots_per_bucket * slot_bytes
 
@@ -49,6 +49,9 @@ pub fn Index.new(memory_limit: MemoryLimit, file_size: Size) -> Index {
 // The number of bytes in the table.
 pub fn Index.memory(self) -> Int { @buckets.size * slots_per_bucket * slot_bytes }
 
+// About how many bytes of the file there are for each landmark that's admitted.
+pub fn Index.spacing(self) -> Int { landmarks.spacing << @level }
+
 // Remembers the landmark if it's admitted, and returns where one like it last ended.
 pub fn Index.exchange(edit self, landmark: Landmark) -> Size? {
   require 0 < u64(landmark.end) <= @end_mask
@@ -77,7 +80,7 @@ pub fn Index.exchange(edit self, landmark: Landmark) -> Size? {
   none
 }
 
-fn rank_of(key: u64) -> Rank { (key | 1).leading_zeros() }
+fn rank_of(key: u64) -> Rank { min(key.leading_zeros(), max_rank) }
 
 // The key is mixed again, since its high bits are the rank and its low bits are the check.
 fn Index.bucket_of(self, key: u64) -> Int { Int(splitmix.mix(key).mul_high(u64(@buckets.size))) }

@@ -46,6 +46,19 @@ pub fn Input.new(file: io.File) -> Input { Input { file, size: file.size() } }
 // Replaces the block with the file's bytes from `start` to `end`.
 pub fn Input.load(edit self, start: Size, end: Size) { @block.load(@file, start, end) }
 
+// Passes `visit` the file's bytes from `start` to `end`, which is no later than the block's end.
+pub fn Input.each_part(edit self, start: Size, end: Size, visit: fn([u8]) fails io.Error) {
+  require start <= end <= @block.end()
+
+  reread_end = min(end, @block.start)
+  for at in start..reread_end by max_step {
+    @later.load(@file, at, min(at + max_step, reread_end))
+    visit(@later.bytes)
+  }
+
+  if end > @block.start { visit(@block.part(max(start, @block.start), end)) }
+}
+
 // Fails if the file goes on past its size, as one in /proc does.
 pub fn Input.check_end(self) {
   if @file.read_exact(@size, 1) is not none { fail @file.error(:changed) }

@@ -33,7 +33,7 @@ fn pack_file(path: Path, options: Pack) -> u8 {
   if out is some(out_path) and io.is_same_file(path, out_path) { return refuse_overwriting_input() }
 
   file = io.open(path)
-  io.save_or_print(out, add => pack.pack(file, pack.Settings {}, add))
+  io.save_or_print(out, add => pack.pack(file, pack.Settings { memory_limit: 64 << 20 }, add))
   0
 }
 

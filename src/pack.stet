@@ -1,26 +1,91 @@
 // Turns a file into packed data, in one pass.
 import io
 import xxh
-import ./input { Input }
+import ./index { Index, MemoryLimit }
+import ./input { Input, Repeat }
+import ./landmarks
 import ./packed { Piece }
 
+pub const min_copy_size = landmarks.context_size
+
+// A repeat is only noticed at its first landmark, so the bytes before that mustn't have been
+// written yet. This many landmarks' worth are held back, and a longer gap comes about once in
+// 10^12.
+const landmarks_held_back = 32
+
 pub data Settings {
+  memory_limit: MemoryLimit,   // for the index
   block_size: Size = 4 << 20,  // how much of the file is read at a time
 } where block_size > 0
+
+type Packer {
+  input: Input,
+  index: Index,
+  written: Size = 0,     // the pieces so far stand for this much of the file
+  open: Repeat? = none,  // starts at `written`, and may go on in the next block
+}
 
 // Passes the packed data to `add`, a part at a time. Fails if the file changes meanwhile.
 pub fn pack(file: io.File, settings: Settings, add: fn([u8]) fails io.Error) {
   file.fail_if_changed(() => {
-    var input = Input.new(file), checksum = xxh.Xxh64.new()
-    add(packed.header(input.size))
-    for start in 0..input.size by settings.block_size {
-      input.load(start, min(start + settings.block_size, input.size))
-      checksum.add(input.block.bytes)
-      add(Piece.remainder(input.block.bytes.size).head())
-      add(input.block.bytes)
+    input = Input.new(file)
+    size = input.size
+    var packer = Packer { input, index: Index.new(settings.memory_limit, size) }
+    var checksum = xxh.Xxh64.new()
+    add(packed.header(size))
+    for start in 0..size by settings.block_size {
+      end = min(start + settings.block_size, size)
+      packer.input.load(max(start - landmarks.context_size, 0), end)
+      checksum.add(packer.input.block.bytes.last_items(end - start))
+      packer.pack_block(start, end, add)
     }
 
-    input.check_end()
+    packer.input.check_end()
+    packer.write_up_to(size, add)
     add(checksum.digest().le_bytes())
   })
+}
+
+// Handles the bytes from `start` to `end`, which have just been loaded.
+fn Packer.pack_block(edit self, start: Size, end: Size, add: fn([u8]) fails io.Error) {
+  if @open is some(repeat) and repeat.end == start { @open = @input.extend_forward(repeat) }
+
+  // Landmarks inside a copy are remembered too, since a later version of the same data is most
+  // like the latest one.
+  for landmark in landmarks.find(@input.block.bytes, @input.block.start, start, end) {
+    if @index.exchange(landmark) is some(earlier) {
+      @try_guess(landmark.end, landmark.end - earlier, add)
+    }
+  }
+
+  settled = end - landmarks_held_back * @index.spacing()
+  if settled > @covered() { @write_up_to(settled, add) }
+}
+
+// How much of the file is written or is in the open repeat.
+fn Packer.covered(self) -> Size { @open?.end else @written }
+
+// Looks for a repeat around `at` whose original is `distance` earlier, and opens it if it's long.
+fn Packer.try_guess(edit self, at: Size, distance: Size, add: fn([u8]) fails io.Error) {
+  if at <= @covered() { return }
+
+  repeat = @input.repeat_around(at, distance, @covered())
+  if repeat.size() >= min_copy_size {
+    @write_up_to(repeat.start, add)
+    @open = repeat
+  }
+}
+
+// Writes the open repeat as a copy, and what's after it, as far as `end`, as a remainder.
+fn Packer.write_up_to(edit self, end: Size, add: fn([u8]) fails io.Error) {
+  if @open.take() is some(repeat) {
+    add(Piece.repeat(repeat.size(), repeat.distance).head())
+    @written = repeat.end
+  }
+
+  if end > @written {
+    add(Piece.remainder(end - @written).head())
+    @input.each_part(@written, end, add)
+    @written = end
+  }
 }

@@ -1,0 +1,153 @@
+import random
+import system { FakeDisk }
+import tasks
+import ./restore
+
+with Fs, Disk, FileInfo, FileControl = FakeDisk.new()
+
+const roomy = Settings { memory_limit: 1 << 20 }
+
+fn noise(seed: Int, size: Size) -> List<u8> {
+  var rng = random.new(seed)
+  rng.bytes(size)
+}
+
+// Packs the bytes, checks that they're restored exactly, and returns the pieces.
+fn round_trip(original: [u8], settings: Settings = roomy) -> List<Piece> {
+  Fs.files["in"] = copy original
+  var bytes = List<u8>()
+  pack(io.open("in"), settings, part => bytes.extend(part))
+
+  Fs.files["packed"] = bytes
+  Fs.files["restored"] = []
+  file = io.open_to_write("restored")
+  restore.restore(io.reader("packed"), file.handle.id(), 5000)
+  expect file.read_all() == original
+  pieces_of(bytes)
+}
+
+fn pieces_of(bytes: [u8]) -> List<Piece> {
+  (size, header_size) = packed.read_header(bytes)
+  var pieces = List<Piece>(), at = header_size, done = 0
+  while done < size {
+    (piece, head_size) = packed.read_piece(bytes[at..], done, size - done)
+    pieces.push(piece)
+    at += head_size
+    match piece {
+      :remainder(count) => {
+        at += count
+        done += count
+      }
+      :repeat(count, _) => done += count
+    }
+  }
+
+  pieces
+}
+
+fn copies(pieces: [Piece]) -> List<Piece> { pieces.filter(piece => piece is :repeat(_, _)) }
+
+type PartSize = Int where 0 <= it <= 3000
+type BlockSize = Int where 100 <= it <= 20_000
+type SmallLimit = Int where 64 <= it <= 1000
+
+// One step in making up a file.
+type Part = fresh(PartSize) | again(from: u16, PartSize) | run(u8, PartSize) | byte(u8)
+
+fn file_of(parts: [Part]) -> List<u8> {
+  var bytes = noise(-1, 2000)
+  for i, part in parts {
+    match part {
+      :fresh(size) => bytes.append(noise(i, size))
+      :again(from, size) => {
+        start = Int(from) % bytes.size
+        for at in start..start + 2 * size { bytes.push(bytes[at]) }
+      }
+      :run(byte, size) => bytes.grow_by(size, byte)
+      :byte(byte) => bytes.push(byte)
+    }
+  }
+
+  bytes
+}
+
+test "any file is restored exactly" (
+  parts: List<Part>,
+  memory_limit: SmallLimit,
+  block_size: BlockSize,
+) {
+  for piece in round_trip(file_of(parts), Settings { memory_limit, block_size }) {
+    if piece is :repeat(size, _) { expect size >= 512 }
+  }
+}
+
+test "a file with no repeats is left untouched" {
+  expect round_trip([]).is_empty()
+  expect round_trip("a") == [:remainder(1)]
+  expect round_trip(noise(1, 10_000)) == [:remainder(10_000)]
+}
+
+test "a repeat becomes one copy, whatever blocks it crosses" {
+  part = noise(1, 6000)
+  block_size = each(1, 511, 512, 513, 4000, 9002, 15_002, 1 << 20)
+  expect round_trip(concat(["a", part, noise(2, 3000), "b", part, "c"]), Settings {
+    ..roomy,
+    block_size,
+  }) == [:remainder(9002), :repeat(6000, 9001), :remainder(1)]
+}
+
+test "a repeat may overlap its original" {
+  expect round_trip(noise(1, 5000).repeat(9)) == [:remainder(5000), :repeat(40_000, 5000)]
+}
+
+test "a third version is copied from the second" {
+  var second = noise(1, 20_000)
+  second[10_000] ^= 1
+  expect round_trip(concat([noise(1, 20_000), second, second]))
+    == [:remainder(20_000), :repeat(10_000, 20_000), :remainder(1), :repeat(29_999, 20_000)]
+}
+
+test "a distant repeat is found whole by an index that's far too small for the file" {
+  part = noise(1, 150_000)
+  file = concat(["a", part, noise(2, 1_500_000), "b", part, "c"])
+  pieces = round_trip(file, Settings { memory_limit: 1024, block_size: 10_000 })
+  expect copies(pieces) == [:repeat(150_000, 1_650_001)]
+}
+
+test "output starts long before the input ends" {
+  expect round_trip(noise(1, 1_000_000), Settings { ..roomy, block_size: 100_000 }).size >= 9
+}
+
+// Changes 16 of the bytes without changing their XXH64. The hash takes every fourth word into one
+// accumulator, so a change to the first word can be canceled out in the fifth.
+fn collide(edit context: [u8]) {
+  (prime1, prime2) = (u64(0x9e37_79b1_85eb_ca87), u64(0xc2b2_ae3d_27d4_eb4f))
+  var inverse = prime2
+  for _ in 0..5 { inverse = inverse *% (2 -% prime2 *% inverse) }
+
+  word = context.load_le64(0)
+  states = [word, ~word].map(w => (prime1 +% prime2 +% w *% prime2).rotate_left(31) *% prime1)
+  context.store_le64(0, ~word)
+  context.store_le64(32, context.load_le64(32) +% (states[0] -% states[1]) *% inverse)
+}
+
+test "a real hash collision isn't copied" {
+  bytes = noise(1, 5000)
+  end = landmarks.find(bytes, 0, 0, bytes.size)[0].end
+  original = bytes[end - 512..end]
+  var impostor = copy original
+  collide(edit impostor)
+  expect impostor != original
+  expect landmarks.find(impostor, 0, 0, 512) == landmarks.find(original, 0, 0, 512)
+
+  expect copies(round_trip(concat([original, "a", original]))) == [:repeat(512, 513)]
+  expect copies(round_trip(concat([original, "a", impostor]))).is_empty()
+}
+
+test "a file that's edited while it's packed is refused" {
+  editor = io.open_to_write("in")
+  editor.add(noise(1, 1000))
+  _ = tasks.sleep(1s)  // An edit is known by its time, and a test's clock only moves in a wait.
+  file = io.open("in")
+  expect pack(file, roomy, _ => editor.write_at(0, "x")) fails io.Error { reason: :changed, .. }
+}
