@@ -2,7 +2,9 @@
 import cli
 import file_changes
 import io
+import settings
 import system
+import ./index
 import ./pack
 import ./packed
 import ./restore
@@ -14,14 +16,37 @@ type Command =
 
 data Pack {
   out: cli.File?,  // where to write, in place of standard output
+  // the most that the index may take, such as 500K or 2G
+  memory: Memory = Memory { bytes: 64 << 20 },
+  verbose: Bool,  // print a summary to standard error
 }
 
 data Restore {
   out: cli.File,  // where to write the original
 }
 
+type Memory { bytes: index.MemoryLimit }
+
+Memory is Shown {
+  fn text(self) -> Text {
+    if @bytes % (1 << 20) == 0 { "{@bytes >> 20}M" } else { "{@bytes}" }
+  }
+}
+
+Memory is FromText {
+  misfit = "must be a size of at least 64 bytes, such as 500K or 2G"
+
+  fn read(text: Str) -> Memory? {
+    Memory { bytes: try index.MemoryLimit.of(try settings.SizeBase.binary.parse_size(text)) }
+  }
+}
+
 Command is cli.Cli
-Pack is cli.Cli { out as "-o --out" }
+
+Pack is cli.Cli {
+  out as "-o --out", memory as "-m --memory SIZE", verbose as "-v --verbose"
+}
+
 Restore is cli.Cli { out as "-o --out" }
 
 const exit_damaged: u8 = 1
@@ -33,7 +58,12 @@ fn pack_file(path: Path, options: Pack) -> u8 {
   if out is some(out_path) and io.is_same_file(path, out_path) { return refuse_overwriting_input() }
 
   file = io.open(path)
-  io.save_or_print(out, add => pack.pack(file, pack.Settings { memory_limit: 64 << 20 }, add))
+  var report = ""
+  io.save_or_print(out, add => {
+    report = pack.pack(file, pack.Settings { memory_limit: options.memory.bytes }, add).report()
+  })
+
+  if options.verbose { io.print_error(report) }
   0
 }
 

@@ -1,6 +1,7 @@
 // These tests run the real main on a simulated machine.
 import codec
-import server/scenarios { CommandResult, read_file, read_file_bytes, run_command }
+import random
+import server/scenarios { CommandResult, read_file, read_file_bytes, run_command, write_file }
 
 fn with_tool(scene: fn()) {
   scenarios.run(main, autostart: false, files: [("in", "abc")], scene)
@@ -49,5 +50,35 @@ test "a restore that fails leaves its output as it was" with scenarios {
     expect run_command("restore x -o in") == failure(3, "\"x\": no such file or folder")
     expect run_command("restore in -o in") == failure(2, "--out is the input file")
     expect read_file("in") == "abc"
+  })
+}
+
+// Has 40,000 bytes of noise, and then the first 30,000 of them again.
+fn file_with_repeat() -> List<u8> {
+  var rng = random.new(1)
+  noise = rng.bytes(40_000)
+  concat([noise, noise[..30_000]])
+}
+
+test "--memory limits the index, and --verbose says what was found" with scenarios {
+  with_tool(() => {
+    write_file("big", file_with_repeat())
+    expected = """
+      read    70,000 bytes
+      copied  30,000 bytes, in 1 copy
+      left    40,000 bytes
+      index   256 bytes, with a landmark about every 2,048 bytes
+
+      """
+    expect run_command("pack big -o packed -m 0.3K -v") == CommandResult { stderr: expected }
+    expect run_command("restore packed -o out") == CommandResult {}
+    expect read_file_bytes("out") == file_with_repeat()
+  })
+}
+
+test "a memory limit that's too small or isn't a size is refused" with scenarios {
+  with_tool(() => {
+    result = run_command("pack in --memory={each("63", "0", "-1", "lots", "99999999999G")}")
+    expect result.exit_code == 2 and result.stderr.contains("must be a size of at least 64 bytes")
   })
 }

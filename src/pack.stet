@@ -18,15 +18,35 @@ pub data Settings {
   block_size: Size = 4 << 20,  // how much of the file is read at a time
 } where block_size > 0
 
+// What a run did.
+pub data Summary {
+  size: Size,
+  copies: Size,
+  copied_bytes: Size,
+  index_bytes: Int,
+  landmark_spacing: Int,
+}
+
+pub fn Summary.report(self) -> Text {
+  """
+    read    {@size.with_commas()} bytes
+    copied  {@copied_bytes.with_commas()} bytes, in {@copies.with_noun("copy", "copies")}
+    left    {(@size - @copied_bytes).with_commas()} bytes
+    index   {@index_bytes.with_commas()} bytes, with a landmark about every {@landmark_spacing.with_commas()} bytes
+    """
+}
+
 type Packer {
   input: Input,
   index: Index,
+  copies: Size = 0,
+  copied_bytes: Size = 0,
   written: Size = 0,     // the pieces so far stand for this much of the file
   open: Repeat? = none,  // starts at `written`, and may go on in the next block
 }
 
 // Passes the packed data to `add`, a part at a time. Fails if the file changes meanwhile.
-pub fn pack(file: io.File, settings: Settings, add: fn([u8]) fails io.Error) {
+pub fn pack(file: io.File, settings: Settings, add: fn([u8]) fails io.Error) -> Summary {
   file.fail_if_changed(() => {
     input = Input.new(file)
     size = input.size
@@ -43,7 +63,18 @@ pub fn pack(file: io.File, settings: Settings, add: fn([u8]) fails io.Error) {
     packer.input.check_end()
     packer.write_up_to(size, add)
     add(checksum.digest().le_bytes())
+    packer.summary()
   })
+}
+
+fn Packer.summary(self) -> Summary {
+  Summary {
+    size: @input.size,
+    copies: @copies,
+    copied_bytes: @copied_bytes,
+    index_bytes: @index.memory(),
+    landmark_spacing: @index.spacing(),
+  }
 }
 
 // Handles the bytes from `start` to `end`, which have just been loaded.
@@ -81,6 +112,8 @@ fn Packer.write_up_to(edit self, end: Size, add: fn([u8]) fails io.Error) {
   if @open.take() is some(repeat) {
     add(Piece.repeat(repeat.size(), repeat.distance).head())
     @written = repeat.end
+    @copies += 1
+    @copied_bytes += repeat.size()
   }
 
   if end > @written {

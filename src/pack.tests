@@ -16,13 +16,14 @@ fn noise(seed: Int, size: Size) -> List<u8> {
 fn round_trip(original: [u8], settings: Settings = roomy) -> List<Piece> {
   Fs.files["in"] = copy original
   var bytes = List<u8>()
-  pack(io.open("in"), settings, part => bytes.extend(part))
+  summary = pack(io.open("in"), settings, part => bytes.extend(part))
 
   Fs.files["packed"] = bytes
   Fs.files["restored"] = []
   file = io.open_to_write("restored")
   restore.restore(io.reader("packed"), file.handle.id(), 5000)
   expect file.read_all() == original
+  expect summary.index_bytes <= settings.memory_limit
   pieces_of(bytes)
 }
 
