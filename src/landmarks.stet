@@ -14,6 +14,9 @@ const window_size = 64
 pub const spacing = 512
 const hash_limit = u64.max_value() / spacing + 1
 
+// A longer pattern than this nearly always has a landmark in it.
+pub const max_period = 8 * spacing
+
 const byte_hashes: List<u64> = List.filled_by(256, byte => splitmix.mix(u64(byte + 1)))
 
 // `key` is a hash of the `context_size` bytes that end at `end`.
@@ -40,6 +43,17 @@ pub fn find(bytes: [u8], offset: Size, from: Size, to: Size) -> List<Landmark> {
   })
 
   found
+}
+
+// A run of one byte or of a short pattern has so few different hashes that it may have no
+// landmarks. This returns how far back the last `context_size` bytes also occur, if that's within
+// `max_period`.
+pub fn period_at_end(bytes: [u8]) -> Size? {
+  if bytes.size <= context_size { return none }
+
+  recent = bytes.last_items(context_size + max_period)
+  at = try recent[..recent.size - 1].find_last_bytes(recent.last_items(context_size))
+  recent.size - context_size - at
 }
 
 // Rolls the hash over the bytes from `start` on, and passes `visit` each place where it's small.

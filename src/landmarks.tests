@@ -69,3 +69,11 @@ test "a short pattern has no landmarks, even if its hash is small" {
 
   expect patterns_with_hits > 0
 }
+
+test "the period is the nearest place where the last bytes occur" {
+  expect period_at_end("a".repeat(512)) is none
+  expect period_at_end("a".repeat(513)) == 1
+  expect period_at_end("abc".repeat(9000)) == 3
+  expect period_at_end(noise(1, 4096).repeat(3)) == 4096
+  expect period_at_end(noise(1, 4097).repeat(3)) is none
+}

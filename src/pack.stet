@@ -2,8 +2,8 @@
 import io
 import xxh
 import ./index { Index, MemoryLimit }
-import ./input { Input, Repeat }
-import ./landmarks
+import ./input { Block, Input, Repeat }
+import ./landmarks { Landmark }
 import ./packed { Piece }
 
 pub const min_copy_size = landmarks.context_size
@@ -12,6 +12,12 @@ pub const min_copy_size = landmarks.context_size
 // written yet. This many landmarks' worth are held back, and a longer gap comes about once in
 // 10^12.
 const landmarks_held_back = 32
+
+// A block is searched in stripes of this size, and each is checked for a run at its end.
+const stripe_size = 64 << 10
+
+// A block comes with this much of the one before it, since a search looks back from each place.
+const overlap = landmarks.context_size + landmarks.max_period
 
 pub data Settings {
   memory_limit: MemoryLimit,   // for the index
@@ -36,6 +42,9 @@ pub fn Summary.report(self) -> Text {
     """
 }
 
+// What a search found in one stripe.
+type Stripe { end: Size, landmarks: List<Landmark>, period: Size? }
+
 type Packer {
   input: Input,
   index: Index,
@@ -55,7 +64,7 @@ pub fn pack(file: io.File, settings: Settings, add: fn([u8]) fails io.Error) -> 
     add(packed.header(size))
     for start in 0..size by settings.block_size {
       end = min(start + settings.block_size, size)
-      packer.input.load(max(start - landmarks.context_size, 0), end)
+      packer.input.load(max(start - overlap, 0), end)
       checksum.add(packer.input.block.bytes.last_items(end - start))
       packer.pack_block(start, end, add)
     }
@@ -81,16 +90,32 @@ fn Packer.summary(self) -> Summary {
 fn Packer.pack_block(edit self, start: Size, end: Size, add: fn([u8]) fails io.Error) {
   if @open is some(repeat) and repeat.end == start { @open = @input.extend_forward(repeat) }
 
+  for from in start..end by stripe_size {
+    @pack_stripe(search(@input.block, from, min(from + stripe_size, end)), add)
+  }
+
+  settled = end - max(landmarks_held_back * @index.spacing(), 2 * stripe_size)
+  if settled > @covered() { @write_up_to(settled, add) }
+}
+
+fn search(block: Block, start: Size, end: Size) -> Stripe {
+  Stripe {
+    end,
+    landmarks: landmarks.find(block.bytes, block.start, start, end),
+    period: landmarks.period_at_end(block.bytes[..end - block.start]),
+  }
+}
+
+fn Packer.pack_stripe(edit self, stripe: Stripe, add: fn([u8]) fails io.Error) {
   // Landmarks inside a copy are remembered too, since a later version of the same data is most
   // like the latest one.
-  for landmark in landmarks.find(@input.block.bytes, @input.block.start, start, end) {
+  for landmark in stripe.landmarks {
     if @index.exchange(landmark) is some(earlier) {
       @try_guess(landmark.end, landmark.end - earlier, add)
     }
   }
 
-  settled = end - landmarks_held_back * @index.spacing()
-  if settled > @covered() { @write_up_to(settled, add) }
+  if stripe.period is some(period) { @try_guess(stripe.end, period, add) }
 }
 
 // How much of the file is written or is in the open repeat.

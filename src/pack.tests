@@ -101,6 +101,14 @@ test "a repeat may overlap its original" {
   expect round_trip(noise(1, 5000).repeat(9)) == [:remainder(5000), :repeat(40_000, 5000)]
 }
 
+test "a long run of a short pattern is one copy" {
+  period = each(1, 2, 7, 64, 300, 4096)
+  run = noise(2, period).repeat(200_000 / period)
+  file = concat([noise(1, 1000), run, noise(3, 1000)])
+  expect copies(round_trip(file, Settings { memory_limit: 64, block_size: 70_000 }))
+    == [:repeat(run.size - period, period)]
+}
+
 test "a third version is copied from the second" {
   var second = noise(1, 20_000)
   second[10_000] ^= 1
