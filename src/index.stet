@@ -52,6 +52,11 @@ pub fn Index.memory(self) -> Int { @buckets.size * slots_per_bucket * slot_bytes
 // About how many bytes of the file there are for each landmark that's admitted.
 pub fn Index.spacing(self) -> Int { landmarks.spacing << @level }
 
+// Starts loading the landmark's bucket into the cache, for an `exchange` that comes soon.
+pub fn Index.prefetch(self, landmark: Landmark) {
+  if rank_of(landmark.key) >= @level { @buckets.prefetch(@bucket_of(landmark.key)) }
+}
+
 // Remembers the landmark if it's admitted, and returns where one like it last ended.
 pub fn Index.exchange(edit self, landmark: Landmark) -> Size? {
   require 0 < u64(landmark.end) <= @end_mask

@@ -1,5 +1,6 @@
 // Turns a file into packed data, in one pass.
 import io
+import parallel
 import xxh
 import ./index { Index, MemoryLimit }
 import ./input { Block, Input, Repeat }
@@ -90,15 +91,22 @@ fn Packer.summary(self) -> Summary {
 fn Packer.pack_block(edit self, start: Size, end: Size, add: fn([u8]) fails io.Error) {
   if @open is some(repeat) and repeat.end == start { @open = @input.extend_forward(repeat) }
 
-  for from in start..end by stripe_size {
-    @pack_stripe(search(@input.block, from, min(from + stripe_size, end)), add)
-  }
+  for stripe in search_block(@input.block, start) { @pack_stripe(stripe, add) }
 
   settled = end - max(landmarks_held_back * @index.spacing(), 2 * stripe_size)
   if settled > @covered() { @write_up_to(settled, add) }
 }
 
-fn search(block: Block, start: Size, end: Size) -> Stripe {
+// Searches the block from `start` on, using all cores. Landmarks depend on nothing but the bytes
+// just before them, so the stripes are independent.
+fn search_block(block: Block, start: Size) -> List<Stripe> {
+  parallel.filled_by((block.end() - start).ceil_div(stripe_size), i => {
+    from = start + i * stripe_size
+    search_stripe(block, from, min(from + stripe_size, block.end()))
+  })
+}
+
+fn search_stripe(block: Block, start: Size, end: Size) -> Stripe {
   Stripe {
     end,
     landmarks: landmarks.find(block.bytes, block.start, start, end),
@@ -109,6 +117,7 @@ fn search(block: Block, start: Size, end: Size) -> Stripe {
 fn Packer.pack_stripe(edit self, stripe: Stripe, add: fn([u8]) fails io.Error) {
   // Landmarks inside a copy are remembered too, since a later version of the same data is most
   // like the latest one.
+  for landmark in stripe.landmarks { @index.prefetch(landmark) }
   for landmark in stripe.landmarks {
     if @index.exchange(landmark) is some(earlier) {
       @try_guess(landmark.end, landmark.end - earlier, add)
