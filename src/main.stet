@@ -3,6 +3,7 @@ import cli
 import file_changes
 import io
 import settings
+import sockets
 import system
 import ./index
 import ./pack
@@ -94,15 +95,19 @@ fn run(command: Command) -> u8 {
   match command {
     :pack(file, options) => pack_file(file.path(), options)
     :restore(file, options) => restore_file(file?.path(), options.out)
-  }
-}
-
-fn main() -> u8 {
-  command = cli.read<Command>("distant") catch e { return cli.report(e) }
-  run(command) catch e {
+  } catch e {
     match e {
       packed.Damage(damage) => io.report(exit_damaged, "distant: can't restore: {damage.message}")
       io.Error(error) => io.report(exit_io, "distant: {error}")
     }
   }
+}
+
+fn main() -> u8 {
+  command = cli.read<Command>("distant") catch e { return cli.report(e) }
+
+  // A signal cancels the work, so that an unfinished output of many gigabytes is removed.
+  (exit_code, received) = sockets.until_signal([:int, :term, :hup], 5s, () => run(command))
+  if received is some(signal) { Signals.exit_with_signal(signal) }
+  exit_code
 }

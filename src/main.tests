@@ -1,7 +1,10 @@
 // These tests run the real main on a simulated machine.
 import codec
 import random
-import server/scenarios { CommandResult, read_file, read_file_bytes, run_command, write_file }
+import server/scenarios {
+  CommandResult, read_file, read_file_bytes, check_all_or_nothing, check_concurrent, run_command,
+  write_file,
+}
 
 fn with_tool(scene: fn()) {
   scenarios.run(main, autostart: false, files: [("in", "abc")], scene)
@@ -81,4 +84,29 @@ test "a memory limit that's too small or isn't a size is refused" with scenarios
     result = run_command("pack in --memory={each("63", "0", "-1", "lots", "99999999999G")}")
     expect result.exit_code == 2 and result.stderr.contains("must be a size of at least 64 bytes")
   })
+}
+
+// Sets up "big", its packed form, and an old "out" that a command would replace.
+fn with_packed_file(scene: fn()) {
+  with_tool(() => {
+    write_file("big", "abc".repeat(400))
+    write_file("out", "old")
+    expect run_command("pack big -o packed") == CommandResult {}
+    scene()
+  })
+}
+
+table Writing | arguments: Str {
+  pack        | "pack big -o out"
+  restore     | "restore packed -o out"
+}
+
+test "after a kill, a power cut or a disk failure, the output is old or complete" with scenarios {
+  command = each(Writing.all)
+  with_packed_file(() => check_all_or_nothing(command.arguments))
+}
+
+test "two commands that write one file act as if one ran after the other" with scenarios {
+  (first, second) = (each(Writing.all), each(Writing.all))
+  with_packed_file(() => check_concurrent(first.arguments, second.arguments))
 }
