@@ -58,6 +58,13 @@ fn pack_file(path: Path, options: Pack) -> u8 {
   out = options.out?.path()
   if out is some(out_path) and io.is_same_file(path, out_path) { return refuse_overwriting_input() }
 
+  if io.stat(path) is some(stat) and stat.kind != :file {
+    return io.report(
+      exit_usage,
+      "distant: FILE has to be a regular file, since parts of it are reread",
+    )
+  }
+
   file = io.open(path)
   var report = ""
   io.save_or_print(out, add => {

@@ -29,6 +29,8 @@ test "pack refuses what it can't do" with scenarios {
     expect run_command("pack x") == failure(3, "\"x\": no such file or folder")
     expect run_command("pack in -o ./in") == failure(2, "--out is the input file")
     expect read_file("in") == "abc"
+    expect run_command("pack .")
+      == failure(2, "FILE has to be a regular file, since parts of it are reread")
     expect run_command("pack").exit_code == 2
     expect run_command("--help").stdout.contains("usage")
   })

@@ -1,0 +1,43 @@
+#!/bin/sh
+# Tries the built program, $PROGRAM, with what a simulated machine lacks. It runs in an empty folder.
+set -eu
+
+# Runs a command, and checks its exit code and that its message has the given words.
+expect_failure() {
+  expected_code=$1 words=$2
+  shift 2
+  code=0
+  "$@" 2> err > /dev/null || code=$?
+  if [ "$code" != "$expected_code" ] || ! grep -qF -- "$words" err; then
+    echo "$*: expected exit code $expected_code and '$words', but got $code: $(cat err)"
+    exit 1
+  fi
+}
+
+head -c 3000000 /dev/urandom > part
+{ cat part; echo between; cat part; } > original
+
+# The packed data goes through pipes both ways.
+"$PROGRAM" pack original | tee packed | "$PROGRAM" restore -o restored
+cmp original restored
+[ "$(wc -c < packed)" -lt 3000100 ]
+
+# A pipe whose writer died isn't taken for the whole.
+head -c 2000000 packed | expect_failure 1 'cut short' "$PROGRAM" restore -o restored
+cmp original restored
+
+mkfifo pipe
+expect_failure 2 'regular file' "$PROGRAM" pack pipe
+if [ -e /dev/full ]; then expect_failure 3 'full' "$PROGRAM" pack original -o /dev/full; fi
+
+# A restore that's stopped halfway leaves nothing behind. The pipe holds much less than what's
+# written to it, so the program is at work by the time that `head` ends.
+mkdir stopped
+"$PROGRAM" restore pipe -o stopped/restored 2> /dev/null &
+exec 3> pipe
+head -c 2000000 packed >&3
+kill -TERM $!
+code=0
+wait $! || code=$?
+[ "$code" = 143 ]
+[ -z "$(ls -A stopped)" ]
