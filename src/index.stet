@@ -34,8 +34,12 @@ pub type Index {
   pub readonly count: Size = 0,
   pub readonly level: Level = 0,
 } where buckets.size > 0
+  // The table is within the limit, at 64 bytes a bucket.
+  claim 64 * @buckets.size <= @memory_limit
 
 pub fn Index.new(memory_limit: MemoryLimit, file_size: Size) -> Index {
+  claim result.memory_limit == memory_limit
+
   // A small file gets a small table, with about four slots for each landmark that it should have.
   wanted = file_size / (2 * landmarks.spacing) + 1
   allowed = memory_limit / (slots_per_bucket * slot_bytes)
@@ -60,6 +64,10 @@ pub fn Index.prefetch(self, landmark: Landmark) {
 // Remembers the landmark if it's admitted, and returns where one like it last ended.
 pub fn Index.exchange(edit self, landmark: Landmark) -> Size? {
   require 0 < u64(landmark.end) <= @end_mask
+
+  // The table is all the memory that it uses, even while it's being thinned.
+  claim never allocates
+  claim @memory_limit == old @memory_limit
 
   rank = rank_of(landmark.key)
   if rank < @level { return none }

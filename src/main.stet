@@ -76,6 +76,8 @@ fn pack_file(path: Path, options: Pack) -> u8 {
 }
 
 fn restore_file(path: Path?, out: cli.File) -> u8 {
+  claim before file_changes.PendingFile.commit(_) { restore.restore returned _ }
+
   if path is some(named) and io.is_same_file(named, out.path()) {
     return refuse_overwriting_input()
   }

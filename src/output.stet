@@ -2,13 +2,15 @@
 import system { FileId, FsError }
 import xxh
 
+const max_size = Size.largest()
+
 pub type Output {
   file: FileId,
   written: Size = 0,  // how many bytes are in the file
   buffer: List<u8>,
   held: Size = 0,  // how many more are at the start of the buffer
   hash: xxh.Xxh64 = xxh.Xxh64.new(),
-} where held <= buffer.size, buffer.size > 0
+} where held <= buffer.size, buffer.size > 0, written + held <= max_size
 
 // `file` has to be empty, and open for both reading and writing.
 pub fn Output.new(file: FileId, buffer_size: Size) -> Output {
@@ -20,6 +22,9 @@ pub fn Output.new(file: FileId, buffer_size: Size) -> Output {
 pub fn Output.size(self) -> Size { @written + @held }
 
 pub fn Output.add(edit self, bytes: [u8]) {
+  require @size() + bytes.size <= max_size
+  claim if succeeds { @size() == (old self).size() + bytes.size }
+
   var done = 0
   while done < bytes.size {
     count = min(bytes.size - done, @make_room())
@@ -31,7 +36,8 @@ pub fn Output.add(edit self, bytes: [u8]) {
 
 // Adds `size` bytes, each of which is the same as the one `distance` before it.
 pub fn Output.repeat(edit self, size: Size, distance: Size) {
-  require 1 <= distance <= @size()
+  require 1 <= distance <= @size(), @size() + size <= max_size
+  claim if succeeds { @size() == (old self).size() + size }
 
   var from = @size() - distance, left = size
   while left > 0 {
@@ -53,7 +59,7 @@ pub fn Output.finish(edit self) -> u64 {
 
 // Adds some of the `most` bytes at `from`, as many as one step can move, and returns how many.
 fn Output.add_earlier(edit self, from: Size, most: Size) -> Size {
-  require from + most <= @size()
+  require from + most <= @size(), @size() + most <= max_size
 
   var count = min(most, @make_room())
   if from >= @written {

@@ -64,6 +64,8 @@ pub fn read_header(bytes: [u8]) -> (Size, Int) fails Damage {
 // Returns the piece that `bytes` begins with, and the number of bytes in its head. The pieces
 // before it have produced `done` bytes of the original, and `left` more are to come.
 pub fn read_piece(bytes: [u8], done: Size, left: Size) -> (Piece, Int) fails Damage {
+  claim if succeeds { 1 <= result.1 <= bytes.size and result.0.fits(done, left) }
+
   var at = 0
   tag = read_number(bytes, edit at)
   size = Int(tag / 2)
@@ -75,7 +77,17 @@ pub fn read_piece(bytes: [u8], done: Size, left: Size) -> (Piece, Int) fails Dam
   (:repeat(size, Int(distance)), at)
 }
 
+// A piece adds something, stays within the file, and only copies bytes that are already there.
+pub spec fn Piece.fits(self, done: Int, left: Int) -> Bool {
+  match self {
+    :remainder(size) => 1 <= size <= left
+    :repeat(size, distance) => 1 <= size <= left and 1 <= distance <= done
+  }
+}
+
 fn read_number(bytes: [u8], edit at: Int) -> u64 fails Damage {
+  require 0 <= at <= bytes.size
+
   leb128.read(bytes, edit at)
     else fail if bytes.size - at < leb128.max_size { :cut_short } else { :bad_number }
 }

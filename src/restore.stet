@@ -6,6 +6,11 @@ import ./packed { Damage }
 
 // Writes the original to `file`, which has to be empty. After a failure it holds nothing of use.
 pub fn restore(take reader: io.Reader, file: system.FileId, buffer_size: Size = 1 << 20) {
+  require buffer_size > 0
+
+  // No packed data can crash it, however damaged it is.
+  claim never panics
+
   _ = reader.fill(packed.max_header_size)
   (original_size, header_size) = packed.read_header(reader.buffered())
   reader.skip(header_size)
@@ -29,6 +34,8 @@ pub fn restore(take reader: io.Reader, file: system.FileId, buffer_size: Size = 
 }
 
 fn pass_on(edit reader: io.Reader, size: Size, edit output: Output) {
+  require output.size() + size <= Size.largest()
+
   var left = size
   while left > 0 {
     count = min(left, reader.fill(1))
