@@ -13,10 +13,26 @@ pub type Repeat { pub readonly start: Size, pub readonly end: Size, pub readonly
 
 pub fn Repeat.size(self) -> Size { @end - @start }
 
+pub spec fn Repeat.is_in(self, contents: [u8]) -> Bool {
+  repeats(contents, @start, @end, @distance)
+}
+
+// Whether each byte from `start` to `end` is the same as the one `distance` before it.
+pub spec fn repeats(contents: [u8], start: Int, end: Int, distance: Int) -> Bool {
+  1 <= distance <= start <= end <= contents.size
+    and every i in start..end { contents[i] == contents[i - distance] }
+}
+
 // A part of the file that's in memory.
 pub type Block { pub readonly start: Size = 0, pub readonly bytes: List<u8> = [] }
 
 pub fn Block.end(self) -> Int { @start + @bytes.size }
+
+spec fn Block.is_from(self, contents: [u8]) -> Bool {
+  @bytes.size == 0
+    or (@start + @bytes.size <= contents.size
+      and every i in 0..@bytes.size { @bytes[i] == contents[@start + i] })
+}
 
 fn Block.has(self, start: Size, end: Size) -> Bool { @start <= start and end <= @end() }
 
@@ -24,6 +40,10 @@ fn Block.part(self, start: Size, end: Size) -> [u8] { @bytes[start - @start..end
 
 fn Block.load(edit self, file: io.File, start: Size, end: Size) {
   require start <= end
+  claim if succeeds { @start == start and @end() == end }
+  claim every contents: List<u8> {
+    if succeeds and io.holds(file.name, contents) { @is_from(contents) }
+  }
 
   @start = start
   @bytes.truncate(end - start)
@@ -43,12 +63,28 @@ pub type Input {
 
 pub fn Input.new(file: io.File) -> Input { Input { file, size: file.size() } }
 
+pub spec fn Input.name(self) -> Str { @file.name }
+
+// Whether all that's in memory agrees with a file that has these contents.
+pub spec fn Input.is_from(self, contents: [u8]) -> Bool {
+  @size == contents.size
+    and @block.is_from(contents)
+    and @earlier.is_from(contents)
+    and @later.is_from(contents)
+}
+
 // Replaces the block with the file's bytes from `start` to `end`.
 pub fn Input.load(edit self, start: Size, end: Size) { @block.load(@file, start, end) }
 
 // Passes `visit` the file's bytes from `start` to `end`, which is no later than the block's end.
 pub fn Input.each_part(edit self, start: Size, end: Size, visit: fn([u8]) fails io.Error) {
   require start <= end <= @block.end()
+  claim @name() == (old self).name()
+  claim every contents: List<u8> {
+    if succeeds and io.holds(@name(), contents) and (old self).is_from(contents) {
+      @is_from(contents)
+    }
+  }
 
   reread_end = min(end, @block.start)
   for at in start..reread_end by max_step {
@@ -67,7 +103,13 @@ pub fn Input.check_end(self) {
 // Returns the longest repeat at this distance that touches `at`, starts no earlier than `floor`,
 // and ends within the block. It's empty if the distance was a wrong guess.
 pub fn Input.repeat_around(edit self, at: Size, distance: Size, floor: Size) -> Repeat {
-  require 1 <= distance <= at, floor <= at
+  require 1 <= distance <= at, floor <= at <= @size
+  claim @name() == (old self).name()
+  claim every contents: List<u8> {
+    if succeeds and io.holds(@name(), contents) and (old self).is_from(contents) {
+      @is_from(contents) and result.is_in(contents)
+    }
+  }
 
   repeat = @extend_backward(Repeat { start: at, end: at, distance }, floor)
   @extend_forward(repeat)
@@ -75,8 +117,24 @@ pub fn Input.repeat_around(edit self, at: Size, distance: Size, floor: Size) -> 
 
 // Returns the repeat with its end moved to the first byte that differs, or to the end of the block.
 pub fn Input.extend_forward(edit self, repeat: Repeat) -> Repeat {
+  claim @name() == (old self).name()
+  claim every contents: List<u8> {
+    if succeeds
+        and io.holds(@name(), contents)
+        and (old self).is_from(contents)
+        and repeat.is_in(contents) {
+      @is_from(contents) and result.is_in(contents)
+    }
+  }
+
   var end = repeat.end, step = first_step
   while end < @block.end() {
+    invariant every contents: List<u8> {
+      if io.holds(@name(), contents) and (old self).is_from(contents) and repeat.is_in(contents) {
+        @is_from(contents) and repeats(contents, repeat.start, end, repeat.distance)
+      }
+    }
+
     count = min(step, @block.end() - end)
     @fetch(end, end + count, repeat.distance)
     (earlier, later) = @sides(end, end + count, repeat.distance)
@@ -90,9 +148,25 @@ pub fn Input.extend_forward(edit self, repeat: Repeat) -> Repeat {
 }
 
 fn Input.extend_backward(edit self, repeat: Repeat, floor: Size) -> Repeat {
+  claim @name() == (old self).name()
+  claim every contents: List<u8> {
+    if succeeds
+        and io.holds(@name(), contents)
+        and (old self).is_from(contents)
+        and repeat.is_in(contents) {
+      @is_from(contents) and result.is_in(contents)
+    }
+  }
+
   lowest = max(floor, repeat.distance)
   var start = repeat.start, step = first_step
   while start > lowest {
+    invariant every contents: List<u8> {
+      if io.holds(@name(), contents) and (old self).is_from(contents) and repeat.is_in(contents) {
+        @is_from(contents) and repeats(contents, start, repeat.end, repeat.distance)
+      }
+    }
+
     count = min(step, start - lowest)
     @fetch(start - count, start, repeat.distance)
     (earlier, later) = @sides(start - count, start, repeat.distance)
@@ -108,6 +182,13 @@ fn Input.extend_backward(edit self, repeat: Repeat, floor: Size) -> Repeat {
 // Brings the bytes from `start` to `end` into memory, and those `distance` before them. It reads a
 // little more, so that one read serves the first step backward and the first step forward.
 fn Input.fetch(edit self, start: Size, end: Size, distance: Size) {
+  claim @name() == (old self).name()
+  claim every contents: List<u8> {
+    if succeeds and io.holds(@name(), contents) and (old self).is_from(contents) {
+      @is_from(contents)
+    }
+  }
+
   ample_end = max(end, min(end + first_step, @size))
   if not @block.has(start, end) and not @later.has(start, end) {
     @later.load(@file, start, ample_end)

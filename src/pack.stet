@@ -55,26 +55,67 @@ type Packer {
   open: Repeat? = none,  // starts at `written`, and may go on in the next block
 }
 
+spec fn Packer.is_from(self, contents: [u8]) -> Bool {
+  @input.is_from(contents)
+    and if @open is some(repeat) { repeat.start == @written and repeat.is_in(contents) }
+}
+
+// If the packer agreed with the file before, then it still does.
+spec fn Packer.follows(self, earlier: Packer) -> Bool {
+  @input.name() == earlier.input.name()
+    and @input.size == earlier.input.size
+    and every contents: List<u8> {
+      if io.holds(earlier.input.name(), contents) and earlier.is_from(contents) {
+        @is_from(contents)
+      }
+    }
+}
+
+// If the packer agreed with the file before, then the repeat is real and comes next.
+spec fn Packer.may_copy(self, repeat: Repeat, earlier: Packer) -> Bool {
+  every contents: List<u8> {
+    if io.holds(earlier.input.name(), contents) and earlier.is_from(contents) {
+      repeat.start == @written and repeat.is_in(contents)
+    }
+  }
+}
+
 // Passes the packed data to `add`, a part at a time. Fails if the file changes meanwhile.
 pub fn pack(file: io.File, settings: Settings, add: fn([u8]) fails io.Error) -> Summary {
-  file.fail_if_changed(() => {
-    input = Input.new(file)
-    size = input.size
-    var packer = Packer { input, index: Index.new(settings.memory_limit, size) }
-    var checksum = xxh.Xxh64.new()
-    add(packed.header(size))
-    for start in 0..size by settings.block_size {
-      end = min(start + settings.block_size, size)
-      packer.input.load(max(start - overlap, 0), end)
-      checksum.add(packer.input.block.bytes.last_items(end - start))
-      packer.pack_block(start, end, add)
+  file.fail_if_changed(() => pack_blocks(file, settings, add))
+}
+
+fn pack_blocks(file: io.File, settings: Settings, add: fn([u8]) fails io.Error) -> Summary {
+  claim never uses files except [files.read, add]
+
+  // Whatever the hashes and the index say, a copy is only written where its bytes really repeat.
+  claim before Packer.write_copy(packer, repeat, _) {
+    every contents: List<u8> {
+      if io.holds(file.name, contents) { repeat.start == packer.written and repeat.is_in(contents) }
+    }
+  }
+
+  input = Input.new(file)
+  size = input.size
+  var packer = Packer { input, index: Index.new(settings.memory_limit, size) }
+  var checksum = xxh.Xxh64.new()
+  add(packed.header(size))
+  for start in 0..size by settings.block_size {
+    invariant packer.input.name() == file.name
+    invariant every contents: List<u8> {
+      if io.holds(file.name, contents) { packer.is_from(contents) }
     }
 
-    packer.input.check_end()
-    packer.write_up_to(size, add)
-    add(checksum.digest().le_bytes())
-    packer.summary()
-  })
+    end = min(start + settings.block_size, size)
+    packer.input.load(max(start - overlap, 0), end)
+    checksum.add(packer.input.block.bytes.last_items(end - start))
+    packer.pack_block(start, end, add)
+  }
+
+  packer.input.check_end()
+  packer.write_up_to(size, add)
+  add(checksum.digest().le_bytes())
+  packer.summary()
 }
 
 fn Packer.summary(self) -> Summary {
@@ -89,9 +130,16 @@ fn Packer.summary(self) -> Summary {
 
 // Handles the bytes from `start` to `end`, which have just been loaded.
 fn Packer.pack_block(edit self, start: Size, end: Size, add: fn([u8]) fails io.Error) {
+  claim before Packer.write_copy(packer, repeat, _) { packer.may_copy(repeat, old self) }
+  claim if succeeds { @follows(old self) }
+
   if @open is some(repeat) and repeat.end == start { @open = @input.extend_forward(repeat) }
 
-  for stripe in search_block(@input.block, start) { @pack_stripe(stripe, add) }
+  for stripe in search_block(@input.block, start) {
+    invariant @follows(old self)
+
+    @pack_stripe(stripe, add)
+  }
 
   settled = end - max(landmarks_held_back * @index.spacing(), 2 * stripe_size)
   if settled > @covered() { @write_up_to(settled, add) }
@@ -115,10 +163,15 @@ fn search_stripe(block: Block, start: Size, end: Size) -> Stripe {
 }
 
 fn Packer.pack_stripe(edit self, stripe: Stripe, add: fn([u8]) fails io.Error) {
+  claim before Packer.write_copy(packer, repeat, _) { packer.may_copy(repeat, old self) }
+  claim if succeeds { @follows(old self) }
+
   // Landmarks inside a copy are remembered too, since a later version of the same data is most
   // like the latest one.
   for landmark in stripe.landmarks { @index.prefetch(landmark) }
   for landmark in stripe.landmarks {
+    invariant @follows(old self)
+
     if @index.exchange(landmark) is some(earlier) {
       @try_guess(landmark.end, landmark.end - earlier, add)
     }
@@ -132,6 +185,9 @@ fn Packer.covered(self) -> Size { @open?.end else @written }
 
 // Looks for a repeat around `at` whose original is `distance` earlier, and opens it if it's long.
 fn Packer.try_guess(edit self, at: Size, distance: Size, add: fn([u8]) fails io.Error) {
+  claim before Packer.write_copy(packer, repeat, _) { packer.may_copy(repeat, old self) }
+  claim if succeeds { @follows(old self) }
+
   if at <= @covered() { return }
 
   repeat = @input.repeat_around(at, distance, @covered())
@@ -143,16 +199,21 @@ fn Packer.try_guess(edit self, at: Size, distance: Size, add: fn([u8]) fails io.
 
 // Writes the open repeat as a copy, and what's after it, as far as `end`, as a remainder.
 fn Packer.write_up_to(edit self, end: Size, add: fn([u8]) fails io.Error) {
-  if @open.take() is some(repeat) {
-    add(Piece.repeat(repeat.size(), repeat.distance).head())
-    @written = repeat.end
-    @copies += 1
-    @copied_bytes += repeat.size()
-  }
+  require end >= @covered()
+  claim before Packer.write_copy(packer, repeat, _) { packer.may_copy(repeat, old self) }
+  claim if succeeds { @follows(old self) and @written == end and @open is none }
 
+  if @open.take() is some(repeat) { @write_copy(repeat, add) }
   if end > @written {
     add(Piece.remainder(end - @written).head())
     @input.each_part(@written, end, add)
     @written = end
   }
+}
+
+fn Packer.write_copy(edit self, repeat: Repeat, add: fn([u8]) fails io.Error) {
+  add(Piece.repeat(repeat.size(), repeat.distance).head())
+  @written = repeat.end
+  @copies += 1
+  @copied_bytes += repeat.size()
 }
