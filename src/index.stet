@@ -20,7 +20,7 @@ const slot_bytes = 8
 const rank_shift = 58
 const max_rank = 47  // the largest file has about one landmark of this rank
 
-pub const min_memory = slots_per_bucket * slot_bytes
+const min_memory = slots_per_bucket * slot_bytes
 
 pub type MemoryLimit = Int where it >= min_memory
 type Rank = Int where 0 <= it <= max_rank

@@ -129,6 +129,7 @@ pub fn Input.extend_forward(edit self, repeat: Repeat) -> Repeat {
 
   var end = repeat.end, step = first_step
   while end < @block.end() {
+    // Each byte that `end` has moved over was compared.
     invariant every contents: List<u8> {
       if io.holds(@name(), contents) and (old self).is_from(contents) and repeat.is_in(contents) {
         @is_from(contents) and repeats(contents, repeat.start, end, repeat.distance)
@@ -161,6 +162,7 @@ fn Input.extend_backward(edit self, repeat: Repeat, floor: Size) -> Repeat {
   lowest = max(floor, repeat.distance)
   var start = repeat.start, step = first_step
   while start > lowest {
+    // Each byte that `start` has moved over was compared.
     invariant every contents: List<u8> {
       if io.holds(@name(), contents) and (old self).is_from(contents) and repeat.is_in(contents) {
         @is_from(contents) and repeats(contents, start, repeat.end, repeat.distance)

@@ -7,7 +7,7 @@ import ./input { Block, Input, Repeat }
 import ./landmarks { Landmark }
 import ./packed { Piece }
 
-pub const min_copy_size = landmarks.context_size
+const min_copy_size = landmarks.context_size
 
 // A repeat is only noticed at its first landmark, so the bytes before that mustn't have been
 // written yet. This many landmarks' worth are held back, and a longer gap comes about once in
@@ -55,6 +55,7 @@ type Packer {
   open: Repeat? = none,  // starts at `written`, and may go on in the next block
 }
 
+// Whether what the packer holds is true of a file that has these contents.
 spec fn Packer.is_from(self, contents: [u8]) -> Bool {
   @input.is_from(contents)
     and if @open is some(repeat) { repeat.start == @written and repeat.is_in(contents) }
