@@ -1,3 +1,40 @@
 # distant
 
-Removes large repeats from a file, however far apart they are. SPEC.md describes it.
+Removes large repeats from a file, even when they're gigabytes apart, in a fixed amount of memory. It's a first pass for an ordinary compressor, which only remembers the last few megabytes.
+
+Build it with `stet build -o distant`. Then:
+
+    ./distant pack dump.sql -o dump.drr --memory 16M --verbose
+    ./distant restore dump.drr -o restored.sql
+
+    ./distant pack dump.sql | zstd > dump.drr.zst
+    zstd -dc dump.drr.zst | ./distant restore -o restored.sql
+
+`--memory` limits the index, and is 64M by default. The rest of the program takes about 8 MB more. The original and the restored file have to be regular files, since both are reread. A file named by `-o` is replaced only when the new one is complete.
+
+The exit code is 1 for damaged packed data, 2 for a wrong command line, and 3 if a file can't be read or written.
+
+## How it works
+A rolling hash picks a landmark about every 600 bytes, and the index remembers where each was last seen, in 8 bytes. When one recurs, the earlier place is reread and the match is extended both ways. When the index is nearly full, it halves the share of landmarks that it admits and drops the entries that no longer qualify, so it covers the start of the file as well as the end. Long runs of a short pattern are copied too. The format is described at the top of src/packed.stet.
+
+A repeat is found if it contains a remembered landmark, which is nearly certain once it's ten times the spacing that `--verbose` prints. With the default memory, that's about 5 KB in a file of up to 4 GB, and 40 KB in one of 30 GB.
+
+Measured on four cores, with the default memory:
+
+| File | Removed | Pack | Restore |
+|-|-|-|-|
+| 2.1 GB of noise, twice, from the page cache | 2.1 GB, in one copy | 6 s, 74 MB | 4 s, 3 MB |
+| 26 GB, with repeats of 2.1 GB and 1 MB that are over 20 GB from their originals | both, in two copies | 50 s, 74 MB | 33 s, 4 MB |
+
+## What's proved
+- Every copy that `pack` writes is of bytes that really are the same at both places, whatever the hashes say, as long as the file doesn't change meanwhile. Encoding that copy as bytes is only tested.
+- The index's table is never larger than the limit that it was made with, at any file size, and remembering or thinning landmarks allocates nothing. That `--memory` sets this limit is only tested.
+- No packed data, however damaged, can make the decoder panic. A piece that it accepts stays within the file's stated size, and only copies bytes that are already there.
+- A restored file gets its name only after the decoder has succeeded.
+
+## What's only tested or checked
+- That restoring gives exactly the original is tested on generated files, on a real hash collision, and on a 4.5 GB file. Each restore also checks the original's XXH64, which catches accidents but not deliberate tampering.
+- That repeats are found, and found whole, is tested, including with an index that's far too small.
+- That damaged or truncated data is refused is tested at every bit and every length of a sample.
+- That a kill, a power cut, a failing disk or a second run leaves the old output or a complete one is tested by simulation.
+- In `pack`, indexes and arithmetic that aren't proved safe are checked at run time.
