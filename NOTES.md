@@ -16,7 +16,7 @@
 - Packing fails if the input's size or modification time changes meanwhile. An edit that changes neither isn't noticed then, and may give packed data that fails its checksum when it's restored.
 - The same file and `--memory` always give the same packed bytes, on any number of cores.
 - `--memory` counts in powers of 1,024, and has to be at least 64 bytes. A small file takes less than the limit.
-- A run of a pattern of up to 4 KiB is always found once it's about 70 KB long. A shorter run may be left as it is.
+- A run of a pattern of up to 4 KiB is found once it's about 75 KB long. A shorter run may be left as it is.
 - `--out` may not name the input. `restore` also refuses an `--out` that's a symbolic link.
 - Ctrl-C, SIGTERM and SIGHUP remove an unfinished output. A kill may leave a hidden temporary file beside it.
 - Only a file's bytes are kept, and not its name, permissions, times or holes.

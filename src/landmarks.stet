@@ -46,14 +46,14 @@ pub fn find(bytes: [u8], offset: Size, from: Size, to: Size) -> List<Landmark> {
 }
 
 // A run of one byte or of a short pattern has so few different hashes that it may have no
-// landmarks. This returns how far back the last `context_size` bytes also occur, if that's within
-// `max_period`.
+// landmarks. This returns how far back the last `max_period` bytes also occur, if that's no more
+// than `max_period`. Looking for fewer could find a run inside the pattern, such as a page's zeros.
 pub fn period_at_end(bytes: [u8]) -> Size? {
-  if bytes.size <= context_size { return none }
+  if bytes.size <= max_period { return none }
 
-  recent = bytes.last_items(context_size + max_period)
-  at = try recent[..recent.size - 1].find_last_bytes(recent.last_items(context_size))
-  recent.size - context_size - at
+  recent = bytes.last_items(2 * max_period)
+  at = try recent[..recent.size - 1].find_last_bytes(recent.last_items(max_period))
+  recent.size - max_period - at
 }
 
 // Rolls the hash over the bytes from `start` on, and passes `visit` each place where it's small.

@@ -71,8 +71,8 @@ test "a short pattern has no landmarks, even if its hash is small" {
 }
 
 test "the period is the nearest place where the last bytes occur" {
-  expect period_at_end("a".repeat(512)) is none
-  expect period_at_end("a".repeat(513)) == 1
+  expect period_at_end("a".repeat(4096)) is none
+  expect period_at_end("a".repeat(4097)) == 1
   expect period_at_end("abc".repeat(9000)) == 3
   expect period_at_end(noise(1, 4096).repeat(3)) == 4096
   expect period_at_end(noise(1, 4097).repeat(3)) is none

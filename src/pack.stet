@@ -18,7 +18,7 @@ const landmarks_held_back = 32
 const stripe_size = 64 << 10
 
 // A block comes with this much of the one before it, since a search looks back from each place.
-const overlap = landmarks.context_size + landmarks.max_period
+const overlap = max(landmarks.context_size, 2 * landmarks.max_period)
 
 pub data Settings {
   memory_limit: MemoryLimit,   // for the index

@@ -109,6 +109,11 @@ test "a long run of a short pattern is one copy" {
     == [:repeat(run.size - period, period)]
 }
 
+test "a run of pages that are mostly zeros is one copy" {
+  page = concat(["page header", [u8(0); 4085]])
+  expect copies(round_trip(page.repeat(50))) == [:repeat(49 * 4096, 4096)]
+}
+
 test "a third version is copied from the second" {
   var second = noise(1, 20_000)
   second[10_000] ^= 1
