@@ -128,6 +128,80 @@ test "a distant repeat is found whole by an index that's far too small for the f
   expect copies(pieces) == [:repeat(150_000, 1_650_001)]
 }
 
+// Rows that are much alike, as a database dumps them. Only a number and a word or two differ.
+type Layout = sql | csv | ids | json | fixed_width
+
+fn row(layout: Layout, id: Int, edit rng: random.Rng) -> Text {
+  name = ["ann", "bo", "cy", "di"][rng.below(4)]
+  match layout {
+    :sql => "INSERT INTO orders (id, customer, status) VALUES ({id}, '{name}', 'shipped');\n"
+    :csv => "{id},{name},{rng.below(100)}\n"
+    :ids => "{id}\n"
+    :json => "\{\"id\":{id},\"type\":\"heartbeat\",\"message\":\"there is nothing to report\"}\n"
+    :fixed_width => "{id}".pad_end(80) + name.pad_end(79) + "\n"
+  }
+}
+
+// Two versions of one dump. `new_bytes` counts what the second has that the first doesn't.
+type Versions { first: Text = "", second: Text = "", new_bytes: Size = 0 }
+
+type RowChange = edited | inserted | removed
+
+// Puts `gap` bytes of unchanged rows before, between and after the changes.
+fn versions(layout: Layout, changes: [RowChange], gap: Size) -> Versions {
+  var rng = random.new(1), dump = Versions {}, id = 0
+  for section in 0..=changes.size {
+    end = dump.first.size + gap
+    while dump.first.size < end {
+      id += 1
+      same = row(layout, id, edit rng)
+      dump.first.add(same)
+      dump.second.add(same)
+    }
+
+    change = changes.get(section) else break
+    id += 1
+    changed = row(layout, id, edit rng)
+    if change != :inserted { dump.first.add(changed) }
+    if change != :removed {
+      dump.second.add(if change == :edited { "#{changed[1..]}" } else { changed })
+    }
+
+    dump.new_bytes += match change {
+      :edited => 1
+      :inserted => changed.size
+      :removed => 0
+    }
+  }
+
+  dump
+}
+
+fn left_over(pieces: [Piece]) -> Int {
+  pieces.sum(piece => if piece is :remainder(size) { size } else { 0 })
+}
+
+test "a dump's second version costs only its changed rows, even after the index has filled" {
+  changes: List<RowChange> = [:edited, :inserted, :removed, :inserted, :edited, :removed]
+  dump = versions(each(Layout.all), changes, 30_000)
+
+  // The first version has some 360 landmarks, and the smaller index has 128 slots.
+  settings = Settings { memory_limit: each(1 << 20, 1024), block_size: 50_000 }
+  pieces = round_trip(dump.first + dump.second, settings)
+  expect copies(pieces).size == changes.size + 1
+  expect left_over(pieces) <= dump.first.size + dump.new_bytes
+}
+
+test "a dump with changes close together is restored exactly" (
+  layout: Layout,
+  changes: List<RowChange>,
+  gap: PartSize,
+  block_size: BlockSize,
+) {
+  dump = versions(layout, changes, gap)
+  _ = round_trip(dump.first + dump.second, Settings { ..roomy, block_size })
+}
+
 test "output starts long before the input ends" {
   expect round_trip(noise(1, 1_000_000), Settings { ..roomy, block_size: 100_000 }).size >= 9
 }
