@@ -31,7 +31,23 @@ pub table Damage | message: LogLine {
   trailing_bytes | "there's more data after its end"
 }
 
+// The format's header and heads, for claims.
+pub spec fn header_bytes(original_size: Int) -> [u8] {
+  require original_size >= 0
+
+  ['D', 'R', 'R', 1] + leb128.encoding(original_size)
+}
+
+pub spec fn Piece.head_bytes(self) -> [u8] {
+  match self {
+    :remainder(size) => leb128.encoding(2 * size)
+    :repeat(size, distance) => leb128.encoding(2 * size + 1) + leb128.encoding(distance)
+  }
+}
+
 pub fn header(original_size: Size) -> List<u8> {
+  claim result == header_bytes(original_size)
+
   var bytes = concat([signature, [version]])
   leb128.put(edit bytes, u64(original_size))
   bytes
@@ -39,6 +55,8 @@ pub fn header(original_size: Size) -> List<u8> {
 
 // Returns the bytes that begin a piece. For a copy, that's all of it.
 pub fn Piece.head(self) -> List<u8> {
+  claim result == @head_bytes()
+
   var bytes = List<u8>()
   match self {
     :remainder(size) => leb128.put(edit bytes, u64(2 * size))
@@ -53,6 +71,13 @@ pub fn Piece.head(self) -> List<u8> {
 
 // Returns the original's size, and the number of bytes in the header.
 pub fn read_header(bytes: [u8]) -> (Size, Int) fails Damage {
+  // Any header reads back, whatever follows it.
+  claim every size: Size {
+    if header_bytes(size).is_prefix_of(bytes) {
+      succeeds and result.0 == size and result.1 == header_bytes(size).size
+    }
+  }
+
   if not bytes.starts_with(signature) { fail :not_packed }
   if (bytes.get(signature.size) else fail :cut_short) != version { fail :other_version }
 
@@ -65,6 +90,13 @@ pub fn read_header(bytes: [u8]) -> (Size, Int) fails Damage {
 // before it have produced `done` bytes of the original, and `left` more are to come.
 pub fn read_piece(bytes: [u8], done: Size, left: Size) -> (Piece, Int) fails Damage {
   claim if succeeds { 1 <= result.1 <= bytes.size and result.0.fits(done, left) }
+
+  // The head of any piece that fits reads back, whatever follows it.
+  claim every piece: Piece {
+    if piece.fits(done, left) and piece.head_bytes().is_prefix_of(bytes) {
+      succeeds and result.0 == piece and result.1 == piece.head_bytes().size
+    }
+  }
 
   var at = 0
   tag = read_number(bytes, edit at)
@@ -87,6 +119,15 @@ pub spec fn Piece.fits(self, done: Int, left: Int) -> Bool {
 
 fn read_number(bytes: [u8], edit at: Int) -> u64 fails Damage {
   require 0 <= at <= bytes.size
+  claim every number: u64 {
+    if leb128.encoding(Int(number)).is_prefix_of(bytes[old at..]) {
+      succeeds and result == number and at == old at + leb128.encoding(Int(number)).size
+    }
+  } by {
+    if leb128.encoding(Int(number)).is_prefix_of(bytes[old at..]) {
+      leb128.reads_back(bytes[old at..], number)
+    }
+  }
 
   leb128.read(bytes, edit at)
     else fail if bytes.size - at < leb128.max_size { :cut_short } else { :bad_number }
