@@ -6,6 +6,7 @@ import settings
 import sockets
 import system
 import ./index
+import ./output { Output }
 import ./pack
 import ./packed
 import ./restore
@@ -76,7 +77,9 @@ fn pack_file(path: Path, options: Pack) -> u8 {
 }
 
 fn restore_file(path: Path?, out: cli.File) -> u8 {
-  claim before file_changes.PendingFile.commit(_) { restore.restore returned _ }
+  claim before file_changes.PendingFile.commit(pending) {
+    any restore.restore(_, output) returned _ { output.draft.file == pending.file }
+  }
 
   if path is some(named) and io.is_same_file(named, out.path()) {
     return refuse_overwriting_input()
@@ -88,7 +91,8 @@ fn restore_file(path: Path?, out: cli.File) -> u8 {
   (before_slash, after_slash) = out.text().cut_last('/')
   options = file_changes.SaveOptions { mode: 0o666 }
   file_changes.with_uncommitted_file_in(folder, after_slash else before_slash, options, pending => {
-    restore.restore(io.reader_or_stdin(path), pending.file) catch system.FsError(reason) {
+    var output = Output.new(pending.file)
+    restore.restore(io.reader_or_stdin(path), edit output) catch system.FsError(reason) {
       fail io.error(out.path(), reason)
     }
 

@@ -1,25 +1,25 @@
 // The file that's being restored. Its newest bytes are in memory, and older ones are reread.
-import system { FileId, FsError }
-import xxh
+import system { FileId }
+import ./checksum
+import ./draft { Draft }
 
 const max_size = Size.largest()
 
 pub type Output {
-  file: FileId,
-  written: Size = 0,  // how many bytes are in the file
+  pub readonly draft: Draft,
   buffer: List<u8>,
-  held: Size = 0,  // how many more are at the start of the buffer
-  hash: xxh.Xxh64 = xxh.Xxh64.new(),
-} where held <= buffer.size, buffer.size > 0, written + held <= max_size
+  held: Size = 0,  // how many bytes at the start of the buffer come after the draft's
+} where held <= buffer.size, buffer.size > 0, draft.size + held <= max_size
+  claim every pub method { @draft.file == old @draft.file }
 
 // `file` has to be empty, and open for both reading and writing.
-pub fn Output.new(file: FileId, buffer_size: Size) -> Output {
+pub fn Output.new(file: FileId, buffer_size: Size = 1 << 20) -> Output {
   require buffer_size > 0
 
-  Output { file, buffer: List.filled(buffer_size, u8(0)) }
+  Output { draft: Draft.new(file), buffer: List.filled(buffer_size, u8(0)) }
 }
 
-pub fn Output.size(self) -> Size { @written + @held }
+pub fn Output.size(self) -> Size { @draft.size + @held }
 
 pub fn Output.add(edit self, bytes: [u8]) {
   require @size() + bytes.size <= max_size
@@ -41,6 +41,8 @@ pub fn Output.repeat(edit self, size: Size, distance: Size) {
 
   var from = @size() - distance, left = size
   while left > 0 {
+    invariant @size() + left == (old self).size() + size
+
     behind = @size() - from
     count = @add_earlier(from, min(left, behind))
     left -= count
@@ -52,21 +54,26 @@ pub fn Output.repeat(edit self, size: Size, distance: Size) {
 }
 
 // Writes what's left, and returns the checksum of all the bytes.
-pub fn Output.finish(edit self) -> u64 {
+pub fn Output.finish(edit self) -> [u8; 8] {
+  claim if succeeds {
+    @draft.size == (old self).size() and result == checksum.of(@draft.bytes)
+  }
+
   @flush()
-  @hash.digest()
+  @draft.checksum.digest()
 }
 
 // Adds some of the `most` bytes at `from`, as many as one step can move, and returns how many.
 fn Output.add_earlier(edit self, from: Size, most: Size) -> Size {
   require from + most <= @size(), @size() + most <= max_size
+  claim if succeeds { result <= most and @size() == (old self).size() + result }
 
   var count = min(most, @make_room())
-  if from >= @written {
-    @buffer.copy_items(from - @written, @held, count)
+  if from >= @draft.size {
+    @buffer.copy_items(from - @draft.size, @held, count)
   } else {
-    count = min(count, @written - from)
-    if @file.read(from, edit @buffer[@held..@held + count]) < count { fail FsError.changed }
+    count = min(count, @draft.size - from)
+    @draft.reread(from, edit @buffer[@held..@held + count])
   }
 
   @held += count
@@ -80,8 +87,6 @@ fn Output.make_room(edit self) -> Size {
 }
 
 fn Output.flush(edit self) {
-  @file.write_at(@written, @buffer[..@held])
-  @hash.add(@buffer[..@held])
-  @written += @held
+  @draft.add(@buffer[..@held])
   @held = 0
 }

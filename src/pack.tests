@@ -1,6 +1,7 @@
 import random
 import system { FakeDisk }
 import tasks
+import ./output { Output }
 import ./restore
 
 with Fs, Disk, FileInfo, FileControl = FakeDisk.new()
@@ -21,7 +22,8 @@ fn round_trip(original: [u8], settings: Settings = roomy) -> List<Piece> {
   Fs.files["packed"] = bytes
   Fs.files["restored"] = []
   file = io.open_to_write("restored")
-  restore.restore(io.reader("packed"), file.handle.id(), 5000)
+  var output = Output.new(file.handle.id(), 5000)
+  restore.restore(io.reader("packed"), edit output)
   expect file.read_all() == original
   expect summary.index_bytes <= settings.memory_limit
   pieces_of(bytes)

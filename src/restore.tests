@@ -11,7 +11,8 @@ fn restored(bytes: [u8], buffer_size: Size = 16) -> List<u8> {
   Fs.files["packed"] = copy bytes
   Fs.files["restored"] = []
   file = io.open_to_write("restored")
-  restore(io.reader("packed"), file.handle.id(), buffer_size)
+  var output = Output.new(file.handle.id(), buffer_size)
+  restore(io.reader("packed"), edit output)
   file.read_all()
 }
 
