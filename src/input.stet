@@ -2,6 +2,7 @@
 //
 // Every copy comes from this module, which only makes one of bytes that it has compared.
 import io
+import ./packed { repeats }
 
 // Most repeats are short, so a comparison starts with a small step and doubles it from there.
 const first_step = 2 << 10
@@ -15,12 +16,6 @@ pub fn Repeat.size(self) -> Size { @end - @start }
 
 pub spec fn Repeat.is_in(self, contents: [u8]) -> Bool {
   repeats(contents, @start, @end, @distance)
-}
-
-// Whether each byte from `start` to `end` is the same as the one `distance` before it.
-pub spec fn repeats(contents: [u8], start: Int, end: Int, distance: Int) -> Bool {
-  1 <= distance <= start <= end <= contents.size
-    and every i in start..end { contents[i] == contents[i - distance] }
 }
 
 // A part of the file that's in memory.

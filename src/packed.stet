@@ -109,6 +109,12 @@ pub fn read_piece(bytes: [u8], done: Size, left: Size) -> (Piece, Int) fails Dam
   (:repeat(size, Int(distance)), at)
 }
 
+// Whether each byte from `start` to `end` is the same as the one `distance` before it.
+pub spec fn repeats(contents: [u8], start: Int, end: Int, distance: Int) -> Bool {
+  1 <= distance <= start <= end <= contents.size
+    and every i in start..end { contents[i] == contents[i - distance] }
+}
+
 // A piece adds something, stays within the file, and only copies bytes that are already there.
 pub spec fn Piece.fits(self, done: Int, left: Int) -> Bool {
   match self {
