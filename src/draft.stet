@@ -48,10 +48,7 @@ pub fn Draft.reread(edit self, at: Size, edit into: [u8]) {
     }
   }
 
-  claim if succeeds {
-    @was_misread == (old @was_misread or into != @bytes[at..at + into.size])
-  }
-
+  claim @was_misread == (old @was_misread or (succeeds and into != @bytes[at..at + into.size]))
   claim @file == old @file and @size == old @size and @bytes == old @bytes
 
   if @file.read(at, edit into) < into.size { fail FsError.changed }

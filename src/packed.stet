@@ -9,6 +9,9 @@
 // A number is an unsigned LEB128. No piece is empty. A copy may be longer than its distance, and
 // then it repeats the bytes that it has just produced.
 import leb128
+import ./checksum
+
+part packed_spec
 
 const signature = "DRR"
 const version: u8 = 1
@@ -29,20 +32,6 @@ pub table Damage | message: LogLine {
   bad_distance   | "it's damaged: a copy doesn't point to earlier bytes"
   bad_checksum   | "it's damaged: the checksum doesn't match"
   trailing_bytes | "there's more data after its end"
-}
-
-// The format's header and heads, for claims.
-pub spec fn header_bytes(original_size: Int) -> [u8] {
-  require original_size >= 0
-
-  ['D', 'R', 'R', 1] + leb128.encoding(original_size)
-}
-
-pub spec fn Piece.head_bytes(self) -> [u8] {
-  match self {
-    :remainder(size) => leb128.encoding(2 * size)
-    :repeat(size, distance) => leb128.encoding(2 * size + 1) + leb128.encoding(distance)
-  }
 }
 
 pub fn header(original_size: Size) -> List<u8> {
@@ -107,20 +96,6 @@ pub fn read_piece(bytes: [u8], done: Size, left: Size) -> (Piece, Int) fails Dam
   distance = read_number(bytes, edit at)
   if distance == 0 or distance > u64(done) { fail :bad_distance }
   (:repeat(size, Int(distance)), at)
-}
-
-// Whether each byte from `start` to `end` is the same as the one `distance` before it.
-pub spec fn repeats(contents: [u8], start: Int, end: Int, distance: Int) -> Bool {
-  1 <= distance <= start <= end <= contents.size
-    and every i in start..end { contents[i] == contents[i - distance] }
-}
-
-// A piece adds something, stays within the file, and only copies bytes that are already there.
-pub spec fn Piece.fits(self, done: Int, left: Int) -> Bool {
-  match self {
-    :remainder(size) => 1 <= size <= left
-    :repeat(size, distance) => 1 <= size <= left and 1 <= distance <= done
-  }
 }
 
 fn read_number(bytes: [u8], edit at: Int) -> u64 fails Damage {

@@ -1,0 +1,94 @@
+// The format, stated for claims. None of this runs, so it shares no code with the program.
+part of packed
+
+// Whether `data` is one of the ways to pack `original`.
+pub spec fn is_packed(data: [u8], original: [u8]) -> Bool {
+  start = header_bytes(original.size)
+  start.is_prefix_of(data) and completes(data[start.size..], original, 0)
+}
+
+// Whether `data` is pieces for all of `original` after its first `done` bytes, once and in order,
+// and then its checksum.
+pub spec fn completes(data: [u8], original: [u8], done: Int) -> Bool {
+  opaque
+
+  decreases data.size
+
+  if done == original.size { return data == checksum.of(original) }
+  any piece: Piece {
+    piece.is_true_of(original, done)
+      and piece.bytes(original, done).is_prefix_of(data)
+      and completes(data[piece.bytes(original, done).size..], original, done + piece.size())
+  }
+}
+
+// Whether the piece can stand for the bytes of `original` that come after the first `done`.
+pub spec fn Piece.is_true_of(self, original: [u8], done: Int) -> Bool {
+  done >= 0
+    and @fits(done, original.size - done)
+    and if self is :repeat(size, distance) { repeats(original, done, done + size, distance) }
+}
+
+// The whole of a piece, as it's written.
+pub spec fn Piece.bytes(self, original: [u8], done: Int) -> [u8] {
+  require @is_true_of(original, done)
+
+  match self {
+    :remainder(size) => @head_bytes() + original[done..done + size]
+    :repeat(_, _) => @head_bytes()
+  }
+}
+
+pub spec fn Piece.size(self) -> Int {
+  match self {
+    :remainder(size) | :repeat(size, _) => size
+  }
+}
+
+// Whether each byte from `start` to `end` is the same as the one `distance` before it.
+pub spec fn repeats(contents: [u8], start: Int, end: Int, distance: Int) -> Bool {
+  1 <= distance <= start <= end <= contents.size
+    and every i in start..end { contents[i] == contents[i - distance] }
+}
+
+// A piece adds something, stays within the file, and only copies bytes that are already there.
+pub spec fn Piece.fits(self, done: Int, left: Int) -> Bool {
+  match self {
+    :remainder(size) => 1 <= size <= left
+    :repeat(size, distance) => 1 <= size <= left and 1 <= distance <= done
+  }
+}
+
+pub spec fn header_bytes(original_size: Int) -> [u8] {
+  require original_size >= 0
+
+  ['D', 'R', 'R', 1] + leb128.encoding(original_size)
+}
+
+pub spec fn Piece.head_bytes(self) -> [u8] {
+  match self {
+    :remainder(size) => leb128.encoding(2 * size)
+    :repeat(size, distance) => leb128.encoding(2 * size + 1) + leb128.encoding(distance)
+  }
+}
+
+// A reader that has buffered this much has all of a number.
+proof fn number_is_short(number: u64) {
+  claim leb128.encoding(Int(number)).size <= leb128.max_size by { unfold leb128.encoding 10 }
+}
+
+pub proof fn header_is_short(original_size: Size) {
+  about header_bytes(original_size)
+  claim header_bytes(original_size).size <= max_header_size
+
+  number_is_short(u64(original_size))
+}
+
+pub proof fn head_is_short(piece: Piece) {
+  about piece.head_bytes()
+  claim piece.head_bytes().size <= max_piece_head_size
+
+  number_is_short(u64(2 * piece.size()))
+  number_is_short(u64(2 * piece.size() + 1))
+  if piece is :repeat(_, distance) { number_is_short(u64(distance)) }
+}
