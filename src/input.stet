@@ -2,6 +2,7 @@
 //
 // Every copy comes from this module, which only makes one of bytes that it has compared.
 import io
+import ./outlet { Outlet, Parcel }
 import ./packed { repeats }
 
 // Most repeats are short, so a comparison starts with a small step and doubles it from there.
@@ -71,23 +72,38 @@ pub spec fn Input.is_from(self, contents: [u8]) -> Bool {
 // Replaces the block with the file's bytes from `start` to `end`.
 pub fn Input.load(edit self, start: Size, end: Size) { @block.load(@file, start, end) }
 
-// Passes `visit` the file's bytes from `start` to `end`, which is no later than the block's end.
-pub fn Input.each_part(edit self, start: Size, end: Size, visit: fn([u8]) fails io.Error) {
-  require start <= end <= @block.end()
+// Sends the file's bytes from `start` to `end`, which is no later than the block's end.
+pub fn Input.send(
+  edit self,
+  start: Size,
+  end: Size,
+  edit outlet: Outlet,
+  add: fn(Parcel) fails io.Error,
+) {
+  require start < end <= @block.end(), end <= @size
   claim @name() == (old self).name()
   claim every contents: List<u8> {
     if succeeds and io.holds(@name(), contents) and (old self).is_from(contents) {
-      @is_from(contents)
+      @is_from(contents) and outlet.sent == old outlet.sent + contents[start..end]
     }
   }
 
   reread_end = min(end, @block.start)
-  for at in start..reread_end by max_step {
+  var at = start
+  while at < reread_end {
+    invariant start <= at <= end and (at == start or at <= reread_end)
+    invariant every contents: List<u8> {
+      if io.holds(@name(), contents) and (old self).is_from(contents) {
+        @is_from(contents) and outlet.sent == old outlet.sent + contents[start..at]
+      }
+    }
+
     @later.load(@file, at, min(at + max_step, reread_end))
-    visit(@later.bytes)
+    outlet.send(@later.bytes, add)
+    at = @later.end()
   }
 
-  if end > @block.start { visit(@block.part(max(start, @block.start), end)) }
+  if at < end { outlet.send(@block.part(at, end), add) }
 }
 
 // Fails if the file goes on past its size, as one in /proc does.
@@ -112,6 +128,7 @@ pub fn Input.repeat_around(edit self, at: Size, distance: Size, floor: Size) -> 
 
 // Returns the repeat with its end moved to the first byte that differs, or to the end of the block.
 pub fn Input.extend_forward(edit self, repeat: Repeat) -> Repeat {
+  claim if succeeds { result.start == repeat.start and result.end >= repeat.end }
   claim @name() == (old self).name()
   claim every contents: List<u8> {
     if succeeds

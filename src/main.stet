@@ -69,7 +69,8 @@ fn pack_file(path: Path, options: Pack) -> u8 {
   file = io.open(path)
   var report = ""
   io.save_or_print(out, add => {
-    report = pack.pack(file, pack.Settings { memory_limit: options.memory.bytes }, add).report()
+    limits = pack.Settings { memory_limit: options.memory.bytes }
+    report = pack.pack(file, limits, parcel => add(parcel.bytes)).report()
   })
 
   if options.verbose { io.print_error(report) }

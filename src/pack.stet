@@ -1,10 +1,11 @@
 // Turns a file into packed data, in one pass.
 import io
 import parallel
-import xxh
+import ./checksum { Checksum }
 import ./index { Index, MemoryLimit }
 import ./input { Block, Input, Repeat }
 import ./landmarks { Landmark }
+import ./outlet { Outlet, Parcel }
 import ./packed { Piece }
 
 const min_copy_size = landmarks.context_size
@@ -32,6 +33,7 @@ pub data Summary {
   copied_bytes: Size,
   index_bytes: Int,
   landmark_spacing: Int,
+  outlet: Outlet,  // for claims about what was sent
 }
 
 pub fn Summary.report(self) -> Text {
@@ -49,6 +51,7 @@ type Stripe { end: Size, landmarks: List<Landmark>, period: Size? }
 type Packer {
   input: Input,
   index: Index,
+  outlet: Outlet = Outlet.new(),
   copies: Size = 0,
   copied_bytes: Size = 0,
   written: Size = 0,     // the pieces so far stand for this much of the file
@@ -58,7 +61,11 @@ type Packer {
 // Whether what the packer holds is true of a file that has these contents.
 spec fn Packer.is_from(self, contents: [u8]) -> Bool {
   @input.is_from(contents)
-    and if @open is some(repeat) { repeat.start == @written and repeat.is_in(contents) }
+    and @written <= contents.size
+    and packed.begins(@outlet.sent, contents, @written)
+    and if @open is some(repeat) {
+      repeat.start == @written and repeat.size() > 0 and repeat.is_in(contents)
+    }
 }
 
 // If the packer agreed with the file before, then it still does.
@@ -82,12 +89,22 @@ spec fn Packer.may_copy(self, repeat: Repeat, earlier: Packer) -> Bool {
 }
 
 // Passes the packed data to `add`, a part at a time. Fails if the file changes meanwhile.
-pub fn pack(file: io.File, settings: Settings, add: fn([u8]) fails io.Error) -> Summary {
+pub fn pack(file: io.File, settings: Settings, add: fn(Parcel) fails io.Error) -> Summary {
+  claim never uses files except [files.read, add]
+
+  // What it sends is a packed form of the file, which is what `restore` is proved to undo.
+  claim every contents: List<u8> {
+    if succeeds and io.holds(file.name, contents) { packed.is_packed(result.outlet.sent, contents) }
+  }
+
   file.fail_if_changed(() => pack_blocks(file, settings, add))
 }
 
-fn pack_blocks(file: io.File, settings: Settings, add: fn([u8]) fails io.Error) -> Summary {
+fn pack_blocks(file: io.File, settings: Settings, add: fn(Parcel) fails io.Error) -> Summary {
   claim never uses files except [files.read, add]
+  claim every contents: List<u8> {
+    if succeeds and io.holds(file.name, contents) { packed.is_packed(result.outlet.sent, contents) }
+  }
 
   // Whatever the hashes and the index say, a copy is only written where its bytes really repeat.
   claim before Packer.write_copy(packer, repeat, _) {
@@ -99,12 +116,20 @@ fn pack_blocks(file: io.File, settings: Settings, add: fn([u8]) fails io.Error) 
   input = Input.new(file)
   size = input.size
   var packer = Packer { input, index: Index.new(settings.memory_limit, size) }
-  var checksum = xxh.Xxh64.new()
-  add(packed.header(size))
+  var checksum = Checksum.new()
+  packer.outlet.send(packed.header(size), add)
+  prove every contents: List<u8> {
+    if io.holds(file.name, contents) { packer.is_from(contents) }
+  } by {
+    packed.header_begins(contents)
+  }
+
   for start in 0..size by settings.block_size {
     invariant packer.input.name() == file.name
     invariant every contents: List<u8> {
-      if io.holds(file.name, contents) { packer.is_from(contents) }
+      if io.holds(file.name, contents) {
+        packer.is_from(contents) and checksum.bytes == contents[..min(start, size)]
+      }
     }
 
     end = min(start + settings.block_size, size)
@@ -115,7 +140,14 @@ fn pack_blocks(file: io.File, settings: Settings, add: fn([u8]) fails io.Error) 
 
   packer.input.check_end()
   packer.write_up_to(size, add)
-  add(checksum.digest().le_bytes())
+  spec pieces = packer.outlet.sent
+  packer.outlet.send(checksum.digest(), add)
+  prove every contents: List<u8> {
+    if io.holds(file.name, contents) { packed.is_packed(packer.outlet.sent, contents) }
+  } by {
+    packed.checksum_ends(pieces, contents)
+  }
+
   packer.summary()
 }
 
@@ -126,11 +158,12 @@ fn Packer.summary(self) -> Summary {
     copied_bytes: @copied_bytes,
     index_bytes: @index.memory(),
     landmark_spacing: @index.spacing(),
+    outlet: @outlet,
   }
 }
 
 // Handles the bytes from `start` to `end`, which have just been loaded.
-fn Packer.pack_block(edit self, start: Size, end: Size, add: fn([u8]) fails io.Error) {
+fn Packer.pack_block(edit self, start: Size, end: Size, add: fn(Parcel) fails io.Error) {
   claim before Packer.write_copy(packer, repeat, _) { packer.may_copy(repeat, old self) }
   claim if succeeds { @follows(old self) }
 
@@ -163,7 +196,7 @@ fn search_stripe(block: Block, start: Size, end: Size) -> Stripe {
   }
 }
 
-fn Packer.pack_stripe(edit self, stripe: Stripe, add: fn([u8]) fails io.Error) {
+fn Packer.pack_stripe(edit self, stripe: Stripe, add: fn(Parcel) fails io.Error) {
   claim before Packer.write_copy(packer, repeat, _) { packer.may_copy(repeat, old self) }
   claim if succeeds { @follows(old self) }
 
@@ -185,7 +218,7 @@ fn Packer.pack_stripe(edit self, stripe: Stripe, add: fn([u8]) fails io.Error) {
 fn Packer.covered(self) -> Size { @open?.end else @written }
 
 // Looks for a repeat around `at` whose original is `distance` earlier, and opens it if it's long.
-fn Packer.try_guess(edit self, at: Size, distance: Size, add: fn([u8]) fails io.Error) {
+fn Packer.try_guess(edit self, at: Size, distance: Size, add: fn(Parcel) fails io.Error) {
   claim before Packer.write_copy(packer, repeat, _) { packer.may_copy(repeat, old self) }
   claim if succeeds { @follows(old self) }
 
@@ -199,21 +232,46 @@ fn Packer.try_guess(edit self, at: Size, distance: Size, add: fn([u8]) fails io.
 }
 
 // Writes the open repeat as a copy, and what's after it, as far as `end`, as a remainder.
-fn Packer.write_up_to(edit self, end: Size, add: fn([u8]) fails io.Error) {
+fn Packer.write_up_to(edit self, end: Size, add: fn(Parcel) fails io.Error) {
   require end >= @covered()
   claim before Packer.write_copy(packer, repeat, _) { packer.may_copy(repeat, old self) }
   claim if succeeds { @follows(old self) and @written == end and @open is none }
 
   if @open.take() is some(repeat) { @write_copy(repeat, add) }
-  if end > @written {
-    add(Piece.remainder(end - @written).head())
-    @input.each_part(@written, end, add)
-    @written = end
+  if end > @written { @write_remainder(end, add) }
+}
+
+fn Packer.write_remainder(edit self, end: Size, add: fn(Parcel) fails io.Error) {
+  require @written < end, @open is none
+  claim if succeeds { @follows(old self) and @written == end and @open is none }
+
+  piece = Piece.remainder(end - @written)
+  @outlet.send(piece.head(), add)
+  @input.send(@written, end, edit @outlet, add)
+  @written = end
+  prove every contents: List<u8> {
+    if io.holds(@input.name(), contents) and (old self).is_from(contents) {
+      packed.begins(@outlet.sent, contents, end)
+    }
+  } by {
+    packed.piece_goes_on(old @outlet.sent, contents, old @written, piece)
   }
 }
 
-fn Packer.write_copy(edit self, repeat: Repeat, add: fn([u8]) fails io.Error) {
-  add(Piece.repeat(repeat.size(), repeat.distance).head())
+fn Packer.write_copy(edit self, repeat: Repeat, add: fn(Parcel) fails io.Error) {
+  spec piece = Piece.repeat(repeat.size(), repeat.distance)
+  claim every contents: List<u8> {
+    if succeeds
+        and packed.begins(old @outlet.sent, contents, repeat.start)
+        and repeat.is_in(contents)
+        and repeat.size() > 0 {
+      packed.begins(@outlet.sent, contents, repeat.end)
+    }
+  } by {
+    packed.piece_goes_on(old @outlet.sent, contents, repeat.start, piece)
+  }
+
+  @outlet.send(Piece.repeat(repeat.size(), repeat.distance).head(), add)
   @written = repeat.end
   @copies += 1
   @copied_bytes += repeat.size()

@@ -17,7 +17,7 @@ fn noise(seed: Int, size: Size) -> List<u8> {
 fn round_trip(original: [u8], settings: Settings = roomy) -> List<Piece> {
   Fs.files["in"] = copy original
   var bytes = List<u8>()
-  summary = pack(io.open("in"), settings, part => bytes.extend(part))
+  summary = pack(io.open("in"), settings, parcel => bytes.extend(parcel.bytes))
 
   Fs.files["packed"] = bytes
   Fs.files["restored"] = []

@@ -92,3 +92,47 @@ pub proof fn head_is_short(piece: Piece) {
   number_is_short(u64(2 * piece.size() + 1))
   if piece is :repeat(_, distance) { number_is_short(u64(distance)) }
 }
+
+// A writer's progress: `data` is a header, and pieces for the first `done` bytes of `original`.
+pub spec fn begins(data: [u8], original: [u8], done: Int) -> Bool {
+  opaque
+
+  every rest: AnyBytes {
+    if completes(rest.bytes, original, done) { is_packed(data + rest.bytes, original) }
+  }
+}
+
+// Unlike a List in code, these have no limit on their size.
+spec data AnyBytes { bytes: List<u8> }
+
+pub proof fn header_begins(original: [u8]) {
+  claim begins(header_bytes(original.size), original, 0)
+}
+
+pub proof fn piece_goes_on(data: [u8], original: [u8], done: Int, piece: Piece) {
+  require begins(data, original, done), piece.is_true_of(original, done)
+  claim begins(data + piece.bytes(original, done), original, done + piece.size())
+
+  bytes = piece.bytes(original, done)
+  prove every rest: AnyBytes {
+    if completes(rest.bytes, original, done + piece.size()) {
+      is_packed(data + bytes + rest.bytes, original)
+    }
+  } by {
+    prove (bytes + rest.bytes)[bytes.size..] == rest.bytes
+    prove completes(bytes + rest.bytes, original, done)
+    completing_packs(data, original, done, AnyBytes { bytes: bytes + rest.bytes })
+  }
+}
+
+pub proof fn checksum_ends(data: [u8], original: [u8]) {
+  require begins(data, original, original.size)
+  claim is_packed(data + checksum.of(original), original)
+
+  completing_packs(data, original, original.size, AnyBytes { bytes: checksum.of(original) })
+}
+
+proof fn completing_packs(data: [u8], original: [u8], done: Int, rest: AnyBytes) {
+  require begins(data, original, done), completes(rest.bytes, original, done)
+  claim is_packed(data + rest.bytes, original)
+}
