@@ -27,6 +27,9 @@ pub data Landmark { end: Size, key: u64 }
 pub fn find(bytes: [u8], offset: Size, from: Size, to: Size) -> List<Landmark> {
   require offset <= max(from - context_size, 0), to <= offset + bytes.size
 
+  // No data, however odd, gives more than one landmark for every 64 bytes.
+  claim 64 * (result.size - 1) <= max(to - from, 0)
+
   var found = List<Landmark>()
   first = max(from + 1, context_size) - offset
   if first > to - offset { return found }
@@ -34,6 +37,9 @@ pub fn find(bytes: [u8], offset: Size, from: Size, to: Size) -> List<Landmark> {
   // Starting two windows early fills the hash, and then sees any hit that's too close to the first.
   var previous = 0
   each_hit(bytes[..to - offset], first - 2 * window_size, end => {
+    invariant previous <= to - offset
+    invariant found.is_empty() or (previous < end and 64 * (found.size - 1) <= previous - first)
+
     // In a run such as "aaaa…" every place can be a hit, and only the first is worth a key.
     if end >= first and end - previous > window_size {
       found.push(Landmark { end: offset + end, key: xxh.xxh64(bytes[end - context_size..end]) })
@@ -57,7 +63,7 @@ pub fn period_at_end(bytes: [u8]) -> Size? {
 }
 
 // Rolls the hash over the bytes from `start` on, and passes `visit` each place where it's small.
-inline fn each_hit(bytes: [u8], start: Size, visit: fn(Size)) {
+inline fn each_hit(bytes: [u8], start: Size, visit: fn(Int)) {
   hashes = byte_hashes[..256]
   var hash = u64(0)
   for at in start..bytes.size {

@@ -5,11 +5,21 @@ import io
 import settings
 import sockets
 import system
-import ./index
+import ./index { Index }
 import ./output { Output }
 import ./pack
 import ./packed
 import ./restore
+
+// A run makes one index at most, and gives it the limit that's on the command line.
+claim before Index.new(limit, _) {
+  not Index.new called and any cli.read<Command>(_, _, _, _, _) returned :pack(_, options) {
+    limit == options.memory.bytes
+  }
+}
+
+// The file's size has no say in how much of it is read at a time.
+claim before pack.pack(_, limits, _) { limits.block_size == 4 << 20 }
 
 // Removes large repeats from a file, however far apart they are.
 type Command =

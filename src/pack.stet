@@ -92,6 +92,11 @@ spec fn Packer.may_copy(self, repeat: Repeat, earlier: Packer) -> Bool {
 pub fn pack(file: io.File, settings: Settings, add: fn(Parcel) fails io.Error) -> Summary {
   claim never uses files except [files.read, add]
 
+  // None of the three buffers that hold parts of the file grows with it.
+  claim before Block.load(_, _, start, end) {
+    end - start <= max(settings.block_size + (8 << 10), 258 << 10)
+  }
+
   // What it sends is a packed form of the file, which is what `restore` is proved to undo.
   claim every contents: List<u8> {
     if succeeds and io.holds(file.name, contents) { packed.is_packed(result.outlet.sent, contents) }

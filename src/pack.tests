@@ -241,3 +241,23 @@ test "a file that's edited while it's packed is refused" {
   file = io.open("in")
   expect pack(file, roomy, _ => editor.write_at(0, "x")) fails io.Error { reason: :changed, .. }
 }
+
+// Has a remainder, a distant copy and a run, each of which is larger than the cap.
+test "packing and restoring fit in far less memory than the file or any of its pieces" {
+  part = noise(1, 3 << 20)
+  Fs.files["in"] = concat([part, part, List.filled(3 << 20, u8(0))])
+  cap = tasks.Limits { memory: 1 << 20 }
+  copied = tasks.isolated(limits: cap, () => {
+    out = io.open_to_write("packed")
+    settings = Settings { memory_limit: 1024, block_size: 100_000 }
+    pack(io.open("in"), settings, parcel => out.add(parcel.bytes)).copied_bytes
+  })
+
+  tasks.isolated(limits: cap, () => {
+    file = io.open_to_write("restored")
+    var output = Output.new(file.handle.id(), 100_000)
+    restore.restore(io.reader("packed"), edit output)
+  })
+
+  expect copied == (6 << 20) - 1 and Fs.files["restored"] == Fs.files["in"]
+}
