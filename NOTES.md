@@ -1,6 +1,7 @@
 # Notes
 
 ## Open questions about the spec
+- **Does rule 4 need a repeat to be found at its distant original, in data with very little variety?** In a column of a few long values, the same 512 bytes keep recurring by chance, and the index only remembers the latest place. Such a repeat then becomes many short copies of nearby bytes. In trials on 20 MB written twice, that still removed over half of the file, but finding the original would have left the compressor less to do. It would take a slower search of all data, so it isn't done.
 - **How large is a "large" repeat?** The spec doesn't say. A copy is at least 512 bytes here, and anything shorter is left for the compressor that follows.
 - **Does "streaming" include pipes?** Packing rereads earlier places in its input, and restoring rereads earlier places in its output, so those two have to be regular files. The packed data may go through a pipe both ways.
 

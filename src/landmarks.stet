@@ -1,5 +1,6 @@
 // Chooses landmarks: places that are picked by the bytes just before them and by nothing else, so
 // that a repeat has the same landmarks as its original.
+import hint
 import splitmix
 import xxh
 
@@ -14,12 +15,22 @@ const window_size = 64
 pub const spacing = 512
 const hash_limit = u64.max_value() / spacing + 1
 
+// A wide landmark is chosen by, and stands for, this many bytes.
+pub const wide_context_size = 4 << 10
+const wide_multiplier: u64 = 0x9e37_79b9_7f4a_7c15
+
+// The weight that a byte has in the wide hash when it's time to take it out.
+const leaving_weight: u64 = wrapping_power(wide_multiplier, wide_context_size)
+
+// A search looks back this far at most.
+pub const reach = max(wide_context_size + window_size, 2 * max_period)
+
 // A longer pattern than this nearly always has a landmark in it.
 pub const max_period = 8 * spacing
 
 const byte_hashes: List<u64> = List.filled_by(256, byte => splitmix.mix(u64(byte + 1)))
 
-// `key` is a hash of the `context_size` bytes that end at `end`.
+// `key` is a hash of the bytes that it stands for, which end at `end`.
 pub data Landmark { end: Size, key: u64 }
 
 // Returns the landmarks that end after `from` and at or before `to`, in order. `bytes` are the
@@ -30,6 +41,8 @@ pub fn find(bytes: [u8], offset: Size, from: Size, to: Size) -> List<Landmark> {
   // No data, however odd, gives more than one landmark for every 64 bytes.
   claim 64 * (result.size - 1) <= max(to - from, 0)
 
+  // Packing was about 7% slower with this loop inlined beside the wide search's.
+  hint.no_inline()
   var found = List<Landmark>()
   first = max(from + 1, context_size) - offset
   if first > to - offset { return found }
@@ -49,6 +62,45 @@ pub fn find(bytes: [u8], offset: Size, from: Size, to: Size) -> List<Landmark> {
   })
 
   found
+}
+
+// Whether `count` landmarks are far fewer than chance would ever give `size` varied bytes.
+pub fn are_scarce(count: Size, size: Size) -> Bool { count + 1 <= size / (8 * spacing) }
+
+// Like `find`, for data with so little variety that 64 bytes of it may never have a small hash,
+// such as a column with two values. It rolls a slower hash over far more bytes.
+pub fn find_wide(bytes: [u8], offset: Size, from: Size, to: Size) -> List<Landmark> {
+  require offset <= max(from - wide_context_size - window_size, 0), to <= offset + bytes.size
+  claim 64 * (result.size - 1) <= max(to - from, 0)
+
+  hashes = byte_hashes[..256]
+  start = max(from - wide_context_size - window_size, 0) - offset
+  var found = List<Landmark>(), hash = u64(0), previous = 0
+  for at in start..to - offset {
+    invariant previous <= offset + at
+    invariant found.is_empty() or (previous <= to and 64 * (found.size - 1) <= previous - from)
+
+    leaving = at - wide_context_size
+    change = hashes[Int(bytes[at])]
+      -% if leaving >= start { hashes[Int(bytes[leaving])] *% leaving_weight } else { 0 }
+    hash = hash *% wide_multiplier +% change
+    if hash < hash_limit and leaving + 1 >= start {
+      end = offset + at + 1
+      if end > from and end - previous > window_size {
+        found.push(Landmark { end, key: splitmix.mix(hash) })
+      }
+
+      previous = end
+    }
+  }
+
+  found
+}
+
+fn wrapping_power(base: u64, exponent: Size) -> u64 {
+  var power = u64(1)
+  for _ in 0..exponent { power = power *% base }
+  power
 }
 
 // A run of one byte or of a short pattern has so few different hashes that it may have no

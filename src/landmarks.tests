@@ -70,6 +70,35 @@ test "a short pattern has no landmarks, even if its hash is small" {
   expect patterns_with_hits > 0
 }
 
+// Works out each place's wide hash from scratch.
+fn plain_wide_landmarks(bytes: [u8]) -> List<Landmark> {
+  var found = List<Landmark>(), hits = Set<Int>()
+  for end in 4096..=bytes.size {
+    var hash = u64(0)
+    for byte in bytes[end - 4096..end] { hash = hash *% wide_multiplier +% byte_hashes[Int(byte)] }
+
+    if hash.leading_zeros() < 9 { continue }
+    if not hits.any(hit => end - hit <= 64) {
+      found.push(Landmark { end, key: splitmix.mix(hash) })
+    }
+
+    hits.add(end)
+  }
+
+  found
+}
+
+test "wide landmarks match a plain version, wherever the file is cut" {
+  bytes = noise(1, 7000)
+  expected = plain_wide_landmarks(bytes)
+  expect expected.size >= 4
+  for cut in [0, 4095, 4096, 4161, 7000] + expected.flat_map(found => [found.end - 1, found.end]) {
+    offset = max(cut - 4160, 0)
+    expect find_wide(bytes[..cut], 0, 0, cut) + find_wide(bytes[offset..], offset, cut, bytes.size)
+      == expected
+  }
+}
+
 test "the period is the nearest place where the last bytes occur" {
   expect period_at_end("a".repeat(4096)) is none
   expect period_at_end("a".repeat(4097)) == 1

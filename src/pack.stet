@@ -19,7 +19,7 @@ const landmarks_held_back = 32
 const stripe_size = 64 << 10
 
 // A block comes with this much of the one before it, since a search looks back from each place.
-const overlap = max(landmarks.context_size, 2 * landmarks.max_period)
+const overlap = landmarks.reach
 
 pub data Settings {
   memory_limit: MemoryLimit,   // for the index
@@ -194,11 +194,29 @@ fn search_block(block: Block, start: Size) -> List<Stripe> {
 }
 
 fn search_stripe(block: Block, start: Size, end: Size) -> Stripe {
-  Stripe {
-    end,
-    landmarks: landmarks.find(block.bytes, block.start, start, end),
-    period: landmarks.period_at_end(block.bytes[..end - block.start]),
+  bytes = block.bytes[..end - block.start]
+  period = landmarks.period_at_end(bytes)
+  var found = landmarks.find(bytes, block.start, start, end)
+
+  // A stripe that's all one run is copied by its period, and isn't worth the slower search.
+  if landmarks.are_scarce(found.size, end - start) and not ends_in_run(bytes, end - start, period) {
+    found = merged(found, landmarks.find_wide(bytes, block.start, start, end))
   }
+
+  Stripe { end, landmarks: found, period }
+}
+
+// The index has to be given each place once and in order, so that what it answers is an earlier
+// one.
+fn merged(narrow: [Landmark], wide: [Landmark]) -> List<Landmark> {
+  var both = (narrow + wide).sorted_by(landmark => landmark.end)
+  both.dedup_by(landmark => landmark.end)
+  both
+}
+
+// Whether the last `size` bytes are all one pattern, of this period.
+fn ends_in_run(bytes: [u8], size: Size, period: Size?) -> Bool {
+  period is some(step) and bytes.last_items(size)[step..] == bytes.last_items(size)[..size - step]
 }
 
 fn Packer.pack_stripe(edit self, stripe: Stripe, add: fn(Parcel) fails io.Error) {

@@ -55,7 +55,22 @@ type BlockSize = Int where 100 <= it <= 20_000
 type SmallLimit = Int where 64 <= it <= 1000
 
 // One step in making up a file.
-type Part = fresh(PartSize) | again(from: u16, PartSize) | run(u8, PartSize) | byte(u8)
+type Part =
+  | fresh(PartSize)
+  | again(from: u16, PartSize)
+  | run(u8, PartSize)
+  | byte(u8)
+  | rows(width: u8, PartSize)
+
+// A column with two values has only a few hundred different stretches of 64 bytes.
+fn two_valued_rows(seed: Int, width: Size, size: Size) -> Text {
+  var rng = random.new(seed), rows = ""
+  while rows.size < size {
+    rows.add(["yes", "no"][rng.below(2)].pad_end(width - 1) + "\n")
+  }
+
+  rows
+}
 
 fn file_of(parts: [Part]) -> List<u8> {
   var bytes = noise(-1, 2000)
@@ -68,6 +83,7 @@ fn file_of(parts: [Part]) -> List<u8> {
       }
       :run(byte, size) => bytes.grow_by(size, byte)
       :byte(byte) => bytes.push(byte)
+      :rows(width, size) => bytes.extend(two_valued_rows(i, 4 + Int(width), 4 * size))
     }
   }
 
@@ -192,6 +208,39 @@ test "a dump's second version costs only its changed rows, even after the index 
   pieces = round_trip(dump.first + dump.second, settings)
   expect copies(pieces).size == changes.size + 1
   expect left_over(pieces) <= dump.first.size + dump.new_bytes
+}
+
+test "a repeat of rows with too little variety for ordinary landmarks is found whole" {
+  rows = two_valued_rows(1, each(20, 100), 150_000)
+  expect landmarks.find(rows, 0, 0, rows.size).is_empty()
+
+  pieces = round_trip("a{rows}b{rows}c", Settings {
+    memory_limit: each(1 << 20, 1024),
+    block_size: 100_000,
+  })
+
+  expect pieces.last() == :remainder(1) and copies(pieces) == [:repeat(rows.size, rows.size + 1)]
+}
+
+fn noise_among_zeros(seed: Int) -> List<u8> {
+  concat([[u8(0); 4096], noise(seed, 2000), [u8(0); 30_000]])
+}
+
+fn has_landmark_of_both_kinds(bytes: [u8]) -> Bool {
+  wide = landmarks.find_wide(bytes, 0, 0, bytes.size)
+  landmarks.find(bytes, 0, 0, bytes.size).any(one => wide.any(other => one.end == other.end))
+}
+
+test "a place that's both kinds of landmark is only remembered once" {
+  var seed = 0
+  while not has_landmark_of_both_kinds(noise_among_zeros(seed)) { seed += 1 }
+
+  Fs.files["in"] = noise_among_zeros(seed)
+  file = io.open("in")
+  var input = Input.new(file)
+  input.load(0, input.size)
+  ends = search_stripe(input.block, 0, input.size).landmarks.map(landmark => landmark.end)
+  expect every i in 1..ends.size { ends[i - 1] < ends[i] }
 }
 
 test "a dump with changes close together is restored exactly" (
