@@ -116,6 +116,14 @@ test "after a kill, a power cut or a disk failure, the output is old or complete
   with_packed_file(() => check_all_or_nothing(command.arguments))
 }
 
+test "a restore that runs out of disk says so, and leaves its output as it was" with scenarios {
+  with_packed_file(() => {
+    Disk.write_at.answer_next(:failed(:full))
+    expect run_command("restore packed -o out") == failure(3, "\"out\": the disk is full")
+    expect read_file("out") == "old"
+  })
+}
+
 test "two commands that write one file act as if one ran after the other" with scenarios {
   (first, second) = (each(Writing.all), each(Writing.all))
   with_packed_file(() => check_concurrent(first.arguments, second.arguments))

@@ -62,6 +62,19 @@ test "data that goes on after its end is refused" {
   expect restored(sample() + [0]) fails Damage.trailing_bytes
 }
 
+test "a copy that's reread wrongly from the disk fails the checksum" {
+  Fs.files["packed"] = sample()
+  file = io.open_to_write("restored")
+  var output = Output.new(file.handle.id(), 16), reader = io.reader("packed")
+  size = read_header(edit reader)
+  for _ in 0..3 { restore_piece(edit reader, size, edit output) }
+
+  // The last piece copies the bytes from 1 to 5, which are only in the file by now.
+  file.write_at(2, "?")
+  restore_piece(edit reader, size, edit output)
+  expect finish(edit reader, edit output) fails Damage.bad_checksum
+}
+
 test "data with any bit flipped is refused" {
   for bit in 0..8 * sample().size {
     var bytes = sample()
