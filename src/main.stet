@@ -79,6 +79,9 @@ fn pack_file(path: Path, options: Pack) -> u8 {
   file = io.open(path)
   var report = ""
   io.save_or_print(out, add => {
+    // The output is kept once this returns, so it mustn't hide a failure.
+    claim if succeeds { pack.pack returned _ }
+
     limits = pack.Settings { memory_limit: options.memory.bytes }
     report = pack.pack(file, limits, parcel => add(parcel.bytes)).report()
   })
@@ -91,6 +94,15 @@ fn restore_file(path: Path?, out: cli.File) -> u8 {
   claim before file_changes.PendingFile.commit(pending) {
     any restore.restore(_, output) returned _ { output.draft.file == pending.file }
   }
+
+  // There's no other way for it to change a file.
+  claim never uses files except [
+    files.read,
+    io.Folder.open_to_edit,
+    file_changes.with_uncommitted_file_in,
+    file_changes.PendingFile.commit,
+    restore.restore,
+  ]
 
   if path is some(named) and io.is_same_file(named, out.path()) {
     return refuse_overwriting_input()
