@@ -26,7 +26,11 @@ pub fn Checksum.add(edit self, bytes: [u8]) {
 pub fn Checksum.digest(self) -> [u8; 8] {
   claim result == of(@bytes)
 
-  proof xxh.adds_concatenate64(@start, @hash, @bytes, [])
-  proof xxh.new_matches_spec64(@start, 0, @bytes)
+  // Adding the bytes in parts is like adding them at once, which is what the specification hashes.
+  proof {
+    xxh.adds_concatenate64(@start, @hash, @bytes, [])
+    xxh.new_matches_spec64(@start, 0, @bytes)
+  }
+
   @hash.digest().le_bytes()
 }

@@ -50,7 +50,6 @@ pub fn find(bytes: [u8], offset: Size, from: Size, to: Size) -> List<Landmark> {
   // Starting two windows early fills the hash, and then sees any hit that's too close to the first.
   var previous = 0
   each_hit(bytes[..to - offset], first - 2 * window_size, end => {
-    invariant previous <= to - offset
     invariant found.is_empty() or (previous < end and 64 * (found.size - 1) <= previous - first)
 
     // In a run such as "aaaa…" every place can be a hit, and only the first is worth a key.

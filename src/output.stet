@@ -62,6 +62,8 @@ pub fn Output.repeat(edit self, size: Size, distance: Size) {
   var from = @size() - distance, left = size
   while left > 0 {
     invariant @size() + left == start + size and (old self).bytes().is_prefix_of(@bytes())
+
+    // `from` is always a whole number of distances back, so the bytes there are the right ones.
     invariant start - distance <= from and periods >= 1 and @size() - from == periods * distance
     invariant if not @draft.was_misread { repeats(@bytes(), start, @size(), distance) }
 
@@ -98,17 +100,13 @@ fn Output.add_earlier(edit self, from: Size, most: Size) -> Size {
   }
 
   var count = min(most, @make_room())
-  spec before = @bytes()
   if from >= @draft.size {
     @buffer.copy_items(from - @draft.size, @held, count)
-    prove @buffer[@held..@held + count] == before[from..from + count]
   } else {
     count = min(count, @draft.size - from)
     @draft.reread(from, edit @buffer[@held..@held + count])
   }
 
-  prove @bytes() == before
-  prove if not @draft.was_misread { @buffer[@held..@held + count] == before[from..from + count] }
   @held += count
   count
 }

@@ -104,10 +104,6 @@ fn read_number(bytes: [u8], edit at: Int) -> u64 fails Damage {
     if leb128.encoding(Int(number)).is_prefix_of(bytes[old at..]) {
       succeeds and result == number and at == old at + leb128.encoding(Int(number)).size
     }
-  } by {
-    if leb128.encoding(Int(number)).is_prefix_of(bytes[old at..]) {
-      leb128.reads_back(bytes[old at..], number)
-    }
   }
 
   leb128.read(bytes, edit at)

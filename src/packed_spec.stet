@@ -72,25 +72,15 @@ pub spec fn Piece.head_bytes(self) -> [u8] {
   }
 }
 
-// A reader that has buffered this much has all of a number.
-proof fn number_is_short(number: u64) {
-  claim leb128.encoding(Int(number)).size <= leb128.max_size by { unfold leb128.encoding 10 }
-}
-
+// A reader that has buffered the most that these can take has all of one.
 pub proof fn header_is_short(original_size: Size) {
   about header_bytes(original_size)
   claim header_bytes(original_size).size <= max_header_size
-
-  number_is_short(u64(original_size))
 }
 
 pub proof fn head_is_short(piece: Piece) {
   about piece.head_bytes()
   claim piece.head_bytes().size <= max_piece_head_size
-
-  number_is_short(u64(2 * piece.size()))
-  number_is_short(u64(2 * piece.size() + 1))
-  if piece is :repeat(_, distance) { number_is_short(u64(distance)) }
 }
 
 // A writer's progress: `data` is a header, and pieces for the first `done` bytes of `original`.
@@ -119,9 +109,7 @@ pub proof fn piece_goes_on(data: [u8], original: [u8], done: Int, piece: Piece) 
       is_packed(data + bytes + rest.bytes, original)
     }
   } by {
-    prove (bytes + rest.bytes)[bytes.size..] == rest.bytes
     prove completes(bytes + rest.bytes, original, done)
-    completing_packs(data, original, done, AnyBytes { bytes: bytes + rest.bytes })
   }
 }
 
