@@ -17,7 +17,7 @@ The exit code is 1 for damaged packed data, 2 for a wrong command line, and 3 if
 ## How it works
 A rolling hash picks a landmark about every 600 bytes, and the index remembers where each was last seen, in 8 bytes. When one recurs, the earlier place is reread and the match is extended both ways. When the index is nearly full, it halves the share of landmarks that it admits and drops the entries that no longer qualify, so it covers the start of the file as well as the end. Where the data has so little variety that landmarks are scarce, such as a column with two values, a slower hash over 4 KiB picks more of them. Long runs of a short pattern are copied too. The format is described at the top of src/packed.stet.
 
-A repeat is found if it contains a remembered landmark, which is nearly certain once it's ten times the spacing that `--verbose` prints. With the default memory, that's about 5 KB in a file of up to 4 GB, and 40 KB in one of 30 GB. In data with very little variety, a repeat may have to be over 64 KB long, and may become many short copies with gaps between them.
+A repeat is found if it contains a remembered landmark, which is nearly certain once it's ten times the spacing that `--verbose` prints. With the default memory, that's about 5 KB in a file of up to 4 GB, and 40 KB in one of 30 GB. In data with very little variety, a repeat may have to be far longer, and may become many short copies with gaps between them.
 
 Measured on four cores, with the default memory:
 
@@ -27,14 +27,17 @@ Measured on four cores, with the default memory:
 | 26 GB, with repeats of 2.1 GB and 1 MB that are over 20 GB from their originals | both, in two copies | 50 s, 74 MB | 33 s, 4 MB |
 
 ## What's proved
-- Every copy that `pack` writes is of bytes that really are the same at both places, whatever the hashes say, as long as the file doesn't change meanwhile. Encoding that copy as bytes is only tested.
-- The index's table is never larger than the limit that it was made with, at any file size, and remembering or thinning landmarks allocates nothing. That `--memory` sets this limit is only tested.
-- No packed data, however damaged, can make the decoder panic. A piece that it accepts stays within the file's stated size, and only copies bytes that are already there.
-- A restored file gets its name only after the decoder has succeeded.
+The format is stated once for the proofs, as `is_packed` in src/packed_spec.stet. The proofs rely on the claims of Stet's own libraries, including its XXH64. They don't show that a run finishes.
+
+- **The round trip.** If `pack` succeeds, what it sent is a packed form of your file: a header, pieces that cover the file once and in order, and its checksum. `restore` never calls such data damaged, and if it succeeds, it has written exactly your file. This holds as long as neither input changes while it's read, and the disk gives back what `restore` wrote.
+- **Copies.** Every copy that `pack` writes is of bytes that really are the same at both places, whatever the hashes say, as long as the file doesn't change meanwhile.
+- **Memory.** A run makes one index at most, with the limit that `--memory` was read as. Its table is never larger than that, at any file size, and remembering or thinning landmarks allocates nothing. None of the three buffers that `pack` reads the file into holds more than 4 MiB and 8 KiB.
+- **Damage.** No packed data can make the decoder panic. It only succeeds if the data ends with the XXH64 of the bytes that it wrote, and those are as many as the header says. A restored file gets its name only after that.
 
 ## What's only tested or checked
-- That restoring gives exactly the original is tested on generated files, on a real hash collision, and on a 4.5 GB file. Each restore also checks the original's XXH64, which catches accidents but not deliberate tampering.
-- That repeats are found, and found whole, is tested, including with an index that's far too small.
-- That damaged or truncated data is refused is tested at every bit and every length of a sample.
-- That a kill, a power cut, a failing disk or a second run leaves the old output or a complete one is tested by simulation.
+- **The ends of the round trip.** Opening the files that you name, and passing what `pack` sends on to its output, are only tested. So is that a good file doesn't make `pack` fail, or either command report a disk error. The whole trip is tested on generated files and dumps, on a real hash collision, and on a 4.5 GB file.
+- **Finding repeats** is only tested: on noise, on runs, on rows with two values, and on two versions of a dump in five layouts, with rows edited, inserted and removed. Each of those is also tried with an index that's far too small.
+- **Refusing damage.** That damaged or truncated data is refused is tested at every bit and every length of a sample. The checksum catches accidents, but not deliberate tampering.
+- **The rest of the memory.** Reading a size such as `16M` is tested. A test packs and restores 9 MB under a cap of 1 MB, which catches a buffer that follows the size of the file or of a piece. A slow leak is only caught by slow/memory_stays_flat.sh, which is run by hand, and compares the peaks for 42 MB and 4.2 GB.
+- **Crashes.** That a kill, a power cut, a failing disk or a second run leaves the old output or a complete one is tested by simulation.
 - In `pack`, indexes and arithmetic that aren't proved safe are checked at run time.
