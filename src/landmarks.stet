@@ -1,6 +1,5 @@
 // Chooses landmarks: places that are picked by the bytes just before them and by nothing else, so
 // that a repeat has the same landmarks as its original.
-import hint
 import splitmix
 import xxh
 
@@ -41,8 +40,6 @@ pub fn find(bytes: [u8], offset: Size, from: Size, to: Size) -> List<Landmark> {
   // No data, however odd, gives more than one landmark for every 64 bytes.
   claim 64 * (result.size - 1) <= max(to - from, 0)
 
-  // Packing was about 7% slower with this loop inlined beside the wide search's.
-  hint.no_inline()
   var found = List<Landmark>()
   first = max(from + 1, context_size) - offset
   if first > to - offset { return found }

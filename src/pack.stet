@@ -46,7 +46,7 @@ pub fn Summary.report(self) -> Text {
 }
 
 // What a search found in one stripe.
-type Stripe { end: Size, landmarks: List<Landmark>, period: Size? }
+type Stripe { start: Size, end: Size, landmarks: List<Landmark>, period: Size? }
 
 type Packer {
   input: Input,
@@ -187,23 +187,33 @@ fn Packer.pack_block(edit self, start: Size, end: Size, add: fn(Parcel) fails io
 // Searches the block from `start` on, using all cores. Landmarks depend on nothing but the bytes
 // just before them, so the stripes are independent.
 fn search_block(block: Block, start: Size) -> List<Stripe> {
-  parallel.filled_by((block.end() - start).ceil_div(stripe_size), i => {
+  var stripes = parallel.filled_by((block.end() - start).ceil_div(stripe_size), i => {
     from = start + i * stripe_size
     search_stripe(block, from, min(from + stripe_size, block.end()))
   })
+
+  // With the wide search in the same pass, packing any data was about 7% slower.
+  stripes.parallel_each((_, edit stripe) => stripe.widen_if_scarce(block))
+  stripes
 }
 
 fn search_stripe(block: Block, start: Size, end: Size) -> Stripe {
-  bytes = block.bytes[..end - block.start]
-  period = landmarks.period_at_end(bytes)
-  var found = landmarks.find(bytes, block.start, start, end)
+  Stripe {
+    start,
+    end,
+    landmarks: landmarks.find(block.bytes, block.start, start, end),
+    period: landmarks.period_at_end(block.bytes[..end - block.start]),
+  }
+}
+
+fn Stripe.widen_if_scarce(edit self, block: Block) {
+  bytes = block.bytes[..@end - block.start]
+  size = @end - @start
 
   // A stripe that's all one run is copied by its period, and isn't worth the slower search.
-  if landmarks.are_scarce(found.size, end - start) and not ends_in_run(bytes, end - start, period) {
-    found = merged(found, landmarks.find_wide(bytes, block.start, start, end))
+  if landmarks.are_scarce(@landmarks.size, size) and not ends_in_run(bytes, size, @period) {
+    @landmarks = merged(@landmarks, landmarks.find_wide(bytes, block.start, @start, @end))
   }
-
-  Stripe { end, landmarks: found, period }
 }
 
 // The index has to be given each place once and in order, so that what it answers is an earlier

@@ -239,7 +239,7 @@ test "a place that's both kinds of landmark is only remembered once" {
   file = io.open("in")
   var input = Input.new(file)
   input.load(0, input.size)
-  ends = search_stripe(input.block, 0, input.size).landmarks.map(landmark => landmark.end)
+  ends = search_block(input.block, 0)[0].landmarks.map(landmark => landmark.end)
   expect every i in 1..ends.size { ends[i - 1] < ends[i] }
 }
 
