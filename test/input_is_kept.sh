@@ -5,10 +5,13 @@ set -eu
 head -c 300000 /dev/urandom > original
 "$PROGRAM" pack original -o packed
 
-# Runs a shell line on a fresh file named "in".
+# Runs a shell line on a fresh file named "in", which has a hard link and a soft one.
 failures=0
 expect_refusal() {
-  cat packed > in
+  rm -f in hard soft
+  cp packed in
+  ln in hard
+  ln -s in soft
   code=0
   eval "$1" 2> err || code=$?
   if [ "$code" != 2 ] || ! grep -q 'is the input file$' err || ! cmp -s packed in; then
@@ -17,7 +20,22 @@ expect_refusal() {
   fi
 }
 
-expect_refusal '"$PROGRAM" pack in >> in'
-expect_refusal '"$PROGRAM" restore -o in < in'
+# Each way to give the input meets each way to give the output, under each name of the file.
+for name in in ./in hard soft; do
+  for input in in '/dev/stdin < in'; do
+    for output in -o '>>' '1<>' '-o /dev/stdout >>' '-o /dev/fd/3 3>>'; do
+      expect_refusal "\"\$PROGRAM\" pack $input $output $name"
+    done
+  done
+
+  for input in in '< in' '<> in' '/dev/stdin < in'; do
+    expect_refusal "\"\$PROGRAM\" restore $input -o $name"
+  done
+done
+
+# Redirections to and from other files still work.
+"$PROGRAM" pack original > other
+"$PROGRAM" restore -o in < other
+cmp original in
 
 [ "$failures" = 0 ]
