@@ -67,7 +67,9 @@ const exit_io: u8 = 3
 
 fn pack_file(path: Path, options: Pack) -> u8 {
   out = options.out?.path()
-  if out is some(out_path) and io.is_same_file(path, out_path) { return refuse_overwriting_input() }
+  if io.is_same_file(path, out else "/dev/stdout") {
+    return refuse_overwriting_input(if out is none { "standard output" } else { "--out" })
+  }
 
   if io.stat(path) is some(stat) and stat.kind != :file {
     return io.report(
@@ -104,8 +106,8 @@ fn restore_file(path: Path?, out: cli.File) -> u8 {
     restore.restore,
   ]
 
-  if path is some(named) and io.is_same_file(named, out.path()) {
-    return refuse_overwriting_input()
+  if io.is_same_file(path else "/dev/stdin", out.path()) {
+    return refuse_overwriting_input("--out")
   }
 
   // The file only gets its name once its checksum has matched. `io.save_with` would do that too,
@@ -125,7 +127,9 @@ fn restore_file(path: Path?, out: cli.File) -> u8 {
   0
 }
 
-fn refuse_overwriting_input() -> u8 { io.report(exit_usage, "distant: --out is the input file") }
+fn refuse_overwriting_input(output: LogLine) -> u8 {
+  io.report(exit_usage, "distant: {output} is the input file")
+}
 
 fn run(command: Command) -> u8 {
   match command {
