@@ -132,6 +132,13 @@ test "a run of pages that are mostly zeros is one copy" {
   expect copies(round_trip(page.repeat(50))) == [:repeat(49 * 4096, 4096)]
 }
 
+test "a run of pages that each have a repeat inside them ends as one copy" {
+  twice = noise(each(0..30), 1898)
+  page = concat([twice, noise(-1, 150), twice, noise(-2, 150)])
+  expect round_trip(noise(-3, 2500) + page.repeat(100)).last() is some(:repeat(size, _))
+    and size >= 80 * 4096
+}
+
 test "a third version is copied from the second" {
   var second = noise(1, 20_000)
   second[10_000] ^= 1
