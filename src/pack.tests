@@ -139,6 +139,35 @@ test "a run of pages that each have a repeat inside them ends as one copy" {
     and size >= 80 * 4096
 }
 
+// A pattern that's made of a few phrases, each of which may come more than once.
+fn pattern_of(seed: Int, size: Size) -> List<u8> {
+  var rng = random.new(seed), pattern = List<u8>()
+  phrases = List.filled_by(1 + rng.below(3), _ => rng.bytes(rng.below(size / 2 + 1)))
+  while pattern.size < size {
+    pattern.extend(phrases[rng.below(phrases.size)])
+    pattern.append(rng.bytes(1 + rng.below(100)))
+  }
+
+  copy pattern[..size]
+}
+
+fn longest_copy(pieces: [Piece]) -> Int {
+  pieces.map(piece => if piece is :repeat(size, _) { size } else { 0 }).max() else 0
+}
+
+type ShortPeriod = Int where 1 <= it <= 4096
+
+// A period that divides the size of a stripe meets the end of each at the same place.
+test "any pattern of up to 4 KiB is one copy after its first 75 KB" (
+  seed: Int,
+  period: ShortPeriod,
+  lead: PartSize,
+) {
+  pattern = pattern_of(seed, each(period, 2048, 4096))
+  run = pattern.repeat(200_000 / pattern.size)
+  expect longest_copy(round_trip(noise(-1, lead) + run)) >= run.size - 75_000
+}
+
 test "a third version is copied from the second" {
   var second = noise(1, 20_000)
   second[10_000] ^= 1
