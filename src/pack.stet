@@ -239,7 +239,7 @@ fn Packer.pack_stripe(edit self, stripe: Stripe, add: fn(Parcel) fails io.Error)
   for landmark in stripe.landmarks {
     invariant @follows(old self)
 
-    if @index.exchange(landmark) is some(earlier) {
+    if @index.exchange(landmark) is some(earlier) and landmark.end > @covered() {
       @try_guess(landmark.end, landmark.end - earlier, add)
     }
   }
@@ -251,13 +251,12 @@ fn Packer.pack_stripe(edit self, stripe: Stripe, add: fn(Parcel) fails io.Error)
 fn Packer.covered(self) -> Size { @open?.end else @written }
 
 // Looks for a repeat around `at` whose original is `distance` earlier, and opens it if it's long.
+// If the open repeat has `at`, it looks where that ends, since a short repeat can hide a long one.
 fn Packer.try_guess(edit self, at: Size, distance: Size, add: fn(Parcel) fails io.Error) {
   claim before Packer.write_copy(packer, repeat, _) { packer.may_copy(repeat, old self) }
   claim if succeeds { @follows(old self) }
 
-  if at <= @covered() { return }
-
-  repeat = @input.repeat_around(at, distance, @covered())
+  repeat = @input.repeat_around(max(at, @covered()), distance, @covered())
   if repeat.size() >= min_copy_size {
     @write_up_to(repeat.start, add)
     @open = repeat
