@@ -168,6 +168,11 @@ test "any pattern of up to 4 KiB is one copy after its first 75 KB" (
   expect longest_copy(round_trip(noise(-1, lead) + run)) >= run.size - 75_000
 }
 
+test "a run of 8 KiB pages is found after the index has filled" {
+  file = noise(-1, 1_000_000) + noise(each(0..5), 8192).repeat(100)
+  expect longest_copy(round_trip(file, Settings { memory_limit: 1024 })) == 99 * 8192
+}
+
 test "a third version is copied from the second" {
   var second = noise(1, 20_000)
   second[10_000] ^= 1
