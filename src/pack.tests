@@ -173,6 +173,19 @@ test "a run of 8 KiB pages is found after the index has filled" {
   expect longest_copy(round_trip(file, Settings { memory_limit: 1024 })) == 99 * 8192
 }
 
+type LongPeriod = Int where 4096 < it <= 50_000
+
+// The noise thins an index of any size to about one landmark in 16.
+test "a run of any longer pattern is found after the index has filled" (
+  seed: Int,
+  period: LongPeriod,
+  memory_limit: SmallLimit,
+) {
+  run = pattern_of(seed, period).repeat(1_000_000 / period)
+  pieces = round_trip(noise(-1, 500 * memory_limit) + run, Settings { memory_limit })
+  expect longest_copy(pieces) >= run.size / 2
+}
+
 test "a third version is copied from the second" {
   var second = noise(1, 20_000)
   second[10_000] ^= 1
