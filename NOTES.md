@@ -17,7 +17,7 @@
 - Packing fails if the input's size or modification time changes meanwhile. An edit that changes neither isn't noticed then, and may give packed data that fails its checksum when it's restored.
 - The same file and `--memory` always give the same packed bytes, on any number of cores.
 - `--memory` counts in powers of 1,024, and has to be at least 64 bytes. A small file takes less than the limit.
-- A run of a pattern of up to 4 KiB is found once it's about 75 KB long. A shorter run may be left as it is.
+- A run of a pattern of up to 4 KiB is found once it's about 75 KB long. A run of a longer pattern is nearly always found once it goes on after its first two patterns for 140 KB, or for ten times the spacing that `--verbose` prints if that's more. A shorter run may be left as it is.
 - The output may not be the input, whether by its name, a link or a redirection. The shell's `>` empties a file before the program starts, so `pack dump > dump` is refused too late to save it. `restore` also refuses an `--out` that's a symbolic link.
 - Ctrl-C, SIGTERM and SIGHUP remove an unfinished output. A kill may leave a hidden temporary file beside it.
 - Only a file's bytes are kept, and not its name, permissions, times or holes.

@@ -1,6 +1,7 @@
 // Turns a file into packed data, in one pass.
 import io
 import parallel
+import ./bookmark { Bookmark }
 import ./checksum { Checksum }
 import ./index { Index, MemoryLimit }
 import ./input { Block, Input, Repeat }
@@ -14,6 +15,10 @@ const min_copy_size = landmarks.context_size
 // written yet. This many landmarks' worth are held back, and a longer gap comes about once in
 // 10^12.
 const landmarks_held_back = 32
+
+// The bookmark is kept for this many landmarks' worth, since a longer pattern nearly always has one
+// that the index admits. One with repeats inside it has fewer, so two stripes are the least.
+const landmarks_per_bookmark = 8
 
 // A block is searched in stripes of this size, and each is checked for a run at its end.
 const stripe_size = 64 << 10
@@ -51,6 +56,7 @@ type Stripe { start: Size, end: Size, landmarks: List<Landmark>, period: Size? }
 type Packer {
   input: Input,
   index: Index,
+  bookmark: Bookmark = Bookmark.new(),
   outlet: Outlet = Outlet.new(),
   copies: Size = 0,
   copied_bytes: Size = 0,
@@ -233,6 +239,8 @@ fn Packer.pack_stripe(edit self, stripe: Stripe, add: fn(Parcel) fails io.Error)
   claim before Packer.write_copy(packer, repeat, _) { packer.may_copy(repeat, old self) }
   claim if succeeds { @follows(old self) }
 
+  lifetime = max(landmarks_per_bookmark * @index.spacing(), 2 * stripe_size)
+
   // Landmarks inside a copy are remembered too, since a later version of the same data is most
   // like the latest one.
   for landmark in stripe.landmarks { @index.prefetch(landmark) }
@@ -240,6 +248,10 @@ fn Packer.pack_stripe(edit self, stripe: Stripe, add: fn(Parcel) fails io.Error)
     invariant @follows(old self)
 
     if @index.exchange(landmark) is some(earlier) and landmark.end > @covered() {
+      @try_guess(landmark.end, landmark.end - earlier, add)
+    }
+
+    if @bookmark.visit(landmark, lifetime) is some(earlier) {
       @try_guess(landmark.end, landmark.end - earlier, add)
     }
   }
