@@ -276,6 +276,23 @@ test "a repeat of rows with too little variety for ordinary landmarks is found w
   expect pieces.last() == :remainder(1) and copies(pieces) == [:repeat(rows.size, rows.size + 1)]
 }
 
+// Rows that are each one of a few values, so that any one landmark keeps recurring by chance.
+fn column(seed: Int, value_count: Size, width: Size, size: Size) -> List<u8> {
+  var rng = random.new(seed), rows = List<u8>()
+  values = List.filled_by(value_count, _ => rng.bytes(width))
+  while rows.size < size { rows.extend(values[rng.below(value_count)]) }
+  rows
+}
+
+test "a distant repeat of a column with four values is found, even after the index has filled" {
+  rows = column(each(0..4), 4, 150, 1_000_000)
+  file = concat(["a", rows, noise(-1, 1_000_000), "b", rows])
+  pieces = round_trip(file, Settings { memory_limit: each(1 << 20, 4096) })
+  expect pieces.last() is some(:repeat(size, distance))
+    and size >= rows.size / 2
+    and distance == rows.size + 1_000_001
+}
+
 fn noise_among_zeros(seed: Int) -> List<u8> {
   concat([[u8(0); 4096], noise(seed, 2000), [u8(0); 30_000]])
 }
