@@ -293,6 +293,21 @@ test "a distant repeat of a column with four values is found, even after the ind
     and distance == rows.size + 1_000_001
 }
 
+type ValueCount = Int where 2 <= it <= 12
+type Width = Int where 1 <= it <= 2000
+
+// These range from having no ordinary landmarks to having only ones that recur every few rows.
+test "a large repeat of any column of a few values ends as one copy" (
+  seed: Int,
+  value_count: ValueCount,
+  width: Width,
+  gap: PartSize,
+) {
+  rows = column(seed, value_count, width, 1_500_000)
+  expect round_trip(concat([rows, noise(-1, gap), rows])).last() is some(:repeat(size, _))
+    and size >= rows.size / 4
+}
+
 fn noise_among_zeros(seed: Int) -> List<u8> {
   concat([[u8(0); 4096], noise(seed, 2000), [u8(0); 30_000]])
 }
