@@ -1,7 +1,6 @@
 # Notes
 
 ## Open questions about the spec
-- **Does rule 4 need a repeat to be found at its distant original, in data with very little variety?** In a column of a few long values, the same 512 bytes keep recurring by chance, and the index only remembers the latest place. Such a repeat then becomes many short copies of nearby bytes. In trials on 20 MB written twice, that still removed over half of the file, but finding the original would have left the compressor less to do. It would take a slower search of all data, so it isn't done.
 - **How large is a "large" repeat?** The spec doesn't say. A copy is at least 512 bytes here, and anything shorter is left for the compressor that follows.
 - **Does "streaming" include pipes?** Packing rereads earlier places in its input, and restoring rereads earlier places in its output, so those two have to be regular files. The packed data may go through a pipe both ways.
 
@@ -18,6 +17,7 @@
 - The same file and `--memory` always give the same packed bytes, on any number of cores.
 - `--memory` counts in powers of 1,024, and has to be at least 64 bytes. A small file takes less than the limit.
 - A run of a pattern of up to 4 KiB is found once it's about 75 KB long. A run of a longer pattern is nearly always found once it goes on after its first two patterns for 140 KB, or for ten times the spacing that `--verbose` prints if that's more. A shorter run may be left as it is.
+- In a column of a few values, a repeat is copied from its original only from some way in, typically 35 KB and seldom over 400 KB, and further once the index has been thinned. If the values are over 4 KiB each, or nearly all the same, it may stay as copies of nearby bytes, which remove nearly as much.
 - The output may not be the input, whether by its name, a link or a redirection. The shell's `>` empties a file before the program starts, so `pack dump > dump` is refused too late to save it. `restore` also refuses an `--out` that's a symbolic link.
 - Ctrl-C, SIGTERM and SIGHUP remove an unfinished output. A kill may leave a hidden temporary file beside it.
 - Only a file's bytes are kept, and not its name, permissions, times or holes.

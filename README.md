@@ -15,9 +15,9 @@ Build it with `stet build -o distant`. Then:
 The exit code is 1 for damaged packed data, 2 for a wrong command line, and 3 if a file can't be read or written.
 
 ## How it works
-A rolling hash picks a landmark about every 600 bytes, and the index remembers where each was last seen, in 8 bytes. When one recurs, the earlier place is reread and the match is extended both ways. When the index is nearly full, it halves the share of landmarks that it admits and drops the entries that no longer qualify, so it covers the start of the file as well as the end. Where the data has so little variety that landmarks are scarce, such as a column with two values, a slower hash over 4 KiB picks more of them. Long runs of a short pattern are copied too. The format is described at the top of src/packed.stet.
+A rolling hash picks a landmark about every 600 bytes, and the index remembers where each was last seen, in 8 bytes. When one recurs, the earlier place is reread and the match is extended both ways. When the index is nearly full, it halves the share of landmarks that it admits and drops the entries that no longer qualify, so it covers the start of the file as well as the end. Where the data has so little variety that landmarks are scarce, such as a column with two values, a slower hash over 4 KiB picks more of them. Where the same few landmarks keep recurring, a series of 64 still tells places apart, so the index also remembers one such series in 16. Long runs of a short pattern are copied too. The format is described at the top of src/packed.stet.
 
-A repeat is found if it contains a remembered landmark, which is nearly certain once it's ten times the spacing that `--verbose` prints. With the default memory, that's about 5 KB in a file of up to 4 GB, and 40 KB in one of 30 GB. In data with very little variety, a repeat may have to be far longer, and may become many short copies with gaps between them.
+A repeat is found if it contains a remembered landmark, which is nearly certain once it's ten times the spacing that `--verbose` prints. With the default memory, that's about 5 KB in a file of up to 4 GB, and 40 KB in one of 30 GB. In data with very little variety, a repeat may have to be some 100 times longer, and its start may be left, or become short copies of nearby bytes.
 
 Measured on four cores, with the default memory:
 
@@ -36,7 +36,7 @@ The format is stated once for the proofs, as `is_packed` in src/packed_spec.stet
 
 ## What's only tested or checked
 - **The ends of the round trip.** Opening the files that you name, and passing what `pack` sends on to its output, are only tested. So is that a good file doesn't make `pack` fail, or either command report a disk error. The whole trip is tested on generated files and dumps, on a real hash collision, and on a 4.5 GB file.
-- **Finding repeats** is only tested: on noise, on runs, on rows with two values, and on two versions of a dump in five layouts, with rows edited, inserted and removed. Each of those is also tried with an index that's far too small.
+- **Finding repeats** is only tested: on noise, on runs, on columns of a few values, and on two versions of a dump in five layouts, with rows edited, inserted and removed. Each of those is also tried with an index that's far too small.
 - **Refusing damage.** That damaged or truncated data is refused is tested at every bit and every length of a sample. The checksum catches accidents, but not deliberate tampering.
 - **The rest of the memory.** Reading a size such as `16M` is tested. A test packs and restores 9 MB under a cap of 1 MB, which catches a buffer that follows the size of the file or of a piece. A slow leak is only caught by slow/memory_stays_flat.sh, which is run by hand, and compares the peaks for 42 MB and 4.2 GB.
 - **Crashes.** That a kill, a power cut, a failing disk or a second run leaves the old output or a complete one is tested by simulation.

@@ -8,6 +8,7 @@ import ./input { Block, Input, Repeat }
 import ./landmarks { Landmark }
 import ./outlet { Outlet, Parcel }
 import ./packed { Piece }
+import ./trail { Trail }
 
 const min_copy_size = landmarks.context_size
 
@@ -57,6 +58,7 @@ type Packer {
   input: Input,
   index: Index,
   bookmark: Bookmark = Bookmark.new(),
+  trail: Trail = Trail.new(),
   outlet: Outlet = Outlet.new(),
   copies: Size = 0,
   copied_bytes: Size = 0,
@@ -222,8 +224,7 @@ fn Stripe.widen_if_scarce(edit self, block: Block) {
   }
 }
 
-// The index has to be given each place once and in order, so that what it answers is an earlier
-// one.
+// A stripe has each place once and in order, so that the index answers it with an earlier one.
 fn merged(narrow: [Landmark], wide: [Landmark]) -> List<Landmark> {
   var both = (narrow + wide).sorted_by(landmark => landmark.end)
   both.dedup_by(landmark => landmark.end)
@@ -248,6 +249,13 @@ fn Packer.pack_stripe(edit self, stripe: Stripe, add: fn(Parcel) fails io.Error)
     invariant @follows(old self)
 
     if @index.exchange(landmark) is some(earlier) and landmark.end > @covered() {
+      @try_guess(landmark.end, landmark.end - earlier, add)
+    }
+
+    // The index may take the series for the landmark that it was just given, at the same place.
+    if @trail.visit(landmark) is some(series)
+        and @index.exchange(series) is some(earlier)
+        and earlier < landmark.end {
       @try_guess(landmark.end, landmark.end - earlier, add)
     }
 

@@ -285,7 +285,7 @@ fn column(seed: Int, value_count: Size, width: Size, size: Size) -> List<u8> {
 }
 
 test "a distant repeat of a column with four values is found, even after the index has filled" {
-  rows = column(each(0..4), 4, 150, 1_000_000)
+  rows = column(each(0..4), 4, 150, 3_000_000)
   file = concat(["a", rows, noise(-1, 1_000_000), "b", rows])
   pieces = round_trip(file, Settings { memory_limit: each(1 << 20, 4096) })
   expect pieces.last() is some(:repeat(size, distance))
@@ -327,6 +327,16 @@ test "a place that's both kinds of landmark is only remembered once" {
   input.load(0, input.size)
   ends = search_block(input.block, 0)[0].landmarks.map(landmark => landmark.end)
   expect every i in 1..ends.size { ends[i - 1] < ends[i] }
+}
+
+// The index of the largest file has one bit to tell keys of a rank apart.
+test "an index that confuses most keys causes no copy and no panic" {
+  Fs.files["in"] = noise(each(0..20), 100_000)
+  file = io.open("in")
+  var packer = Packer { input: Input.new(file), index: Index.new(64, 1 << 56) }
+  packer.input.load(0, 100_000)
+  packer.pack_block(0, 100_000, _ => {})
+  expect packer.covered() == 0
 }
 
 test "a dump with changes close together is restored exactly" (
