@@ -19,14 +19,18 @@ fn round_trip(original: [u8], settings: Settings = roomy) -> List<Piece> {
   var bytes = List<u8>()
   summary = pack(io.open("in"), settings, parcel => bytes.extend(parcel.bytes))
 
-  Fs.files["packed"] = bytes
+  expect restored(bytes) == original
+  expect summary.index_bytes <= settings.memory_limit
+  pieces_of(bytes)
+}
+
+fn restored(bytes: [u8]) -> List<u8> {
+  Fs.files["packed"] = copy bytes
   Fs.files["restored"] = []
   file = io.open_to_write("restored")
   var output = Output.new(file.handle.id(), 5000)
   restore.restore(io.reader("packed"), edit output)
-  expect file.read_all() == original
-  expect summary.index_bytes <= settings.memory_limit
-  pieces_of(bytes)
+  file.read_all()
 }
 
 fn pieces_of(bytes: [u8]) -> List<Piece> {
@@ -385,6 +389,22 @@ test "a file that's edited while it's packed is refused" {
   _ = tasks.sleep(1s)  // An edit is known by its time, and a test's clock only moves in a wait.
   file = io.open("in")
   expect pack(file, roomy, _ => editor.write_at(0, "x")) fails io.Error { reason: :changed, .. }
+}
+
+test "what was sent for a file that was edited meanwhile can't be restored" {
+  editor = io.open_to_write("in")
+  editor.add(noise(1, 500_000))
+  _ = tasks.sleep(1s)
+  var sent = List<u8>()
+  expect pack(io.open("in"), Settings { ..roomy, block_size: 200_000 }, parcel => {
+    sent.extend(parcel.bytes)
+    if sent.size > 1000 {
+      editor.write_at(100, "debit")
+      editor.write_at(450_000, "credit")
+    }
+  }) fails io.Error { reason: :changed, .. }
+
+  expect restored(sent) fails packed.Damage.cut_short
 }
 
 // Has a remainder, a distant copy and a run, each of which is larger than the cap.
