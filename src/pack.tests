@@ -407,6 +407,42 @@ test "what was sent for a file that was edited meanwhile can't be restored" {
   expect restored(sent) fails packed.Damage.cut_short
 }
 
+type Mishap = edit_at(u16) | cut_to(u16) | grow | failed_output
+
+// In a pipeline, the data outlives the exit code.
+test "what a failed pack has sent is never taken for the whole" (
+  parts: List<Part>,
+  block_size: BlockSize,
+  mishap: Mishap,
+  moment: u16,
+) {
+  original = file_of(parts)
+  editor = io.open_to_write("in")
+  editor.add(original)
+  _ = tasks.sleep(1s)
+  settings = Settings { ..roomy, block_size }
+  var parcels = 0
+  _ = pack(io.open("in"), settings, _ => { parcels += 1 })
+
+  // It comes with any parcel but the last, by when all of the file should have been checked.
+  var sent = List<u8>(), to_go = Int(moment) % (parcels - 1)
+  expect pack(io.open("in"), settings, parcel => {
+    sent.extend(parcel.bytes)
+    if to_go == 0 {
+      match mishap {
+        :edit_at(at) => editor.write_at(Int(at) % original.size, "x")
+        :cut_to(size) => editor.resize(Int(size) % original.size)
+        :grow => editor.add("x")
+        :failed_output => fail editor.error(:full)
+      }
+    }
+
+    to_go -= 1
+  }) fails io.Error { .. }
+
+  expect restored(sent) fails packed.Damage.cut_short
+}
+
 // Has a remainder, a distant copy and a run, each of which is larger than the cap.
 test "packing and restoring fit in far less memory than the file or any of its pieces" {
   part = noise(1, 3 << 20)
