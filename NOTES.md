@@ -13,7 +13,7 @@
 6. A run that fails or is killed leaves my files as they were.
 
 ## Other rules
-- Packing fails if the input's size or modification time changes meanwhile. An edit that changes neither isn't noticed then, and may give packed data that fails its checksum when it's restored.
+- Packing fails if the input's size or modification time changes meanwhile. What a failed pack has sent down a pipe has no checksum, so restoring it says that it's cut short.
 - The same file and `--memory` always give the same packed bytes, on any number of cores.
 - `--memory` counts in powers of 1,024, and has to be at least 64 bytes. A small file takes less than the limit.
 - A run of a pattern of up to 4 KiB is found once it's about 75 KB long. A run of a longer pattern is nearly always found once it goes on after its first two patterns for 140 KB, or for ten times the spacing that `--verbose` prints if that's more. A shorter run may be left as it is.

@@ -37,7 +37,7 @@ The format is stated once for the proofs, as `is_packed` in src/packed_spec.stet
 ## What's only tested or checked
 - **The ends of the round trip.** Opening the files that you name, and passing what `pack` sends on to its output, are only tested. So is that a good file doesn't make `pack` fail, or either command report a disk error. The whole trip is tested on generated files and dumps, on a real hash collision, and on a 4.5 GB file.
 - **Finding repeats** is only tested: on noise, on runs, on columns of a few values, and on two versions of a dump in five layouts, with rows edited, inserted and removed. Each of those is also tried with an index that's far too small.
-- **Refusing damage.** That damaged or truncated data is refused is tested at every bit and every length of a sample. The checksum catches accidents, but not deliberate tampering.
+- **Refusing damage.** That damaged or truncated data is refused is tested at every bit and every length of a sample. What a failed `pack` has sent is tested to be refused too, after generated edits and write errors. The checksum catches accidents, but not deliberate tampering.
 - **The rest of the memory.** Reading a size such as `16M` is tested. A test packs and restores 9 MB under a cap of 1 MB, which catches a buffer that follows the size of the file or of a piece. A slow leak is only caught by slow/memory_stays_flat.sh, which is run by hand, and compares the peaks for 42 MB and 4.2 GB.
 - **Crashes.** That a kill, a power cut, a failing disk or a second run leaves the old output or a complete one is tested by simulation.
 - In `pack`, indexes and arithmetic that aren't proved safe are checked at run time.

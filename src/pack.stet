@@ -110,13 +110,32 @@ pub fn pack(file: io.File, settings: Settings, add: fn(Parcel) fails io.Error) -
     if succeeds and io.holds(file.name, contents) { packed.is_packed(result.outlet.sent, contents) }
   }
 
-  file.fail_if_changed(() => pack_blocks(file, settings, add))
+  // The checksum is what makes the data restorable, so it waits until the file has been checked.
+  claim before Checksum.digest(_) { io.File.fail_if_changed returned _ }
+
+  (unfinished, checksum) = file.fail_if_changed(() => pack_blocks(file, settings, add))
+  var summary = unfinished
+  summary.outlet.send(checksum.digest(), add)
+  prove every contents: List<u8> {
+    if io.holds(file.name, contents) { packed.is_packed(summary.outlet.sent, contents) }
+  } by {
+    packed.checksum_ends(unfinished.outlet.sent, contents)
+  }
+
+  summary
 }
 
-fn pack_blocks(file: io.File, settings: Settings, add: fn(Parcel) fails io.Error) -> Summary {
+// Sends the header and the pieces, and returns the checksum that has to follow them.
+fn pack_blocks(
+  file: io.File,
+  settings: Settings,
+  add: fn(Parcel) fails io.Error,
+) -> (Summary, Checksum) {
   claim never uses files except [files.read, add]
   claim every contents: List<u8> {
-    if succeeds and io.holds(file.name, contents) { packed.is_packed(result.outlet.sent, contents) }
+    if succeeds and io.holds(file.name, contents) {
+      packed.begins(result.0.outlet.sent, contents, contents.size) and result.1.bytes == contents
+    }
   }
 
   // Whatever the hashes and the index say, a copy is only written where its bytes really repeat.
@@ -153,15 +172,7 @@ fn pack_blocks(file: io.File, settings: Settings, add: fn(Parcel) fails io.Error
 
   packer.input.check_end()
   packer.write_up_to(size, add)
-  spec pieces = packer.outlet.sent
-  packer.outlet.send(checksum.digest(), add)
-  prove every contents: List<u8> {
-    if io.holds(file.name, contents) { packed.is_packed(packer.outlet.sent, contents) }
-  } by {
-    packed.checksum_ends(pieces, contents)
-  }
-
-  packer.summary()
+  (packer.summary(), checksum)
 }
 
 fn Packer.summary(self) -> Summary {
