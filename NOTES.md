@@ -1,6 +1,9 @@
 # Notes
 
 ## Open questions about the spec
+- **Should `pack` read the file twice, to notice every edit?** It only compares the size and the modification time. A write through a memory mapping, as some databases make, can leave both alone, and so can a tool that puts the time back. `pack` then succeeds, but its data may fail its checksum when it's restored, or give a mix of old and new bytes. Checking a second reading would catch nearly all of that, but would double the reading in what the spec calls a streaming pass.
+- **Should a new output be as private as its input?** It gets the usual mode for a new file, so packing a dump that only you can read gives a file that others can usually read. gzip copies the input's mode. An output that replaces a file keeps that file's mode.
+- **Should `restore` have a limit on the size that it writes?** It trusts the size that the packed data states, so a few bytes from a stranger can fill the disk before they're refused. Any default limit would refuse some real files.
 - **How large is a "large" repeat?** The spec doesn't say. A copy is at least 512 bytes here, and anything shorter is left for the compressor that follows.
 - **Does "streaming" include pipes?** Packing rereads earlier places in its input, and restoring rereads earlier places in its output, so those two have to be regular files. The packed data may go through a pipe both ways.
 
@@ -19,6 +22,5 @@
 - A run of a pattern of up to 4 KiB is found once it's about 75 KB long. A run of a longer pattern is nearly always found once it goes on after its first two patterns for 140 KB, or for ten times the spacing that `--verbose` prints if that's more. A shorter run may be left as it is.
 - In a column of a few values, a repeat is copied from its original only from some way in, typically 35 KB and seldom over 400 KB, and further once the index has been thinned. If the values are over 4 KiB each, or nearly all the same, it may stay as copies of nearby bytes, which remove nearly as much.
 - The output may not be the input, whether by its name, a link or a redirection. The shell's `>` empties a file before the program starts, so `pack dump > dump` is refused too late to save it. `restore` also refuses an `--out` that's a symbolic link.
-- Ctrl-C, SIGTERM and SIGHUP remove an unfinished output. A kill may leave a hidden temporary file beside it.
+- Ctrl-C, SIGTERM and SIGHUP remove an unfinished output. A kill may leave a hidden temporary file beside it, which can be as large as the output.
 - Only a file's bytes are kept, and not its name, permissions, times or holes.
-- Restoring trusts the size that the packed data states, so a few bytes can ask for a very large file.

@@ -10,7 +10,7 @@ Build it with `stet build -o distant`. Then:
     ./distant pack dump.sql | zstd > dump.drr.zst
     zstd -dc dump.drr.zst | ./distant restore -o restored.sql
 
-`--memory` limits the index, and is 64M by default. The rest of the program takes about 8 MB more. The original and the restored file have to be regular files, since both are reread. A file named by `-o` is replaced only when the new one is complete.
+`--memory` limits the index, and is 64M by default. The rest of the program takes about 8 MB more. The original and the restored file have to be regular files, since both are reread. A file named by `-o` is replaced only when the new one is complete. Don't pack a file that's being written, such as a live database: most edits make `pack` fail, but one that keeps the file's size and time isn't noticed, and can spoil the packed data.
 
 The exit code is 1 for damaged packed data, 2 for a wrong command line, and 3 if a file can't be read or written.
 
