@@ -1,3 +1,4 @@
+import file_details
 import random
 import system { FakeDisk }
 import tasks
@@ -441,6 +442,42 @@ test "what a failed pack has sent is never taken for the whole" (
   }) fails io.Error { .. }
 
   expect restored(sent) fails packed.Damage.cut_short
+}
+
+// Flips a bit of the file "in", and leaves its size and its modification time as they were.
+fn edit_unseen(at: Size) {
+  editor = io.open_to_write("in")
+  modified = editor.stat().modified
+  editor.write_at(at, [Fs.files["in"][at] ^ 1])
+  file_details.set_metadata(editor, modified: modified)
+}
+
+// An edit ahead of the first reading does no harm, since it's packed with the rest.
+test "after any unseen edit, pack either fails or has packed the file as it now is" (
+  parts: List<Part>,
+  block_size: BlockSize,
+  place: u16,
+  moment: u16,
+) {
+  original = file_of(parts)
+  Fs.files["in"] = original
+  settings = Settings { ..roomy, block_size }
+  var parcels = 0
+  _ = pack(io.open("in"), settings, _ => { parcels += 1 })
+
+  // The last parcel is the checksum, by when the file has been checked.
+  var sent = List<u8>(), to_go = Int(moment) % (parcels - 1)
+  _ = pack(io.open("in"), settings, parcel => {
+    sent.extend(parcel.bytes)
+    if to_go == 0 { edit_unseen(Int(place) % original.size) }
+    to_go -= 1
+  }) catch e {
+    expect e == io.error("in", :changed)
+    expect restored(sent) fails packed.Damage.cut_short
+    return
+  }
+
+  expect restored(sent) == io.read("in")
 }
 
 // Has a remainder, a distant copy and a run, each of which is larger than the cap.
