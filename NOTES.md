@@ -1,7 +1,6 @@
 # Notes
 
 ## Open questions about the spec
-- **Should `pack` read the file twice, to notice every edit?** It only compares the size and the modification time. A write through a memory mapping, as some databases make, can leave both alone, and so can a tool that puts the time back. `pack` then succeeds, but its data may fail its checksum when it's restored, or give a mix of old and new bytes. Checking a second reading would catch nearly all of that, but would double the reading in what the spec calls a streaming pass.
 - **Should a new output be as private as its input?** It gets the usual mode for a new file, so packing a dump that only you can read gives a file that others can usually read. gzip copies the input's mode. An output that replaces a file keeps that file's mode.
 - **Should `restore` have a limit on the size that it writes?** It trusts the size that the packed data states, so a few bytes from a stranger can fill the disk before they're refused. Any default limit would refuse some real files.
 - **How large is a "large" repeat?** The spec doesn't say. A copy is at least 512 bytes here, and anything shorter is left for the compressor that follows.
@@ -10,14 +9,15 @@
 ## Rules that must always hold
 1. Restoring a packed file gives me exactly my original file.
 2. A copy is only written after its bytes have been compared, so a hash collision can't corrupt my file.
-3. The index never takes more memory than I allowed, however large the file is.
+3. The index never takes more memory than I allowed, however large the file is, and the rest of the memory doesn't grow with the file either.
 4. A large repeat is found however far back its original is, even after the index has filled.
 5. If the packed data is damaged or cut short, I'm told so, and get neither a wrong file nor a crash.
 6. A run that fails or is killed leaves my files as they were.
+7. Unless I give `--read-once`, `pack` succeeds only if a second reading agrees with what it packed.
 
 ## Other rules
-- Packing fails if the input's size or modification time changes meanwhile. What a failed pack has sent down a pipe has no checksum, so restoring it says that it's cut short.
-- The same file and `--memory` always give the same packed bytes, on any number of cores.
+- Packing fails if the input's size or modification time changes meanwhile, even with `--read-once`. What a failed pack has sent down a pipe has no checksum, so restoring it says that it's cut short.
+- The same file and `--memory` always give the same packed bytes, on any number of cores, and with or without `--read-once`.
 - `--memory` counts in powers of 1,024, and has to be at least 64 bytes. A small file takes less than the limit.
 - A run of a pattern of up to 4 KiB is found once it's about 75 KB long. A run of a longer pattern is nearly always found once it goes on after its first two patterns for 140 KB, or for ten times the spacing that `--verbose` prints if that's more. A shorter run may be left as it is.
 - In a column of a few values, a repeat is copied from its original only from some way in, typically 35 KB and seldom over 400 KB, and further once the index has been thinned. If the values are over 4 KiB each, or nearly all the same, it may stay as copies of nearby bytes, which remove nearly as much.

@@ -10,7 +10,9 @@ Build it with `stet build -o distant`. Then:
     ./distant pack dump.sql | zstd > dump.drr.zst
     zstd -dc dump.drr.zst | ./distant restore -o restored.sql
 
-`--memory` limits the index, and is 64M by default. The rest of the program takes about 8 MB more. The original and the restored file have to be regular files, since both are reread. A file named by `-o` is replaced only when the new one is complete. Don't pack a file that's being written, such as a live database: most edits make `pack` fail, but one that keeps the file's size and time isn't noticed, and can spoil the packed data.
+`--memory` limits the index, and is 64M by default. The rest of the program takes about 8 MB more. The original and the restored file have to be regular files, since both are reread. A file named by `-o` is replaced only when the new one is complete.
+
+`pack` fails if the file changes meanwhile. It compares the size and the modification time, and before it completes its data, it reads the file a second time and compares the checksums of the two readings. An edit that's undone again between the readings may be missed, and can spoil the packed data, so don't pack a file that's being written, such as a live database. For a file that you know is at rest, `--read-once` skips the second reading, which adds about a fifth to the time in the table below, and more on a slow disk.
 
 The exit code is 1 for damaged packed data, 2 for a wrong command line, and 3 if a file can't be read or written.
 
@@ -21,23 +23,25 @@ A repeat is found if it contains a remembered landmark, which is nearly certain 
 
 Measured on four cores, with the default memory:
 
-| File | Removed | Pack | Restore |
-|-|-|-|-|
-| 2.1 GB of noise, twice, from the page cache | 2.1 GB, in one copy | 6 s, 74 MB | 4 s, 3 MB |
-| 26 GB, with repeats of 2.1 GB and 1 MB that are over 20 GB from their originals | both, in two copies | 50 s, 74 MB | 33 s, 4 MB |
+| File | Removed | Pack | Pack with `--read-once` | Restore |
+|-|-|-|-|-|
+| 2.1 GB of noise, twice, from the page cache | 2.1 GB, in one copy | 7 s, 74 MB | 6 s, 74 MB | 4 s, 3 MB |
+| 26 GB, with repeats of 2.1 GB and 1 MB that are over 20 GB from their originals | both, in two copies | 58 s, 74 MB | 48 s, 74 MB | 33 s, 4 MB |
 
 ## What's proved
 The format is stated once for the proofs, as `is_packed` in src/packed_spec.stet. The proofs rely on the claims of Stet's own libraries, including its XXH64. They don't show that a run finishes.
 
 - **The round trip.** If `pack` succeeds, what it sent is a packed form of your file: a header, pieces that cover the file once and in order, and its checksum. `restore` never calls such data damaged, and if it succeeds, it has written exactly your file. This holds as long as neither input changes while it's read, and the disk gives back what `restore` wrote.
 - **Copies.** Every copy that `pack` writes is of bytes that really are the same at both places, whatever the hashes say, as long as the file doesn't change meanwhile.
-- **Memory.** A run makes one index at most, with the limit that `--memory` was read as. Its table is never larger than that, at any file size, and remembering or thinning landmarks allocates nothing. None of the three buffers that `pack` reads the file into holds more than 4 MiB and 8 KiB.
+- **The second reading.** Unless you give `--read-once`, `pack` reads the whole file again after it has sent its last piece. It only sends the checksum, and only succeeds, if that reading has the same XXH64.
+- **Memory.** A run makes one index at most, with the limit that `--memory` was read as. Its table is never larger than that, at any file size, and remembering or thinning landmarks allocates nothing. None of the buffers that `pack` reads the file into holds more than 4 MiB and 8 KiB.
 - **Damage.** No packed data can make the decoder panic. It only succeeds if the data ends with the XXH64 of the bytes that it wrote, and those are as many as the header says. A restored file gets its name only after that.
 
 ## What's only tested or checked
 - **The ends of the round trip.** Opening the files that you name, and passing what `pack` sends on to its output, are only tested. So is that a good file doesn't make `pack` fail, or either command report a disk error. The whole trip is tested on generated files and dumps, on a real hash collision, and on a 4.5 GB file.
 - **Finding repeats** is only tested: on noise, on runs, on columns of a few values, and on two versions of a dump in five layouts, with rows edited, inserted and removed. Each of those is also tried with an index that's far too small.
 - **Refusing damage.** That damaged or truncated data is refused is tested at every bit and every length of a sample. What a failed `pack` has sent is tested to be refused too, after generated edits and write errors. The checksum catches accidents, but not deliberate tampering.
+- **Edits during a pack.** That an edit which keeps the size and the time either makes `pack` fail or is packed with the rest is tested at generated places and moments. An edit that's crafted to keep the XXH64 would be missed.
 - **The rest of the memory.** Reading a size such as `16M` is tested. A test packs and restores 9 MB under a cap of 1 MB, which catches a buffer that follows the size of the file or of a piece. A slow leak is only caught by slow/memory_stays_flat.sh, which is run by hand, and compares the peaks for 42 MB and 4.2 GB.
 - **Crashes.** That a kill, a power cut, a failing disk or a second run leaves the old output or a complete one is tested by simulation.
 - In `pack`, indexes and arithmetic that aren't proved safe are checked at run time.

@@ -23,7 +23,20 @@ pub fn Checksum.add(edit self, bytes: [u8]) {
   @bytes = proof_only(@bytes + bytes)
 }
 
+pub fn Checksum.matches(self, other: Checksum) -> Bool {
+  claim result == (of(@bytes) == of(other.bytes))
+
+  @value() == other.value()
+}
+
+// Returns the checksum for use outside this module. Claims say when `pack` may ask for it.
 pub fn Checksum.digest(self) -> [u8; 8] {
+  claim result == of(@bytes)
+
+  @value()
+}
+
+fn Checksum.value(self) -> [u8; 8] {
   claim result == of(@bytes)
 
   // Adding the bytes in parts is like adding them at once, which is what the specification hashes.

@@ -2,6 +2,7 @@
 //
 // Every copy comes from this module, which only makes one of bytes that it has compared.
 import io
+import ./checksum { Checksum }
 import ./outlet { Outlet, Parcel }
 import ./packed { repeats }
 
@@ -45,6 +46,26 @@ fn Block.load(edit self, file: io.File, start: Size, end: Size) {
   @bytes.truncate(end - start)
   @bytes.grow_to(end - start, 0)
   if file.read_at(start, edit @bytes) < @bytes.size { fail file.error(:changed) }
+}
+
+// Reads the whole file afresh, and returns its checksum.
+pub fn checksum_of(file: io.File) -> Checksum {
+  claim every contents: List<u8> {
+    if succeeds and io.holds(file.name, contents) { result.bytes == contents }
+  }
+
+  size = file.size()
+  var block = Block {}, checksum = Checksum.new()
+  for start in 0..size by max_step {
+    invariant every contents: List<u8> {
+      if io.holds(file.name, contents) { checksum.bytes == contents[..min(start, size)] }
+    }
+
+    block.load(file, start, min(start + max_step, size))
+    checksum.add(block.bytes)
+  }
+
+  checksum
 }
 
 pub type Input {
@@ -203,7 +224,9 @@ fn Input.fetch(edit self, start: Size, end: Size, distance: Size) {
     }
   }
 
-  ample_end = max(end, min(end + first_step, @size))
+  // It stops at the block's end. Bytes past that aren't in the checksum yet, so an edit to them
+  // could leave a stale buffer that no second reading would notice.
+  ample_end = max(end, min(end + first_step, @block.end()))
   if not @block.has(start, end) and not @later.has(start, end) {
     @later.load(@file, start, ample_end)
   }

@@ -27,6 +27,9 @@ test "any guess gives what a plain comparison does" (bits: List<Bool>, choices: 
   var input = Input.new(file)
   input.load(Int(choices[4]) % block_end, block_end)
   expect input.repeat_around(at, distance, floor) == Repeat { start, end, distance }
+
+  // Nothing is read ahead of the checksum.
+  expect input.earlier.end() <= block_end and input.later.end() <= block_end
 }
 
 test "a repeat that takes many reads is followed to the byte, both ways" {

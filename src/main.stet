@@ -21,6 +21,13 @@ claim before Index.new(limit, _) {
 // The file's size has no say in how much of it is read at a time.
 claim before pack.pack(_, limits, _) { limits.block_size == 4 << 20 }
 
+// The second reading is only skipped if the command line says so.
+claim before pack.pack(_, limits, _) {
+  any cli.read<Command>(_, _, _, _, _) returned :pack(_, options) {
+    limits.read_once == options.read_once
+  }
+}
+
 // Removes large repeats from a file, however far apart they are.
 type Command =
   | pack(file: cli.File, Pack)         // replace a file's repeats with copies
@@ -30,7 +37,8 @@ data Pack {
   out: cli.File?,  // where to write, in place of standard output
   // the most that the index may take, such as 500K or 2G
   memory: Memory = Memory { bytes: 64 << 20 },
-  verbose: Bool,  // print a summary to standard error
+  verbose: Bool,    // print a summary to standard error
+  read_once: Bool,  // skip the second reading, which checks that FILE hasn't changed
 }
 
 data Restore {
@@ -84,7 +92,7 @@ fn pack_file(path: Path, options: Pack) -> u8 {
     // The output is kept once this returns, so it mustn't hide a failure.
     claim if succeeds { pack.pack returned _ }
 
-    limits = pack.Settings { memory_limit: options.memory.bytes }
+    limits = pack.Settings { memory_limit: options.memory.bytes, read_once: options.read_once }
     report = pack.pack(file, limits, parcel => add(parcel.bytes)).report()
   })
 

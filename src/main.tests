@@ -81,12 +81,35 @@ test "--memory limits the index, and --verbose says what was found" with scenari
   })
 }
 
+test "--read-once is an option of pack alone" with scenarios {
+  rows = "id,name\n1,Ann\n2,Bo\n".repeat(200)
+  with_tool(() => {
+    write_file("a.txt", rows)
+    expect run_command("pack a.txt -o a.drr --read-once") == CommandResult {}
+    expect run_command("restore a.drr -o b.txt") == CommandResult {}
+    expect read_file("b.txt") == rows
+
+    refusal = run_command("restore a.drr -o c.txt --read-once")
+    expect refusal.exit_code == 2 and refusal.stderr.contains("--read-once")
+    expect run_command("pack a.txt -o a.txt --read-once") == failure(2, "--out is the input file")
+  })
+}
+
+test "an empty file is packed and restored" with scenarios {
+  with_tool(() => {
+    write_file("empty.txt", "")
+    expect run_command("pack empty.txt -o e.drr") == CommandResult {}
+    expect run_command("restore e.drr -o e.txt") == CommandResult {}
+    expect read_file("e.txt") == ""
+  })
+}
+
 test "--memory counts in powers of 1,024, and is 64M by default" {
   for (text, bytes) in [("64", 64), ("500K", 512_000), ("16M", 16_777_216), ("5G", 5_368_709_120)] {
     expect Memory.read(text)?.bytes == bytes
   }
 
-  expect Pack { out: none, verbose: false }.memory.bytes == 67_108_864
+  expect Pack { out: none, verbose: false, read_once: false }.memory.bytes == 67_108_864
 }
 
 test "a memory limit that's too small or isn't a size is refused" with scenarios {

@@ -1,4 +1,4 @@
-// Turns a file into packed data, in one pass.
+// Turns a file into packed data in one pass, and checks in a second that the file is the same.
 import io
 import parallel
 import ./bookmark { Bookmark }
@@ -30,6 +30,7 @@ const overlap = landmarks.reach
 pub data Settings {
   memory_limit: MemoryLimit,   // for the index
   block_size: Size = 4 << 20,  // how much of the file is read at a time
+  read_once: Bool = false,     // whether to skip the second reading
 } where block_size > 0
 
 // What a run did.
@@ -100,7 +101,7 @@ spec fn Packer.may_copy(self, repeat: Repeat, earlier: Packer) -> Bool {
 pub fn pack(file: io.File, settings: Settings, add: fn(Parcel) fails io.Error) -> Summary {
   claim never uses files except [files.read, add]
 
-  // None of the three buffers that hold parts of the file grows with it.
+  // None of the buffers that hold parts of the file grows with it.
   claim before Block.load(_, _, start, end) {
     end - start <= max(settings.block_size + (8 << 10), 258 << 10)
   }
@@ -111,9 +112,26 @@ pub fn pack(file: io.File, settings: Settings, add: fn(Parcel) fails io.Error) -
   }
 
   // The checksum is what makes the data restorable, so it waits until the file has been checked.
-  claim before Checksum.digest(_) { io.File.fail_if_changed returned _ }
+  claim if succeeds { Checksum.digest called }
+  claim before Checksum.digest(sent) {
+    io.File.fail_if_changed returned _
+      and (settings.read_once or any input.checksum_of(reread) returned second {
+        reread.name == file.name and checksum.of(second.bytes) == checksum.of(sent.bytes)
+      })
+  }
 
-  (unfinished, checksum) = file.fail_if_changed(() => pack_blocks(file, settings, add))
+  // Making the pieces rereads parts of the file, so the second reading comes after all of that.
+  claim before input.checksum_of(_) { pack_blocks returned _ and not settings.read_once }
+
+  (unfinished, checksum) = file.fail_if_changed(() => {
+    first = pack_blocks(file, settings, add)
+    if not settings.read_once and not input.checksum_of(file).matches(first.1) {
+      fail file.error(:changed)
+    }
+
+    first
+  })
+
   var summary = unfinished
   summary.outlet.send(checksum.digest(), add)
   prove every contents: List<u8> {

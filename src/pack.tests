@@ -416,12 +416,13 @@ test "what a failed pack has sent is never taken for the whole" (
   block_size: BlockSize,
   mishap: Mishap,
   moment: u16,
+  read_once: Bool,
 ) {
   original = file_of(parts)
   editor = io.open_to_write("in")
   editor.add(original)
   _ = tasks.sleep(1s)
-  settings = Settings { ..roomy, block_size }
+  settings = Settings { ..roomy, block_size, read_once }
   var parcels = 0
   _ = pack(io.open("in"), settings, _ => { parcels += 1 })
 
@@ -478,6 +479,33 @@ test "after any unseen edit, pack either fails or has packed the file as it now 
   }
 
   expect restored(sent) == io.read("in")
+}
+
+test "an unseen edit is noticed at either end of each part of the second reading" {
+  Fs.files["in"] = noise(1, (512 << 10) + 1)
+  at = each(0, (256 << 10) - 1, 256 << 10, (512 << 10) - 1, 512 << 10)
+
+  // The file is one block, which has been read by the time that anything follows the header.
+  var parcels = 0
+  expect pack(io.open("in"), roomy, _ => {
+    parcels += 1
+    if parcels == 2 { edit_unseen(at) }
+  }) fails io.Error { reason: :changed, .. }
+}
+
+test "a file at rest gives the same bytes and summary, whether it's read once or twice" (
+  parts: List<Part>,
+  block_size: BlockSize,
+) {
+  Fs.files["in"] = file_of(parts)
+  [once, twice] = [true, false].map(read_once => {
+    var sent = List<u8>()
+    settings = Settings { ..roomy, block_size, read_once }
+    report = pack(io.open("in"), settings, parcel => sent.extend(parcel.bytes)).report()
+    (sent, report)
+  }) else panic("there are two")
+
+  expect once == twice
 }
 
 // Has a remainder, a distant copy and a run, each of which is larger than the cap.

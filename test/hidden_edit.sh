@@ -33,3 +33,7 @@ code=0
 "$PROGRAM" restore packed -o restored 2> err || code=$?
 [ "$code" = 1 ]
 grep -q 'cut short$' err
+
+# Without the second reading, nothing notices.
+pack_with_edit --read-once
+[ "$(cat code)" = 0 ]
