@@ -58,6 +58,15 @@ test "a restore that fails leaves its output as it was" with scenarios {
   })
 }
 
+test "restore refuses an --out that can only be a folder, and names it as typed" with scenarios {
+  out = each("new/", ".", "..")
+  with_tool(() => {
+    expect run_command("pack in -o packed") == CommandResult {}
+    expect run_command("restore packed -o {out}")
+      == failure(3, "\"{out}\": the path or the operation is invalid")
+  })
+}
+
 // Has 40,000 bytes of noise, and then the first 30,000 of them again.
 fn file_with_repeat() -> List<u8> {
   var rng = random.new(1)
