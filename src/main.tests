@@ -1,9 +1,10 @@
 // These tests run the real main on a simulated machine.
 import codec
+import file_details
 import random
 import server/scenarios {
   CommandResult, read_file, read_file_bytes, check_all_or_nothing, check_concurrent, run_command,
-  write_file,
+  write_file, main_host,
 }
 
 fn with_tool(scene: fn()) {
@@ -159,4 +160,57 @@ test "a restore that runs out of disk says so, and leaves its output as it was" 
 test "two commands that write one file act as if one ran after the other" with scenarios {
   (first, second) = (each(Writing.all), each(Writing.all))
   with_packed_file(() => check_concurrent(first.arguments, second.arguments))
+}
+
+// The machine has a folder, a link to it and a file by these names, and nothing named "new".
+table PathPart | text: Str {
+  folder       | "dir"
+  link         | "link"
+  file         | "out"
+  missing      | "new"
+  dot          | "."
+  dots         | ".."
+}
+
+fn with_paths(scene: fn()) {
+  with_packed_file(() => {
+    main_host().run_function(() => {
+      io.make_folders("dir")
+      file_details.make_symlink("dir", "link")
+    })
+
+    scene()
+  })
+}
+
+fn all_names() -> List<Text> {
+  main_host().run_function(() => io.walk("/here", _ => true).map(entry => entry.path.display()))
+}
+
+test "any --out that can only be a folder is refused as typed, and makes nothing" (
+  parts: List<PathPart>,
+) with scenarios {
+  command = each("pack big", "restore packed")
+  out = (
+    parts.first_items(3).map(part => part.text) + [each(".", "..", "new/", "link/", "./")]
+  ).join("/")
+  with_paths(() => {
+    names = all_names()
+    expect run_command("{command} -o {out}")
+      == failure(3, "\"{out}\": the path or the operation is invalid")
+    expect all_names() == names
+  })
+}
+
+test "an --out whose folder can't be opened is named in full" with scenarios {
+  command = each("pack big", "restore packed")
+  (out, reason) = each(
+    ("new/x", "no such file or folder"),
+    ("dir/new/x", "no such file or folder"),
+    ("out/x", "it isn't a folder"),
+  )
+
+  with_paths(() => {
+    expect run_command("{command} -o {out}") == failure(3, "\"{out}\": {reason}")
+  })
 }
