@@ -1,6 +1,7 @@
 // The command line. Only this module opens files.
 import cli
 import file_changes
+import file_details
 import io
 import settings
 import sockets
@@ -87,6 +88,7 @@ fn pack_file(path: Path, options: Pack) -> u8 {
   }
 
   file = io.open(path)
+  if options.out is some(named) { check_can_be_file(named) }
   var report = ""
   io.save_or_print(out, add => {
     // The output is kept once this returns, so it mustn't hide a failure.
@@ -108,31 +110,40 @@ fn restore_file(path: Path?, out: cli.File) -> u8 {
   // There's no other way for it to change a file.
   claim never uses files except [
     files.read,
-    io.Folder.open_to_edit,
+    file_details.with_parent,
     file_changes.with_uncommitted_file_in,
     file_changes.PendingFile.commit,
     restore.restore,
   ]
 
+  check_can_be_file(out)
   if io.is_same_file(path else "/dev/stdin", out.path()) {
     return refuse_overwriting_input("--out")
   }
 
   // The file only gets its name once its checksum has matched. `io.save_with` would do that too,
   // but copies have to read the file while it's being written.
-  folder = io.Folder.open_to_edit("{out.setting().parent_folder()}")
-  (before_slash, after_slash) = out.text().cut_last('/')
-  options = file_changes.SaveOptions { mode: 0o666 }
-  file_changes.with_uncommitted_file_in(folder, after_slash else before_slash, options, pending => {
-    var output = Output.new(pending.file)
-    restore.restore(io.reader_or_stdin(path), edit output) catch system.FsError(reason) {
-      fail io.error(out.path(), reason)
-    }
+  file_details.with_parent(out.path(), (folder, name) => {
+    options = file_changes.SaveOptions { mode: 0o666 }
+    file_changes.with_uncommitted_file_in(folder, name, options, pending => {
+      var output = Output.new(pending.file)
+      restore.restore(io.reader_or_stdin(path), edit output) catch system.FsError(reason) {
+        fail io.error(out.path(), reason)
+      }
 
-    pending.commit()
+      pending.commit()
+    })
   })
 
   0
+}
+
+// Fails for a path that can only be a folder. It's quoted from its text, since a Path gets tidied.
+fn check_can_be_file(out: cli.File) {
+  (before_slash, after_slash) = out.text().cut_last('/')
+  if (after_slash else before_slash) is "" | "." | ".." {
+    fail io.Error { path: out.text(), reason: :invalid }
+  }
 }
 
 fn refuse_overwriting_input(output: LogLine) -> u8 {
