@@ -2,6 +2,7 @@
 import codec
 import file_details
 import random
+import unix { FileInfo }
 import server/scenarios {
   CommandResult, read_file, read_file_bytes, check_all_or_nothing, check_concurrent, run_command,
   write_file, main_host,
@@ -212,5 +213,112 @@ test "an --out whose folder can't be opened is named in full" with scenarios {
 
   with_paths(() => {
     expect run_command("{command} -o {out}") == failure(3, "\"{out}\": {reason}")
+  })
+}
+
+// Each of these makes "new" from FILE. "to_big" and the like are links, and "new" is missing.
+table Making        | arguments: Str {
+  pack              | "pack big -o new"
+  pack_from_link    | "pack to_big -o new"
+  pack_to_link      | "pack big -o to_new"
+  restore           | "restore packed -o new"
+  restore_from_link | "restore to_packed -o new"
+}
+
+type Mode = Int where 0 <= it <= 0o777
+type Umask = Int where 0 <= it <= 0o177
+type Group = Int where 1 <= it <= 3
+
+// Gives both commands' FILE this mode and group.
+fn with_source(mode: Mode, group: Group, scene: fn()) {
+  with_packed_file(() => {
+    main_host().run_function(() => {
+      for name in ["big", "packed"] {
+        file_details.chown("./{name}", none, group)
+        file_details.chmod("./{name}", mode)
+      }
+
+      file_details.make_symlink("big", "to_big")
+      file_details.make_symlink("packed", "to_packed")
+      file_details.make_symlink("new", "to_new")
+    })
+
+    scene()
+  })
+}
+
+fn details_of(name: Str) -> unix.Metadata {
+  main_host().run_function(() => file_details.metadata("./{name}", false))
+    else panic("it's missing")
+}
+
+// The rule for a new output, a permission at a time.
+fn expected_mode(mode: Mode, is_same_group: Bool, umask: Umask) -> Int {
+  var expected = 0o600
+  for permission in [4, 2] {
+    (for_group, for_others) = (mode & (permission << 3) != 0, mode & permission != 0)
+    if for_group and (is_same_group or for_others) { expected += permission << 3 }
+    if for_others { expected += permission }
+  }
+
+  expected & ~umask
+}
+
+// A folder that has the set-group-ID bit gives a new file its own group, and not the user's.
+test "a new output gives just what FILE does, even while it's unfinished" (
+  mode: Mode,
+  umask: Umask,
+  groups: (Group, Group, Group?),
+) with scenarios {
+  (command, (of_file, of_user, of_folder)) = (each(Making.all), groups)
+  with_source(mode | 0o400, of_file, () => {
+    if of_folder is some(group) {
+      main_host().run_function(() => {
+        file_details.chown(".", none, group)
+        file_details.chmod(".", 0o2777)
+      })
+    }
+
+    main_host().edit_disk(disk => { (disk.default_umask, disk.group) = (umask, of_user) })
+    group = of_folder else of_user
+    expected = (expected_mode(mode, group == of_file, umask), group)
+
+    // The command is held up by its first sync.
+    scenarios.set_disk_fault(:slow(10s))
+    process = scenarios.start_command(command.arguments)
+    scenarios.wait(1s)
+    names = main_host().run_function(() => io.list_names("."))
+    unfinished = names.filter(name => name.starts_with(".new")).map(name => details_of(name))
+    expect unfinished.map(details => (details.mode, details.group)) == [expected]
+
+    expect process.wait_for_exit(1m) == 0
+    expect (details_of("new").mode, details_of("new").group) == expected
+  })
+}
+
+test "an output that replaces a file keeps that file's mode" with scenarios {
+  (command, (of_file, of_out)) = (each(Making.all), each((0o600, 0o664), (0o666, 0o600)))
+  with_source(of_file, 1, () => {
+    write_file("new", "old")
+    main_host().run_function(() => file_details.chmod("new", of_out))
+    expect run_command(command.arguments) == CommandResult {}
+    expect details_of("new").mode == of_out and read_file("new") != "old"
+  })
+}
+
+// After "setfacl -m user:ann:r", a private file's mode reads 640, though its group can't read it.
+test "a FILE that's shared by an access list isn't opened to its whole group" with scenarios {
+  command = each(Making.all)
+  (attributes, expected) = each(
+    (FileInfo.read_attributes.ok([copy "system.posix_acl_access".bytes]), 0o600),
+    (FileInfo.read_attributes.ok([copy "user.comment".bytes]), 0o640),
+    (FileInfo.read_attributes.failed(:unsupported), 0o640),
+  )
+
+  with_source(0o640, 1, () => {
+    main_host().edit_disk(disk => { disk.group = 1 })
+    FileInfo.read_attributes.answer_next(attributes)
+    expect run_command(command.arguments) == CommandResult {}
+    expect details_of("new").mode == expected
   })
 }

@@ -23,4 +23,21 @@ for modes in 600:600 400:600 640:640 666:644 755:644; do
   expect_mode new "${modes#*:}" "restore of ${modes%:*}"
 done
 
+# Standard input and a pipe have no say, however private they are.
+chmod 600 original packed
+"$PROGRAM" restore -o new < packed
+expect_mode new 644 'restore of standard input'
+mkfifo -m 600 pipe
+cat packed > pipe &
+"$PROGRAM" restore pipe -o new
+wait
+expect_mode new 644 'restore of a pipe'
+
+# The shell's own file is written where it is, with the mode that the shell gave it.
+for out in /dev/stdout /dev/fd/3; do
+  "$PROGRAM" pack original -o $out > new 3> new
+  cmp packed new
+  expect_mode new 644 "pack to $out"
+done
+
 [ "$failures" = 0 ]
