@@ -1,7 +1,8 @@
 # Notes
 
 ## Open questions about the spec
-- **Should a new output be as private as its input?** It gets the usual mode for a new file, so packing a dump that only you can read gives a file that others can usually read. gzip copies the input's mode. An output that replaces a file keeps that file's mode.
+- **Should a group that FILE shuts out stay shut out of the output?** Mode 604 lets everyone read but FILE's group. An output in another group is 604 too, as the rule says, and there the members of FILE's group count as others. Giving others only what FILE gives both classes would close that.
+- **How should access lists count?** With a POSIX access list, FILE's mode no longer says who is kept out, so its new output is for its owner alone. Other kinds of list aren't looked at. A default list on the output's folder applies as it does to any new file: it takes the umask's place, and those that it names can get up to what the output's group may.
 - **Should `restore` have a limit on the size that it writes?** It trusts the size that the packed data states, so a few bytes from a stranger can fill the disk before they're refused. Any default limit would refuse some real files.
 - **How large is a "large" repeat?** The spec doesn't say. A copy is at least 512 bytes here, and anything shorter is left for the compressor that follows.
 - **Does "streaming" include pipes?** Packing rereads earlier places in its input, and restoring rereads earlier places in its output, so those two have to be regular files. The packed data may go through a pipe both ways.
@@ -14,6 +15,7 @@
 5. If the packed data is damaged or cut short, I'm told so, and get neither a wrong file nor a crash.
 6. A run that fails or is killed leaves my files as they were.
 7. Unless I give `--read-once`, `pack` succeeds only if a second reading agrees with what it packed.
+8. A new output gives its group and others no permission that the FILE I named withholds. An unfinished output is never open to more people than the finished one.
 
 ## Other rules
 - Packing fails if the input's size or modification time changes meanwhile, even with `--read-once`. What a failed pack has sent down a pipe has no checksum, so restoring it says that it's cut short.
@@ -24,4 +26,5 @@
 - The output may not be the input, whether by its name, a link or a redirection. The shell's `>` empties a file before the program starts, so `pack dump > dump` is refused too late to save it. `restore` also refuses an `--out` that's a symbolic link.
 - Both commands refuse an `--out` that ends in a slash, or whose last part is `.` or `..`, with exit code 3 and the path as it was typed.
 - Ctrl-C, SIGTERM and SIGHUP remove an unfinished output. A kill may leave a hidden temporary file beside it, which can be as large as the output.
-- Only a file's bytes are kept, and not its name, permissions, times or holes.
+- A FILE of `/dev/stdin` counts as the file that it leads to, so a new output takes its mode from that if it's a regular file.
+- The packed data only has a file's bytes, and not its name, permissions, times or holes.

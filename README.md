@@ -14,6 +14,8 @@ Build it with `stet build -o distant`. Then:
 
 `pack` fails if the file changes meanwhile. It compares the size and the modification time, and before it completes its data, it reads the file a second time and compares the checksums of the two readings. An edit that's undone again between the readings may be missed, and can spoil the packed data, so don't pack a file that's being written, such as a live database. For a file that you know is at rest, `--read-once` skips the second reading, which adds about a fifth to the time in the table below, and more on a slow disk.
 
+A new `--out` file may be read and written by its owner, and gives its group and others only the read and write permissions that FILE gives them, all less the umask. If its group isn't FILE's, that group gets only what FILE gives both its group and others. If FILE is a link, the file that it leads to counts. An output that replaces a file keeps that file's mode. When `restore` reads standard input, or a FILE that isn't a regular file, a new output has the usual mode, and so does a file that the shell's `>` makes.
+
 The exit code is 1 for damaged packed data, 2 for a wrong command line, and 3 if a file can't be read or written.
 
 ## How it works
@@ -35,6 +37,7 @@ The format is stated once for the proofs, as `is_packed` in src/packed_spec.stet
 - **Copies.** Every copy that `pack` writes is of bytes that really are the same at both places, whatever the hashes say, as long as the file doesn't change meanwhile.
 - **The second reading.** Unless you give `--read-once`, `pack` reads the whole file again after it has sent its last piece. It only sends the checksum, and only succeeds, if that reading has the same XXH64.
 - **Memory.** A run makes one index at most, with the limit that `--memory` was read as. Its table is never larger than that, at any file size, and remembering or thinning landmarks allocates nothing. None of the buffers that `pack` reads the file into holds more than 4 MiB and 8 KiB.
+- **Modes.** The mode that's worked out for a new output gives its group and others no permission that the mode of a regular FILE withholds from them.
 - **Damage.** No packed data can make the decoder panic. It only succeeds if the data ends with the XXH64 of the bytes that it wrote, and those are as many as the header says. A restored file gets its name only after that.
 
 ## What's only tested or checked
@@ -42,6 +45,7 @@ The format is stated once for the proofs, as `is_packed` in src/packed_spec.stet
 - **Finding repeats** is only tested: on noise, on runs, on columns of a few values, and on two versions of a dump in five layouts, with rows edited, inserted and removed. Each of those is also tried with an index that's far too small.
 - **Refusing damage.** That damaged or truncated data is refused is tested at every bit and every length of a sample. What a failed `pack` has sent is tested to be refused too, after generated edits and write errors. The checksum catches accidents, but not deliberate tampering.
 - **Edits during a pack.** That an edit which keeps the size and the time either makes `pack` fail or is packed with the rest is tested at generated places and moments. An edit that's crafted to keep the XXH64 would be missed.
+- **The mode that an output really gets** is only tested, finished and unfinished, for generated modes, umasks and groups, and through links. That covers telling a new output from one that replaces a file, finding its group, and that it gets all that it should.
 - **The rest of the memory.** Reading a size such as `16M` is tested. A test packs and restores 9 MB under a cap of 1 MB, which catches a buffer that follows the size of the file or of a piece. A slow leak is only caught by slow/memory_stays_flat.sh, which is run by hand, and compares the peaks for 42 MB and 4.2 GB.
 - **Crashes.** That a kill, a power cut, a failing disk or a second run leaves the old output or a complete one is tested by simulation.
 - In `pack`, indexes and arithmetic that aren't proved safe are checked at run time.

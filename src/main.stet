@@ -6,10 +6,12 @@ import io
 import settings
 import sockets
 import system
+import unix { FileInfo }
 import ./index { Index }
 import ./output { Output }
 import ./pack
 import ./packed
+import ./permissions
 import ./restore
 
 // A run makes one index at most, and gives it the limit that's on the command line.
@@ -88,9 +90,9 @@ fn pack_file(path: Path, options: Pack) -> u8 {
   }
 
   file = io.open(path)
-  if options.out is some(named) { check_can_be_file(named) }
+  if options.out is some(named) { _ = file_name_in(named.text()) }
   var report = ""
-  io.save_or_print(out, add => {
+  save_or_print_from(file, out, add => {
     // The output is kept once this returns, so it mustn't hide a failure.
     claim if succeeds { pack.pack returned _ }
 
@@ -102,48 +104,122 @@ fn pack_file(path: Path, options: Pack) -> u8 {
   0
 }
 
+// Like `io.save_or_print`, but a file that it creates is no more open than `source`.
+fn save_or_print_from(
+  source: io.File,
+  out: Path?,
+  fill: fn(fn([u8]) fails io.Error) fails io.Error,
+) {
+  claim before io.Folder.save_with(_, _, mode, _, _) {
+    any mode_for_output(file, _, _) returned chosen { file.name == source.name and mode == chosen }
+  }
+
+  if out is some(path) and io.stat(path) is none {
+    target = file_details.resolve_link(path)
+    if not is_among_devices(target.display()) {
+      (folder, name) = open_place(target)
+      return folder.save_with(name, mode: mode_for_output(source, folder, name), fill)
+    }
+  }
+
+  io.save_or_print(out, fill)
+}
+
+// `io.save_or_print` creates no file at such a path, so that a mistyped device is refused.
+fn is_among_devices(path: Str) -> Bool {
+  path.starts_with("/dev/") and not path.contains("/shm/") and not path.contains("/../")
+}
+
 fn restore_file(path: Path?, out: cli.File) -> u8 {
   claim before file_changes.PendingFile.commit(pending) {
     any restore.restore(_, output) returned _ { output.draft.file == pending.file }
   }
 
+  // Given a FILE, it makes no file that's more open than that allows.
+  claim before file_changes.with_uncommitted_file_in(_, _, options, _) {
+    path is none
+      or options.mode == permissions.owner_only
+      or any mode_for_output(_, _, _) returned mode { options.mode == mode }
+  }
+
   // There's no other way for it to change a file.
   claim never uses files except [
     files.read,
-    file_details.with_parent,
+    io.Folder.open_to_edit,
     file_changes.with_uncommitted_file_in,
     file_changes.PendingFile.commit,
     restore.restore,
   ]
 
-  check_can_be_file(out)
+  _ = file_name_in(out.text())
   if io.is_same_file(path else "/dev/stdin", out.path()) {
     return refuse_overwriting_input("--out")
   }
 
+  source = if path is some(named) { io.open(named) } else { none }
+
   // The file only gets its name once its checksum has matched. `io.save_with` would do that too,
   // but copies have to read the file while it's being written.
-  file_details.with_parent(out.path(), (folder, name) => {
-    options = file_changes.SaveOptions { mode: 0o666 }
-    file_changes.with_uncommitted_file_in(folder, name, options, pending => {
-      var output = Output.new(pending.file)
-      restore.restore(io.reader_or_stdin(path), edit output) catch system.FsError(reason) {
-        fail io.error(out.path(), reason)
-      }
+  (folder, name) = open_place(out.path())
+  mode = if source is some(file) { mode_for_output(file, folder, name) } else { permissions.usual }
+  options = file_changes.SaveOptions { mode }
+  file_changes.with_uncommitted_file_in(folder, name, options, pending => {
+    var output = Output.new(pending.file)
+    restore.restore(source?.reader() else io.stdin(), edit output) catch system.FsError(reason) {
+      fail io.error(out.path(), reason)
+    }
 
-      pending.commit()
-    })
+    pending.commit()
   })
 
   0
 }
 
-// Fails for a path that can only be a folder. It's quoted from its text, since a Path gets tidied.
-fn check_can_be_file(out: cli.File) {
-  (before_slash, after_slash) = out.text().cut_last('/')
-  if (after_slash else before_slash) is "" | "." | ".." {
-    fail io.Error { path: out.text(), reason: :invalid }
+// The mode that the output `name` gets if it's new.
+fn mode_for_output(source: io.File, folder: io.Folder, name: Str) -> permissions.Mode {
+  claim if succeeds {
+    any file_details.metadata_of<io.File>(file) returned details {
+      file.name == source.name
+        and (details.kind != :file or not permissions.exceeds(result, details))
+    }
   }
+
+  details = file_details.metadata_of(source)
+  if details.kind != :file { return permissions.usual }
+
+  // With an access list, the mode no longer says who is kept out.
+  attributes = file_details.attributes(source) catch io.Error { reason: :unsupported, .. } { [] }
+  if attributes.has("system.posix_acl_access") { return permissions.owner_only }
+
+  permissions.derive(details, group_of_new_file(folder, name))
+}
+
+// The group depends on the system, the disk and the folder, so this asks an empty, private file.
+fn group_of_new_file(folder: io.Folder, name: Str) -> Int {
+  options = file_changes.SaveOptions { mode: permissions.owner_only, overwrite: :any_file }
+  file_changes.with_uncommitted_file_in(folder, name, options, trial => {
+    match FileInfo.stat_of(trial.file) {
+      :ok(details) => details.group
+      :failed(reason) => fail folder.error(name, reason)
+    }
+  })
+}
+
+// Returns the folder that a file is to go in, and its name there. Unlike
+// `file_details.with_parent`, this also opens a folder that may be written but not listed.
+fn open_place(path: Path) -> (io.Folder, Text) {
+  text = path.display()
+  name = file_name_in(text)
+  folder = io.Folder.open_to_edit(path.parent() else ".") catch e { fail io.error(path, e.reason) }
+  (folder, name)
+}
+
+// Fails if the path can only be a folder. It takes text to quote as typed, since a Path is tidied.
+fn file_name_in(path: Str) -> Str {
+  (before_slash, after_slash) = path.cut_last('/')
+  name = after_slash else before_slash
+  if name is "" | "." | ".." { fail io.Error { path, reason: :invalid } }
+  name
 }
 
 fn refuse_overwriting_input(output: LogLine) -> u8 {

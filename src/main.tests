@@ -247,8 +247,8 @@ fn with_source(mode: Mode, group: Group, scene: fn()) {
   })
 }
 
-fn details_of(name: Str) -> unix.Metadata {
-  main_host().run_function(() => file_details.metadata("./{name}", false))
+fn details_of(path: Str) -> unix.Metadata {
+  main_host().run_function(() => file_details.metadata(system.any_path(path), false))
     else panic("it's missing")
 }
 
@@ -320,5 +320,26 @@ test "a FILE that's shared by an access list isn't opened to its whole group" wi
     FileInfo.read_attributes.answer_next(attributes)
     expect run_command(command.arguments) == CommandResult {}
     expect details_of("new").mode == expected
+  })
+}
+
+test "a new output is private in a folder that can't be listed, or in /dev/shm" with scenarios {
+  (command, folder) = (each("pack big", "restore packed"), each("drop", "/dev/shm", "/dev/../here"))
+  with_source(0o600, 1, () => {
+    main_host().run_function(() => {
+      file_details.make_folder("drop", 0o300)
+      io.make_folders("/dev/shm")
+    })
+
+    expect run_command("{command} -o {folder}/new") == CommandResult {}
+    expect details_of("{folder}/new").mode == 0o600
+  })
+}
+
+test "pack prints to /dev/stdout, and doesn't take a mistyped device for a new file"
+    with scenarios {
+  with_tool(() => {
+    expect run_command("pack in -o /dev/stdout").stdout.starts_with("DRR")
+    expect run_command("pack in -o /dev/nul").exit_code == 3 and read_file("/dev/nul") is none
   })
 }

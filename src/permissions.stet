@@ -1,0 +1,24 @@
+// Who may use a new output. The system takes the umask off the modes here.
+import unix { Metadata }
+
+pub type Mode = Int where 0 < it <= 0o777
+
+pub const usual: Mode = 0o666
+pub const owner_only: Mode = 0o600
+
+// Whether `mode` lets a group or others do anything that `source` doesn't let them.
+pub spec fn exceeds(mode: Int, source: Metadata) -> Bool {
+  [0o040, 0o020, 0o010, 0o004, 0o002, 0o001].any(bit => mode & bit != 0 and source.mode & bit == 0)
+}
+
+// The mode for a new file of this group, which is made from `source`.
+pub fn derive(source: Metadata, group: Int) -> Mode {
+  claim result & 0o700 == 0o600 and not exceeds(result, source)
+
+  // The members of another group may be mere others to the source.
+  claim if group != source.group { (result >> 3) & 0o7 & ~source.mode == 0 }
+
+  for_others = source.mode & 0o6
+  for_group = (source.mode >> 3) & if group == source.group { 0o6 } else { for_others }
+  owner_only | (for_group << 3) | for_others
+}
