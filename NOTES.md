@@ -3,21 +3,19 @@
 ## Open questions about the spec
 - **Should a group that FILE shuts out stay shut out of the output?** Mode 604 lets everyone read but FILE's group. An output in another group is 604 too, as the rule says, and there the members of FILE's group count as others. Giving others only what FILE gives both classes would close that.
 - **How should access lists count?** With a POSIX access list, FILE's mode no longer says who is kept out, so its new output is for its owner alone. Other kinds of list aren't looked at. A default list on the output's folder applies as it does to any new file: it takes the umask's place, and those that it names can get up to what the output's group may.
-- **Should `restore` have a limit on the size that it writes?** It trusts the size that the packed data states, so a few bytes from a stranger can fill the disk before they're refused. Any default limit would refuse some real files.
-- **How large is a "large" repeat?** The spec doesn't say. A copy is at least 512 bytes here, and anything shorter is left for the compressor that follows.
-- **Does "streaming" include pipes?** Packing rereads earlier places in its input, and restoring rereads earlier places in its output, so those two have to be regular files. The packed data may go through a pipe both ways.
 
 ## Rules that must always hold
 1. Restoring a packed file gives me exactly my original file.
 2. A copy is only written after its bytes have been compared, so a hash collision can't corrupt my file.
 3. The index never takes more memory than I allowed, however large the file is, and the rest of the memory doesn't grow with the file either.
-4. A large repeat is found however far back its original is, even after the index has filled.
+4. A large repeat is found however far back its original is, even after the index has filled. In a column of a few long values, it may be left as copies of nearby bytes.
 5. If the packed data is damaged or cut short, I'm told so, and get neither a wrong file nor a crash.
 6. A run that fails or is killed leaves my files as they were.
 7. Unless I give `--read-once`, `pack` succeeds only if a second reading agrees with what it packed.
 8. A new output gives its group and others no permission that the FILE I named withholds. An unfinished output is never open to more people than the finished one.
 
 ## Other rules
+- A copy is at least 512 bytes. Anything shorter is left for the compressor that follows.
 - Packing fails if the input's size or modification time changes meanwhile, even with `--read-once`. What a failed pack has sent down a pipe has no checksum, so restoring it says that it's cut short.
 - The same file and `--memory` always give the same packed bytes, on any number of cores, and with or without `--read-once`.
 - `--memory` counts in powers of 1,024, and has to be at least 64 bytes. A small file takes less than the limit.

@@ -16,6 +16,8 @@ Build it with `stet build -o distant`. Then:
 
 A new `--out` file may be read and written by its owner, and gives its group and others only the read and write permissions that FILE gives them, all less the umask. If its group isn't FILE's, that group gets only what FILE gives both its group and others. If FILE is a link, the file that it leads to counts. An output that replaces a file keeps that file's mode. When `restore` reads standard input, or a FILE that isn't a regular file, a new output has the usual mode, and so does a file that the shell's `>` makes.
 
+`restore` has no size limit, and trusts the size that the packed data states. So a few bytes from a stranger can fill your disk.
+
 The exit code is 1 for damaged packed data, 2 for a wrong command line, and 3 if a file can't be read or written.
 
 ## How it works
