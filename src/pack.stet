@@ -115,6 +115,7 @@ pub fn pack(file: io.File, settings: Settings, add: fn(Parcel) fails io.Error) -
   claim if succeeds { Checksum.digest called }
   claim before Checksum.digest(sent) {
     io.File.fail_if_changed returned _
+      and (any pack_blocks(_, _, _) returned first { sent.bytes == first.1.bytes })
       and (settings.read_once or any input.checksum_of(reread) returned second {
         reread.name == file.name and checksum.of(second.bytes) == checksum.of(sent.bytes)
       })
