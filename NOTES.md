@@ -1,28 +1,34 @@
 # Notes
 
 ## Open questions about the spec
-- **Should a group that FILE shuts out stay shut out of the output?** Mode 604 lets everyone read but FILE's group. An output in another group is 604 too, as the rule says, and there the members of FILE's group count as others. Giving others only what FILE gives both classes would close that.
-- **How should access lists count?** With a POSIX access list, FILE's mode no longer says who is kept out, so its new output is for its owner alone. Other kinds of list aren't looked at. A default list on the output's folder applies as it does to any new file: it takes the umask's place, and those that it names can get up to what the output's group may.
+- **Does "any `--base`" include one that can't be a BASE?** Data that needs no base restores whatever BASE holds. But the rules for both commands still apply, so a BASE that's missing gives exit code 3, one that isn't a regular file or is the output gives 2, and BASE narrows a new output's mode. On a first night, a script can pass an empty file.
+- **Which exit code is for a BASE that changes during a restore?** If that spoils the file, it's 3, with a message that BASE changed, since neither the data nor the choice of BASE was at fault. If the file comes out right, the restore succeeds.
 
 ## Rules that must always hold
 1. Restoring a packed file gives me exactly my original file.
 2. A copy is only written after its bytes have been compared, so a hash collision can't corrupt my file.
-3. The index never takes more memory than I allowed, however large the file is, and the rest of the memory doesn't grow with the file either.
+3. The index never takes more memory than I allowed, however large the file is, and the rest of the memory doesn't grow with FILE or BASE either.
 4. A large repeat is found however far back its original is, even after the index has filled. In a column of a few long values, it may be left as copies of nearby bytes.
 5. If the packed data is damaged or cut short, I'm told so, and get neither a wrong file nor a crash.
 6. A run that fails or is killed leaves my files as they were.
-7. Unless I give `--read-once`, `pack` succeeds only if a second reading agrees with what it packed.
-8. A new output gives its group and others no permission that the FILE I named withholds. An unfinished output is never open to more people than the finished one.
+7. Unless I give `--read-once`, `pack` succeeds only if a second reading, of FILE and of any BASE, agrees with what it packed.
+8. A new output gives its group and others no permission that the FILE or the BASE I named withholds. An unfinished output is never open to more people than the finished one.
+9. Data packed against a base restores to exactly my file with that base, and is refused with a different one or none.
+10. Neither command ever changes BASE.
 
 ## Other rules
 - A copy is at least 512 bytes. Anything shorter is left for the compressor that follows.
-- Packing fails if the input's size or modification time changes meanwhile, even with `--read-once`. What a failed pack has sent down a pipe has no checksum, so restoring it says that it's cut short.
-- The same file and `--memory` always give the same packed bytes, on any number of cores, and with or without `--read-once`.
+- Packing fails if the size or modification time of FILE or BASE changes meanwhile, even with `--read-once`. What a failed pack has sent down a pipe has no checksum, so restoring it says that it's cut short. Nothing is sent until all of BASE has been read.
+- The same bytes in FILE and BASE, and the same `--memory`, always give the same packed bytes, on any number of cores, and with or without `--read-once`.
 - `--memory` counts in powers of 1,024, and has to be at least 64 bytes. A small file takes less than the limit.
 - A run of a pattern of up to 4 KiB is found once it's about 75 KB long. A run of a longer pattern is nearly always found once it goes on after its first two patterns for 140 KB, or for ten times the spacing that `--verbose` prints if that's more. A shorter run may be left as it is.
 - In a column of a few values, a repeat is copied from its original only from some way in, typically 35 KB and seldom over 400 KB, and further once the index has been thinned. If the values are over 4 KiB each, or nearly all the same, it may stay as copies of nearby bytes, which remove nearly as much.
-- The output may not be the input, whether by its name, a link or a redirection. The shell's `>` empties a file before the program starts, so `pack dump > dump` is refused too late to save it. `restore` also refuses an `--out` that's a symbolic link.
+- The output may not be FILE or BASE, whether by its name, a link or a redirection. If it's both, the message says "base". The shell's `>` empties a file before the program starts, so `pack dump > dump` is refused too late to save it. `restore` also refuses an `--out` that's a symbolic link.
 - Both commands refuse an `--out` that ends in a slash, or whose last part is `.` or `..`, with exit code 3 and the path as it was typed.
 - Ctrl-C, SIGTERM and SIGHUP remove an unfinished output. A kill may leave a hidden temporary file beside it, which can be as large as the output.
 - A FILE of `/dev/stdin` counts as the file that it leads to, so a new output takes its mode from that if it's a regular file.
+- Where a new output's group isn't that of FILE, both its group and others get only what FILE gives both, so 604 gives 600. The same goes for BASE.
+- If FILE or BASE has a POSIX access list, a new output is for its owner alone. Other kinds of list aren't looked at. A default list on the output's folder applies as it does to any new file: it takes the umask's place, and those that it names can get up to what the output's group may.
+- A copy may start in BASE and run on into FILE. Only the bytes that it reads from BASE count as "copied from it".
+- Damage to the start of the data, where it says which base it needs, gives exit code 1 with any `--base` or none. If that part is whole, a wrong or missing base gives 4 before any later damage is seen.
 - The packed data only has a file's bytes, and not its name, permissions, times or holes.
