@@ -14,7 +14,7 @@ Build it with `stet build -o distant`. Then:
 
 `pack` fails if the file changes meanwhile. It compares the size and the modification time, and before it completes its data, it reads the file a second time and compares the checksums of the two readings. An edit that's undone again between the readings may be missed, and can spoil the packed data, so don't pack a file that's being written, such as a live database. For a file that you know is at rest, `--read-once` skips the second reading, which adds about a fifth to the time in the table below, and more on a slow disk.
 
-A new `--out` file may be read and written by its owner, and gives its group and others only the read and write permissions that FILE gives them, all less the umask. If its group isn't FILE's, that group gets only what FILE gives both its group and others. If FILE is a link, the file that it leads to counts. An output that replaces a file keeps that file's mode. When `restore` reads standard input, or a FILE that isn't a regular file, a new output has the usual mode, and so does a file that the shell's `>` makes.
+A new `--out` file may be read and written by its owner, and gives its group and others only the read and write permissions that FILE gives them, all less the umask. If its group isn't FILE's, both that group and others get only what FILE gives both its group and others. If FILE is a link, the file that it leads to counts. An output that replaces a file keeps that file's mode. When `restore` reads standard input, or a FILE that isn't a regular file, a new output has the usual mode, and so does a file that the shell's `>` makes.
 
 `restore` has no size limit, and trusts the size that the packed data states. So a few bytes from a stranger can fill your disk.
 

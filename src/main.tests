@@ -258,7 +258,7 @@ fn expected_mode(mode: Mode, is_same_group: Bool, umask: Umask) -> Int {
   for permission in [4, 2] {
     (for_group, for_others) = (mode & (permission << 3) != 0, mode & permission != 0)
     if for_group and (is_same_group or for_others) { expected += permission << 3 }
-    if for_others { expected += permission }
+    if for_others and (is_same_group or for_group) { expected += permission }
   }
 
   expected & ~umask
@@ -293,6 +293,15 @@ test "a new output gives just what FILE does, even while it's unfinished" (
 
     expect process.wait_for_exit(1m) == 0
     expect (details_of("new").mode, details_of("new").group) == expected
+  })
+}
+
+test "a group that FILE shuts out can't read the output as others" with scenarios {
+  (command, (of_user, expected)) = (each(Making.all), each((1, 0o604), (2, 0o600)))
+  with_source(0o604, 1, () => {
+    main_host().edit_disk(disk => { disk.group = of_user })
+    expect run_command(command.arguments) == CommandResult {}
+    expect details_of("new").mode == expected
   })
 }
 

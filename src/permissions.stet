@@ -15,10 +15,13 @@ pub spec fn exceeds(mode: Int, source: Metadata) -> Bool {
 pub fn derive(source: Metadata, group: Int) -> Mode {
   claim result & 0o700 == 0o600 and not exceeds(result, source)
 
-  // The members of another group may be mere others to the source.
-  claim if group != source.group { (result >> 3) & 0o7 & ~source.mode == 0 }
+  // In another group, anyone may be either a member of the source's group or a mere other to it.
+  claim if group != source.group {
+    [result >> 3, result].all(given => given & 0o7 & ~(source.mode & (source.mode >> 3)) == 0)
+  }
 
-  for_others = source.mode & 0o6
-  for_group = (source.mode >> 3) & if group == source.group { 0o6 } else { for_others }
-  owner_only | (for_group << 3) | for_others
+  if group == source.group { return owner_only | (source.mode & 0o066) }
+
+  for_both = (source.mode >> 3) & source.mode & 0o6
+  owner_only | (for_both << 3) | for_both
 }
