@@ -1,5 +1,6 @@
 // The command line. Only this module opens files.
 import cli
+import codec
 import file_changes
 import file_details
 import io
@@ -75,6 +76,7 @@ Restore is cli.Cli { out as "-o --out" }
 const exit_damaged: u8 = 1
 const exit_usage: u8 = 2
 const exit_io: u8 = 3
+const exit_wrong_base: u8 = 4
 
 fn pack_file(path: Path, options: Pack) -> u8 {
   out = options.out?.path()
@@ -226,6 +228,15 @@ fn refuse_overwriting_input(output: LogLine) -> u8 {
   io.report(exit_usage, "distant: {output} is the input file")
 }
 
+fn report_wrong_base(needed: packed.Fingerprint) -> u8 {
+  size = system.unquoted_line(needed.size.with_commas())
+  hash = codec.hex(needed.checksum.reversed())
+  io.report(
+    exit_wrong_base,
+    "distant: can't restore: it needs a --base of {size} bytes with XXH64 {hash}",
+  )
+}
+
 fn run(command: Command) -> u8 {
   match command {
     :pack(file, options) => pack_file(file.path(), options)
@@ -233,6 +244,7 @@ fn run(command: Command) -> u8 {
   } catch e {
     match e {
       packed.Damage(damage) => io.report(exit_damaged, "distant: can't restore: {damage.message}")
+      restore.WrongBase(wrong) => report_wrong_base(wrong.needed)
       io.Error(error) => io.report(exit_io, "distant: {error}")
     }
   }

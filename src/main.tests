@@ -69,6 +69,15 @@ test "restore refuses an --out that can only be a folder, and names it as typed"
   })
 }
 
+test "restore says which base it needs, as xxhsum would print it" with scenarios {
+  base = packed.Fingerprint { size: 12_000, checksum: u64(0x00ab_cdef_0123_4567).le_bytes() }
+  with_tool(() => {
+    expect run_command("restore -o out", input: packed.Header { size: 3, base }.bytes())
+      == failure(4, "can't restore: it needs a --base of 12,000 bytes with XXH64 00abcdef01234567")
+    expect read_file("out") is none
+  })
+}
+
 // Has 40,000 bytes of noise, and then the first 30,000 of them again.
 fn file_with_repeat() -> List<u8> {
   var rng = random.new(1)

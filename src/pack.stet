@@ -7,7 +7,7 @@ import ./index { Index, MemoryLimit }
 import ./input { Block, Input, Repeat }
 import ./landmarks { Landmark }
 import ./outlet { Outlet, Parcel }
-import ./packed { Piece }
+import ./packed { Header, Piece }
 import ./trail { Trail }
 
 const min_copy_size = landmarks.context_size
@@ -168,7 +168,7 @@ fn pack_blocks(
   size = input.size
   var packer = Packer { input, index: Index.new(settings.memory_limit, size) }
   var checksum = Checksum.new()
-  packer.outlet.send(packed.header(size), add)
+  packer.outlet.send(Header { size }.bytes(), add)
   prove every contents: List<u8> {
     if io.holds(file.name, contents) { packer.is_from(contents) }
   } by {

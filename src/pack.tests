@@ -35,8 +35,9 @@ fn restored(bytes: [u8]) -> List<u8> {
 }
 
 fn pieces_of(bytes: [u8]) -> List<Piece> {
-  (size, header_size) = packed.read_header(bytes)
-  var pieces = List<Piece>(), at = header_size, done = 0
+  (header, header_size) = packed.read_header(bytes)
+  var pieces = List<Piece>(), at = header_size, done = header.base_size()
+  size = done + header.size
   while done < size {
     (piece, head_size) = packed.read_piece(bytes[at..], done, size - done)
     pieces.push(piece)

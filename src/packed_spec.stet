@@ -3,7 +3,7 @@ part of packed
 
 // Whether `data` is one of the ways to pack `original`.
 pub spec fn is_packed(data: [u8], original: [u8]) -> Bool {
-  start = header_bytes(original.size)
+  start = header_bytes(Header { size: original.size })
   start.is_prefix_of(data) and completes(data[start.size..], original, 0)
 }
 
@@ -59,10 +59,11 @@ pub spec fn Piece.fits(self, done: Int, left: Int) -> Bool {
   }
 }
 
-pub spec fn header_bytes(original_size: Int) -> [u8] {
-  require original_size >= 0
-
-  ['D', 'R', 'R', 1] + leb128.encoding(original_size)
+pub spec fn header_bytes(header: Header) -> [u8] {
+  base = header.base else return ['D', 'R', 'R', 1] + leb128.encoding(header.size)
+  fields =
+    ['D', 'R', 'R', 2] + leb128.encoding(header.size) + leb128.encoding(base.size) + base.checksum
+  fields + checksum.of(fields)
 }
 
 pub spec fn Piece.head_bytes(self) -> [u8] {
@@ -73,9 +74,9 @@ pub spec fn Piece.head_bytes(self) -> [u8] {
 }
 
 // A reader that has buffered the most that these can take has all of one.
-pub proof fn header_is_short(original_size: Size) {
-  about header_bytes(original_size)
-  claim header_bytes(original_size).size <= max_header_size
+pub proof fn header_is_short(header: Header) {
+  about header_bytes(header)
+  claim header_bytes(header).size <= max_header_size
 }
 
 pub proof fn head_is_short(piece: Piece) {
@@ -96,7 +97,7 @@ pub spec fn begins(data: [u8], original: [u8], done: Int) -> Bool {
 spec data AnyBytes { bytes: List<u8> }
 
 pub proof fn header_begins(original: [u8]) {
-  claim begins(header_bytes(original.size), original, 0)
+  claim begins(header_bytes(Header { size: original.size }), original, 0)
 }
 
 pub proof fn piece_goes_on(data: [u8], original: [u8], done: Int, piece: Piece) {

@@ -4,7 +4,10 @@ import system
 import ./checksum
 import ./draft { Draft }
 import ./output { Output }
-import ./packed { Damage }
+import ./packed { Damage, Fingerprint }
+
+// The data was packed against a base, and that isn't the one that was given.
+pub data WrongBase { needed: Fingerprint }
 
 // Writes the original to `output`. After a failure, that holds nothing of use.
 pub fn restore(take reader: io.Reader, edit output: Output) {
@@ -31,13 +34,13 @@ pub fn restore(take reader: io.Reader, edit output: Output) {
   }
 
   claim if succeeds {
-    any packed.read_header(_) returned header { output.draft.bytes.size == header.0 }
+    any packed.read_header(_) returned header { output.draft.bytes.size == header.0.size }
   }
 
   original_size = read_header(edit reader)
   while output.size() < original_size {
     invariant output.size() <= original_size
-    invariant any packed.read_header(_) returned header { original_size == header.0 }
+    invariant any packed.read_header(_) returned header { original_size == header.0.size }
     invariant reader.name == old reader.name and reader.end == system.no_limit
     invariant every data: List<u8>, original: List<u8> {
       if io.holds(reader.name, data)
@@ -75,9 +78,10 @@ fn read_header(edit reader: io.Reader) -> Size {
   }
 
   _ = reader.fill(packed.max_header_size)
-  (original_size, header_size) = packed.read_header(reader.buffered())
+  (header, header_size) = packed.read_header(reader.buffered())
+  if header.base is some(needed) { fail WrongBase { needed } }
   reader.skip(header_size)
-  original_size
+  header.size
 }
 
 fn restore_piece(edit reader: io.Reader, original_size: Size, edit output: Output) {

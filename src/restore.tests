@@ -1,6 +1,6 @@
 import system { FakeDisk }
 import xxh
-import ./packed { Piece }
+import ./packed { Header, Piece }
 
 with Fs, Disk, FileInfo, FileControl = FakeDisk.new()
 
@@ -33,7 +33,10 @@ fn packed_and_original(steps: [Step]) -> (List<u8>, List<u8>) {
     }
   }
 
-  (concat([packed.header(original.size), pieces, xxh.xxh64(original).le_bytes()]), original)
+  (
+    concat([Header { size: original.size }.bytes(), pieces, xxh.xxh64(original).le_bytes()]),
+    original,
+  )
 }
 
 fn sample() -> List<u8> {
