@@ -134,7 +134,7 @@ fn is_among_devices(path: Str) -> Bool {
 
 fn restore_file(path: Path?, out: cli.File) -> u8 {
   claim before file_changes.PendingFile.commit(pending) {
-    any restore.restore(_, output) returned _ { output.draft.file == pending.file }
+    any restore.restore(_, _, output) returned _ { output.draft.file == pending.file }
   }
 
   // Given a FILE, it makes no file that's more open than that allows.
@@ -167,7 +167,11 @@ fn restore_file(path: Path?, out: cli.File) -> u8 {
   options = file_changes.SaveOptions { mode }
   file_changes.with_uncommitted_file_in(folder, name, options, pending => {
     var output = Output.new(pending.file)
-    restore.restore(source?.reader() else io.stdin(), edit output) catch system.FsError(reason) {
+    restore.restore(
+      source?.reader() else io.stdin(),
+      none,
+      edit output,
+    ) catch system.FsError(reason) {
       fail io.error(out.path(), reason)
     }
 

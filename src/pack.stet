@@ -7,7 +7,7 @@ import ./index { Index, MemoryLimit }
 import ./input { Block, Input, Repeat }
 import ./landmarks { Landmark }
 import ./outlet { Outlet, Parcel }
-import ./packed { Header, Piece }
+import ./packed { Contents, Header, Piece }
 import ./trail { Trail }
 
 const min_copy_size = landmarks.context_size
@@ -71,7 +71,7 @@ type Packer {
 spec fn Packer.is_from(self, contents: [u8]) -> Bool {
   @input.is_from(contents)
     and @written <= contents.size
-    and packed.begins(@outlet.sent, contents, @written)
+    and packed.begins(@outlet.sent, Contents { file: contents }, @written)
     and if @open is some(repeat) {
       repeat.start == @written and repeat.size() > 0 and repeat.is_in(contents)
     }
@@ -108,7 +108,9 @@ pub fn pack(file: io.File, settings: Settings, add: fn(Parcel) fails io.Error) -
 
   // What it sends is a packed form of the file, which is what `restore` is proved to undo.
   claim every contents: List<u8> {
-    if succeeds and io.holds(file.name, contents) { packed.is_packed(result.outlet.sent, contents) }
+    if succeeds and io.holds(file.name, contents) {
+      packed.is_packed(result.outlet.sent, Contents { file: contents })
+    }
   }
 
   // The checksum is what makes the data restorable, so it waits until the file has been checked.
@@ -136,9 +138,11 @@ pub fn pack(file: io.File, settings: Settings, add: fn(Parcel) fails io.Error) -
   var summary = unfinished
   summary.outlet.send(checksum.digest(), add)
   prove every contents: List<u8> {
-    if io.holds(file.name, contents) { packed.is_packed(summary.outlet.sent, contents) }
+    if io.holds(file.name, contents) {
+      packed.is_packed(summary.outlet.sent, Contents { file: contents })
+    }
   } by {
-    packed.checksum_ends(unfinished.outlet.sent, contents)
+    packed.checksum_ends(unfinished.outlet.sent, Contents { file: contents })
   }
 
   summary
@@ -153,7 +157,8 @@ fn pack_blocks(
   claim never uses files except [files.read, add]
   claim every contents: List<u8> {
     if succeeds and io.holds(file.name, contents) {
-      packed.begins(result.0.outlet.sent, contents, contents.size) and result.1.bytes == contents
+      packed.begins(result.0.outlet.sent, Contents { file: contents }, contents.size)
+        and result.1.bytes == contents
     }
   }
 
@@ -172,7 +177,7 @@ fn pack_blocks(
   prove every contents: List<u8> {
     if io.holds(file.name, contents) { packer.is_from(contents) }
   } by {
-    packed.header_begins(contents)
+    packed.header_begins(Header { size }, Contents { file: contents })
   }
 
   for start in 0..size by settings.block_size {
@@ -333,10 +338,10 @@ fn Packer.write_remainder(edit self, end: Size, add: fn(Parcel) fails io.Error) 
   @written = end
   prove every contents: List<u8> {
     if io.holds(@input.name(), contents) and (old self).is_from(contents) {
-      packed.begins(@outlet.sent, contents, end)
+      packed.begins(@outlet.sent, Contents { file: contents }, end)
     }
   } by {
-    packed.piece_goes_on(old @outlet.sent, contents, old @written, piece)
+    packed.piece_goes_on(old @outlet.sent, Contents { file: contents }, old @written, piece)
   }
 }
 
@@ -344,13 +349,13 @@ fn Packer.write_copy(edit self, repeat: Repeat, add: fn(Parcel) fails io.Error) 
   spec piece = Piece.repeat(repeat.size(), repeat.distance)
   claim every contents: List<u8> {
     if succeeds
-        and packed.begins(old @outlet.sent, contents, repeat.start)
+        and packed.begins(old @outlet.sent, Contents { file: contents }, repeat.start)
         and repeat.is_in(contents)
         and repeat.size() > 0 {
-      packed.begins(@outlet.sent, contents, repeat.end)
+      packed.begins(@outlet.sent, Contents { file: contents }, repeat.end)
     }
   } by {
-    packed.piece_goes_on(old @outlet.sent, contents, repeat.start, piece)
+    packed.piece_goes_on(old @outlet.sent, Contents { file: contents }, repeat.start, piece)
   }
 
   @outlet.send(Piece.repeat(repeat.size(), repeat.distance).head(), add)

@@ -30,7 +30,7 @@ fn restored(bytes: [u8]) -> List<u8> {
   Fs.files["restored"] = []
   file = io.open_to_write("restored")
   var output = Output.new(file.handle.id(), 5000)
-  restore.restore(io.reader("packed"), edit output)
+  restore.restore(io.reader("packed"), none, edit output)
   file.read_all()
 }
 
@@ -523,7 +523,7 @@ test "packing and restoring fit in far less memory than the file or any of its p
   tasks.isolated(limits: cap, () => {
     file = io.open_to_write("restored")
     var output = Output.new(file.handle.id(), 100_000)
-    restore.restore(io.reader("packed"), edit output)
+    restore.restore(io.reader("packed"), none, edit output)
   })
 
   expect copied == (6 << 20) - 1 and Fs.files["restored"] == Fs.files["in"]

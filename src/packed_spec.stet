@@ -1,24 +1,53 @@
 // The format, stated for claims. None of this runs, so it shares no code with the program.
 part of packed
 
-// Whether `data` is one of the ways to pack `original`.
-pub spec fn is_packed(data: [u8], original: [u8]) -> Bool {
-  start = header_bytes(Header { size: original.size })
-  start.is_prefix_of(data) and completes(data[start.size..], original, 0)
+// A file's bytes, and those of the base that it's packed against, if there is one.
+pub data Contents { file: List<u8>, base: List<u8>? = none }
+
+pub spec fn Contents.base_size(self) -> Int {
+  if @base is some(base) { base.size } else { 0 }
 }
 
-// Whether `data` is pieces for all of `original` after its first `done` bytes, once and in order,
-// and then its checksum.
-pub spec fn completes(data: [u8], original: [u8], done: Int) -> Bool {
+// Copies count their places in these bytes.
+pub spec fn Contents.joined(self) -> [u8] {
+  claim result.size == @base_size() + @file.size
+
+  if @base is some(base) { base + @file } else { @file }
+}
+
+pub spec fn Fingerprint.describes(self, bytes: [u8]) -> Bool {
+  @size == bytes.size and @checksum == checksum.of(bytes)
+}
+
+pub spec fn Header.describes(self, contents: Contents) -> Bool {
+  @size == contents.file.size and match contents.base {
+    some(base) => @base is some(named) and named.describes(base)
+    none => @base is none
+  }
+}
+
+// Whether `data` is one of the ways to pack these contents.
+pub spec fn is_packed(data: [u8], contents: Contents) -> Bool {
+  any header: Header {
+    header.describes(contents)
+      and header_bytes(header).is_prefix_of(data)
+      and completes(data[header_bytes(header).size..], contents, contents.base_size())
+  }
+}
+
+// Whether `data` is pieces for all of the joined bytes after the first `done`, once and in order,
+// and then the file's checksum.
+pub spec fn completes(data: [u8], contents: Contents, done: Int) -> Bool {
   opaque
 
   decreases data.size
 
-  if done == original.size { return data == checksum.of(original) }
+  joined = contents.joined()
+  if done == joined.size { return data == checksum.of(contents.file) }
   any piece: Piece {
-    piece.is_true_of(original, done)
-      and piece.bytes(original, done).is_prefix_of(data)
-      and completes(data[piece.bytes(original, done).size..], original, done + piece.size())
+    piece.is_true_of(joined, done)
+      and piece.bytes(joined, done).is_prefix_of(data)
+      and completes(data[piece.bytes(joined, done).size..], contents, done + piece.size())
   }
 }
 
@@ -84,44 +113,46 @@ pub proof fn head_is_short(piece: Piece) {
   claim piece.head_bytes().size <= max_piece_head_size
 }
 
-// A writer's progress: `data` is a header, and pieces for the first `done` bytes of `original`.
-pub spec fn begins(data: [u8], original: [u8], done: Int) -> Bool {
+// A writer's progress: `data` is a header, and pieces that reach `done` in the joined bytes.
+pub spec fn begins(data: [u8], contents: Contents, done: Int) -> Bool {
   opaque
 
   every rest: AnyBytes {
-    if completes(rest.bytes, original, done) { is_packed(data + rest.bytes, original) }
+    if completes(rest.bytes, contents, done) { is_packed(data + rest.bytes, contents) }
   }
 }
 
 // Unlike a List in code, these have no limit on their size.
 spec data AnyBytes { bytes: List<u8> }
 
-pub proof fn header_begins(original: [u8]) {
-  claim begins(header_bytes(Header { size: original.size }), original, 0)
+pub proof fn header_begins(header: Header, contents: Contents) {
+  require header.describes(contents)
+  claim begins(header_bytes(header), contents, contents.base_size())
 }
 
-pub proof fn piece_goes_on(data: [u8], original: [u8], done: Int, piece: Piece) {
-  require begins(data, original, done), piece.is_true_of(original, done)
-  claim begins(data + piece.bytes(original, done), original, done + piece.size())
+pub proof fn piece_goes_on(data: [u8], contents: Contents, done: Int, piece: Piece) {
+  require begins(data, contents, done), piece.is_true_of(contents.joined(), done)
+  claim begins(data + piece.bytes(contents.joined(), done), contents, done + piece.size())
 
-  bytes = piece.bytes(original, done)
+  bytes = piece.bytes(contents.joined(), done)
   prove every rest: AnyBytes {
-    if completes(rest.bytes, original, done + piece.size()) {
-      is_packed(data + bytes + rest.bytes, original)
+    if completes(rest.bytes, contents, done + piece.size()) {
+      is_packed(data + bytes + rest.bytes, contents)
     }
   } by {
-    prove completes(bytes + rest.bytes, original, done)
+    prove completes(bytes + rest.bytes, contents, done)
   }
 }
 
-pub proof fn checksum_ends(data: [u8], original: [u8]) {
-  require begins(data, original, original.size)
-  claim is_packed(data + checksum.of(original), original)
+pub proof fn checksum_ends(data: [u8], contents: Contents) {
+  require begins(data, contents, contents.joined().size)
+  claim is_packed(data + checksum.of(contents.file), contents)
 
-  completing_packs(data, original, original.size, AnyBytes { bytes: checksum.of(original) })
+  rest = AnyBytes { bytes: checksum.of(contents.file) }
+  completing_packs(data, contents, contents.joined().size, rest)
 }
 
-proof fn completing_packs(data: [u8], original: [u8], done: Int, rest: AnyBytes) {
-  require begins(data, original, done), completes(rest.bytes, original, done)
-  claim is_packed(data + rest.bytes, original)
+proof fn completing_packs(data: [u8], contents: Contents, done: Int, rest: AnyBytes) {
+  require begins(data, contents, done), completes(rest.bytes, contents, done)
+  claim is_packed(data + rest.bytes, contents)
 }
