@@ -46,7 +46,8 @@ data Pack {
 }
 
 data Restore {
-  out: cli.File,  // where to write the original
+  out: cli.File,    // where to write the original
+  base: cli.File?,  // the file that it was packed against, if any
 }
 
 type Memory { bytes: index.MemoryLimit }
@@ -71,7 +72,7 @@ Pack is cli.Cli {
   out as "-o --out", memory as "-m --memory SIZE", verbose as "-v --verbose"
 }
 
-Restore is cli.Cli { out as "-o --out" }
+Restore is cli.Cli { out as "-o --out", base as "--base BASE" }
 
 const exit_damaged: u8 = 1
 const exit_usage: u8 = 2
@@ -80,16 +81,9 @@ const exit_wrong_base: u8 = 4
 
 fn pack_file(path: Path, options: Pack) -> u8 {
   out = options.out?.path()
-  if io.is_same_file(path, out else "/dev/stdout") {
-    return refuse_overwriting_input(if out is none { "standard output" } else { "--out" })
-  }
+  if io.is_same_file(path, out else "/dev/stdout") { return refuse_overwriting(out, "input") }
 
-  if io.stat(path) is some(stat) and stat.kind != :file {
-    return io.report(
-      exit_usage,
-      "distant: FILE has to be a regular file, since parts of it are reread",
-    )
-  }
+  if is_irregular(path) { return refuse_irregular("FILE") }
 
   file = io.open(path)
   if options.out is some(named) { _ = file_name_in(named.text()) }
@@ -113,14 +107,16 @@ fn save_or_print_from(
   fill: fn(fn([u8]) fails io.Error) fails io.Error,
 ) {
   claim before io.Folder.save_with(_, _, mode, _, _) {
-    any mode_for_output(file, _, _) returned chosen { file.name == source.name and mode == chosen }
+    any mode_for_output(file, _, _, _) returned chosen {
+      file?.name == source.name and mode == chosen
+    }
   }
 
   if out is some(path) and io.stat(path) is none {
     target = file_details.resolve_link(path)
     if not is_among_devices(target.display()) {
       (folder, name) = open_place(target)
-      return folder.save_with(name, mode: mode_for_output(source, folder, name), fill)
+      return folder.save_with(name, mode: mode_for_output(source, none, folder, name), fill)
     }
   }
 
@@ -132,16 +128,19 @@ fn is_among_devices(path: Str) -> Bool {
   path.starts_with("/dev/") and not path.contains("/shm/") and not path.contains("/../")
 }
 
-fn restore_file(path: Path?, out: cli.File) -> u8 {
+fn restore_file(path: Path?, base_path: Path?, out: cli.File) -> u8 {
   claim before file_changes.PendingFile.commit(pending) {
     any restore.restore(_, _, output) returned _ { output.draft.file == pending.file }
   }
 
-  // Given a FILE, it makes no file that's more open than that allows.
+  // It makes no file that's more open than FILE and BASE allow.
   claim before file_changes.with_uncommitted_file_in(_, _, options, _) {
-    path is none
-      or options.mode == permissions.owner_only
-      or any mode_for_output(_, _, _) returned mode { options.mode == mode }
+    options.mode == permissions.owner_only
+      or any mode_for_output(source, base, _, _) returned mode {
+        options.mode == mode
+          and (source is none) == (path is none)
+          and (base is none) == (base_path is none)
+      }
   }
 
   // There's no other way for it to change a file.
@@ -154,22 +153,23 @@ fn restore_file(path: Path?, out: cli.File) -> u8 {
   ]
 
   _ = file_name_in(out.text())
+  if refuse_unfit_base(base_path, out.path()) is some(exit_code) { return exit_code }
   if io.is_same_file(path else "/dev/stdin", out.path()) {
-    return refuse_overwriting_input("--out")
+    return refuse_overwriting(out.path(), "input")
   }
 
-  source = if path is some(named) { io.open(named) } else { none }
+  source = open_if_given(path)
+  base = open_if_given(base_path)
 
   // The file only gets its name once its checksum has matched. `io.save_with` would do that too,
   // but copies have to read the file while it's being written.
   (folder, name) = open_place(out.path())
-  mode = if source is some(file) { mode_for_output(file, folder, name) } else { permissions.usual }
-  options = file_changes.SaveOptions { mode }
+  options = file_changes.SaveOptions { mode: mode_for_output(source, base, folder, name) }
   file_changes.with_uncommitted_file_in(folder, name, options, pending => {
     var output = Output.new(pending.file)
     restore.restore(
       source?.reader() else io.stdin(),
-      none,
+      base,
       edit output,
     ) catch system.FsError(reason) {
       fail io.error(out.path(), reason)
@@ -181,15 +181,35 @@ fn restore_file(path: Path?, out: cli.File) -> u8 {
   0
 }
 
+fn open_if_given(path: Path?) -> io.File? { io.open(try path) }
+
 // The mode that the output `name` gets if it's new.
-fn mode_for_output(source: io.File, folder: io.Folder, name: Str) -> permissions.Mode {
+fn mode_for_output(
+  source: read io.File?,
+  base: read io.File?,
+  folder: io.Folder,
+  name: Str,
+) -> permissions.Mode {
   claim if succeeds {
-    any file_details.metadata_of<io.File>(file) returned details {
-      file.name == source.name
-        and (details.kind != :file or not permissions.exceeds(result, details))
-    }
+    is_allowed_by(source, result) and is_allowed_by(base, result)
   }
 
+  permissions.common(mode_allowed_by(source, folder, name), mode_allowed_by(base, folder, name))
+}
+
+// Whether the mode gives nothing that the file withholds, if there is one and it's regular.
+spec fn is_allowed_by(source: read io.File?, mode: permissions.Mode) -> Bool {
+  if source is some(given) {
+    any file_details.metadata_of<io.File>(file) returned details {
+      file.name == given.name and (details.kind != :file or not permissions.exceeds(mode, details))
+    }
+  }
+}
+
+fn mode_allowed_by(given: read io.File?, folder: io.Folder, name: Str) -> permissions.Mode {
+  claim if succeeds { is_allowed_by(given, result) }
+
+  source = given else return permissions.usual
   details = file_details.metadata_of(source)
   if details.kind != :file { return permissions.usual }
 
@@ -228,27 +248,49 @@ fn file_name_in(path: Str) -> Str {
   name
 }
 
-fn refuse_overwriting_input(output: LogLine) -> u8 {
-  io.report(exit_usage, "distant: {output} is the input file")
+// Reports a BASE that's the output or can't be reread, and returns the exit code for that.
+fn refuse_unfit_base(base: Path?, out: Path?) -> u8? {
+  path = try base
+  if io.is_same_file(path, out else "/dev/stdout") { return refuse_overwriting(out, "base") }
+  if is_irregular(path) { return refuse_irregular("BASE") }
+  none
 }
 
-fn report_wrong_base(needed: packed.Fingerprint) -> u8 {
+fn refuse_overwriting(out: Path?, role: Str) -> u8 {
+  output: LogLine = if out is none { "standard output" } else { "--out" }
+  io.report(exit_usage, "distant: {output} is the {role} file")
+}
+
+fn is_irregular(path: Path) -> Bool { io.stat(path) is some(stat) and stat.kind != :file }
+
+fn refuse_irregular(operand: Str) -> u8 {
+  io.report(exit_usage, "distant: {operand} has to be a regular file, since parts of it are reread")
+}
+
+fn report_wrong_base(given: cli.File?, needed: packed.Fingerprint) -> u8 {
   size = system.unquoted_line(needed.size.with_commas())
   hash = codec.hex(needed.checksum.reversed())
-  io.report(
-    exit_wrong_base,
-    "distant: can't restore: it needs a --base of {size} bytes with XXH64 {hash}",
-  )
+  var message: LogLine = "it needs a --base of {size} bytes with XXH64 {hash}"
+  if given is some(file) {
+    message.add(", and {quoted_line(file.text())} isn't that file")
+  }
+
+  io.report(exit_wrong_base, "distant: can't restore: {message}")
 }
 
 fn run(command: Command) -> u8 {
   match command {
     :pack(file, options) => pack_file(file.path(), options)
-    :restore(file, options) => restore_file(file?.path(), options.out)
+    :restore(file, options) => restore_file(
+      file?.path(),
+      options.base?.path(),
+      options.out,
+    ) catch restore.WrongBase(wrong) {
+      report_wrong_base(options.base, wrong.needed)
+    }
   } catch e {
     match e {
       packed.Damage(damage) => io.report(exit_damaged, "distant: can't restore: {damage.message}")
-      restore.WrongBase(wrong) => report_wrong_base(wrong.needed)
       io.Error(error) => io.report(exit_io, "distant: {error}")
     }
   }

@@ -3,6 +3,7 @@ import codec
 import file_details
 import random
 import unix { FileInfo }
+import xxh
 import server/scenarios {
   CommandResult, read_file, read_file_bytes, check_all_or_nothing, check_concurrent, run_command,
   write_file, main_host,
@@ -291,17 +292,55 @@ test "a new output gives just what FILE does, even while it's unfinished" (
     main_host().edit_disk(disk => { (disk.default_umask, disk.group) = (umask, of_user) })
     group = of_folder else of_user
     expected = (expected_mode(mode, group == of_file, umask), group)
+    expect_mode_and_group(command.arguments, expected)
+  })
+}
 
-    // The command is held up by its first sync.
-    scenarios.set_disk_fault(:slow(10s))
-    process = scenarios.start_command(command.arguments)
-    scenarios.wait(1s)
-    names = main_host().run_function(() => io.list_names("."))
-    unfinished = names.filter(name => name.starts_with(".new")).map(name => details_of(name))
-    expect unfinished.map(details => (details.mode, details.group)) == [expected]
+// Checks "new" while it's unfinished and afterward. The command's standard input has "packed".
+fn expect_mode_and_group(arguments: Str, expected: (Int, Int)) {
+  input = read_file_bytes("packed")
 
-    expect process.wait_for_exit(1m) == 0
-    expect (details_of("new").mode, details_of("new").group) == expected
+  // The command is held up by its first sync.
+  scenarios.set_disk_fault(:slow(10s))
+  process = scenarios.start_command(arguments)
+  process.type_bytes(input else [])
+  process.close_input()
+  scenarios.wait(1s)
+  names = main_host().run_function(() => io.list_names("."))
+  unfinished = names.filter(name => name.starts_with(".new")).map(name => details_of(name))
+  expect unfinished.map(details => (details.mode, details.group)) == [expected]
+
+  expect process.wait_for_exit(1m) == 0
+  expect (details_of("new").mode, details_of("new").group) == expected
+}
+
+// Each of these makes "new", with "in" as its BASE.
+table MakingWithBase | arguments: Str                       | has_file: Bool {
+  restore            | "restore packed --base in -o new"    | true
+  restore_with_link  | "restore packed --base to_in -o new" | true
+  restore_input      | "restore --base in -o new"           | false
+}
+
+test "a new output gives just what both FILE and BASE do, even while it's unfinished" (
+  modes: (Mode, Mode),
+  umask: Umask,
+  groups: (Group, Group, Group),
+) with scenarios {
+  (command, (of_file, of_base, of_user)) = (each(MakingWithBase.all), groups)
+  with_source(modes.0 | 0o400, of_file, () => {
+    main_host().run_function(() => {
+      file_details.chown("in", none, of_base)
+      file_details.chmod("in", modes.1 | 0o400)
+      file_details.make_symlink("in", "to_in")
+    })
+
+    main_host().edit_disk(disk => { (disk.default_umask, disk.group) = (umask, of_user) })
+    var expected = expected_mode(modes.1, of_user == of_base, umask)
+    if command.has_file {
+      expected &= expected_mode(modes.0, of_user == of_file, umask)
+    }
+
+    expect_mode_and_group(command.arguments, (expected, of_user))
   })
 }
 
@@ -359,5 +398,80 @@ test "pack prints to /dev/stdout, and doesn't take a mistyped device for a new f
   with_tool(() => {
     expect run_command("pack in -o /dev/stdout").stdout.starts_with("DRR")
     expect run_command("pack in -o /dev/nul").exit_code == 3 and read_file("/dev/nul") is none
+  })
+}
+
+// Stands for "abcabc", as one copy that starts in the base "abc".
+fn packed_against_abc() -> List<u8> {
+  base = packed.Fingerprint { size: 3, checksum: xxh.xxh64("abc").le_bytes() }
+  concat([packed.Header { size: 6, base }.bytes(), [13, 3], xxh.xxh64("abcabc").le_bytes()])
+}
+
+test "restore takes its base under any name, with data from a file or standard input"
+    with scenarios {
+  (base, file) = (each("in", "twin", "link"), each("packed", ""))
+  with_tool(() => {
+    write_file("twin", "abc")
+    write_file("packed", packed_against_abc())
+    main_host().run_function(() => file_details.make_symlink("in", "link"))
+    expect run_command("restore {file} --base {base} -o out", input: packed_against_abc())
+      == CommandResult {}
+    expect read_file("out") == "abcabc"
+  })
+}
+
+test "restore names a wrong base as typed, and leaves its output as it was" with scenarios {
+  (name, bytes) = (each("other", "./other"), each("", "ab", "abd", "abcd"))
+  with_tool(() => {
+    write_file("other", bytes)
+    expect run_command("restore --base {name} -o in", input: packed_against_abc()) == failure(
+      4,
+      "can't restore: it needs a --base of 3 bytes with XXH64 44bc2cf5ad770999, "
+        + "and \"{name}\" isn't that file",
+    )
+    expect read_file("in") == "abc"
+  })
+}
+
+test "a base that changes during a restore is blamed, and gives no file" with scenarios {
+  (bytes, changed) = (packed_against_abc(), each("abd", "ab"))
+  with_tool(() => {
+    // The base has been checked by the time that the rest of the data comes.
+    process = scenarios.start_command("restore --base in -o out")
+    header = packed.Header { ..packed.read_header(bytes).0, size: 106 }
+    process.type_bytes(concat([header.bytes(), packed.Piece.remainder(100).head(), [u8(0); 100]]))
+    scenarios.wait(1s)
+    main_host().run_function(() => {
+      editor = io.open_to_write("in")
+      editor.write_at(0, changed)
+      editor.resize(changed.size)
+    })
+
+    original = concat([[u8(0); 100], "abc", [u8(0); 3]])
+    process.type_bytes(concat([[13, 103], xxh.xxh64(original).le_bytes()]))
+    process.close_input()
+    expect process.wait_for_exit(1m) == 3
+    expect process.stderr() == "distant: {io.error("in", :changed)}\n" and read_file("out") is none
+  })
+}
+
+test "a base that's the output, isn't a regular file or can't be read is refused" with scenarios {
+  command = "restore packed"
+  with_paths(() => {
+    main_host().run_function(() => {
+      file_details.make_symlink("out", "to_out")
+      file_details.chmod("in", 0)
+    })
+
+    for (base, out) in [("out", "./out"), ("to_out", "out"), ("out", "to_out")] {
+      expect run_command("{command} --base {base} -o {out}") == failure(2, "--out is the base file")
+    }
+
+    expect run_command("{command} --base link -o out")
+      == failure(2, "BASE has to be a regular file, since parts of it are reread")
+    expect run_command("{command} --base new -o out")
+      == failure(3, "\"new\": no such file or folder")
+    expect run_command("{command} --base in -o out") == failure(3, "{io.error("in", :denied)}")
+    expect read_file("out") == "old"
   })
 }

@@ -25,3 +25,12 @@ pub fn derive(source: Metadata, group: Int) -> Mode {
   for_both = (source.mode >> 3) & source.mode & 0o6
   owner_only | (for_both << 3) | for_both
 }
+
+// The mode that gives only what both of these do.
+pub fn common(first: Mode, second: Mode) -> Mode {
+  claim every source: Metadata {
+    if exceeds(result, source) { exceeds(first, source) and exceeds(second, source) }
+  }
+
+  first & second
+}
