@@ -55,6 +55,13 @@ pub fn Summary.report(self) -> Text {
 // What a search found in one stripe.
 type Stripe { start: Size, end: Size, landmarks: List<Landmark>, period: Size? }
 
+// The bytes around `at` may be the same as those `distance` before them.
+type Guess {
+  at: Size,
+  distance: Size,
+  looks_past_copy: Bool = true,  // whether it's worth trying even if a copy already has `at`
+}
+
 type Packer {
   input: Input,
   index: Index,
@@ -275,31 +282,41 @@ fn Packer.pack_stripe(edit self, stripe: Stripe, add: fn(Parcel) fails io.Error)
   claim before Packer.write_copy(packer, repeat, _) { packer.may_copy(repeat, old self) }
   claim if succeeds { @follows(old self) }
 
+  for guess in @visit_landmarks(stripe) {
+    invariant @follows(old self)
+
+    if guess.looks_past_copy or guess.at > @covered() { @try_guess(guess.at, guess.distance, add) }
+  }
+}
+
+// Remembers the stripe's landmarks, and returns the repeats that they hint at, in order.
+fn Packer.visit_landmarks(edit self, stripe: Stripe) -> List<Guess> {
   lifetime = max(landmarks_per_bookmark * @index.spacing(), 2 * stripe_size)
+  var guesses = List<Guess>()
 
   // Landmarks inside a copy are remembered too, since a later version of the same data is most
   // like the latest one.
   for landmark in stripe.landmarks { @index.prefetch(landmark) }
   for landmark in stripe.landmarks {
-    invariant @follows(old self)
-
-    if @index.exchange(landmark) is some(earlier) and landmark.end > @covered() {
-      @try_guess(landmark.end, landmark.end - earlier, add)
+    at = landmark.end
+    if @index.exchange(landmark) is some(earlier) {
+      guesses.push(Guess { at, distance: at - earlier, looks_past_copy: false })
     }
 
     // The index may take the series for the landmark that it was just given, at the same place.
     if @trail.visit(landmark) is some(series)
         and @index.exchange(series) is some(earlier)
-        and earlier < landmark.end {
-      @try_guess(landmark.end, landmark.end - earlier, add)
+        and earlier < at {
+      guesses.push(Guess { at, distance: at - earlier })
     }
 
     if @bookmark.visit(landmark, lifetime) is some(earlier) {
-      @try_guess(landmark.end, landmark.end - earlier, add)
+      guesses.push(Guess { at, distance: at - earlier })
     }
   }
 
-  if stripe.period is some(period) { @try_guess(stripe.end, period, add) }
+  if stripe.period is some(period) { guesses.push(Guess { at: stripe.end, distance: period }) }
+  guesses
 }
 
 // How much of the file is written or is in the open repeat.
