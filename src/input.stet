@@ -1,10 +1,12 @@
-// The file that's being packed. One block of it is in memory, and the rest is reread when needed.
+// The file that's being packed, after any base. One block of the two is in memory, and the rest is
+// reread when needed. Places count from the start of the base.
 //
 // Every copy comes from this module, which only makes one of bytes that it has compared.
 import io
 import ./checksum { Checksum }
+import ./joined { Joined }
 import ./outlet { Outlet, Parcel }
-import ./packed { repeats }
+import ./packed { Contents, repeats }
 
 // Most repeats are short, so a comparison starts with a small step and doubles it from there.
 const first_step = 2 << 10
@@ -35,17 +37,17 @@ fn Block.has(self, start: Size, end: Size) -> Bool { @start <= start and end <= 
 
 fn Block.part(self, start: Size, end: Size) -> [u8] { @bytes[start - @start..end - @start] }
 
-fn Block.load(edit self, file: io.File, start: Size, end: Size) {
+fn Block.load(edit self, files: Joined, start: Size, end: Size) {
   require start <= end
   claim if succeeds { @start == start and @end() == end }
-  claim every contents: List<u8> {
-    if succeeds and io.holds(file.name, contents) { @is_from(contents) }
+  claim every contents: Contents {
+    if succeeds and files.holds(contents) { @is_from(contents.joined()) }
   }
 
   @start = start
   @bytes.truncate(end - start)
   @bytes.grow_to(end - start, 0)
-  if file.read_at(start, edit @bytes) < @bytes.size { fail file.error(:changed) }
+  files.read(start, edit @bytes)
 }
 
 // Reads the whole file afresh, and returns its checksum.
@@ -54,14 +56,15 @@ pub fn checksum_of(file: io.File) -> Checksum {
     if succeeds and io.holds(file.name, contents) { result.bytes == contents }
   }
 
-  size = file.size()
+  alone = Joined.new(file)
+  size = alone.size
   var block = Block {}, checksum = Checksum.new()
   for start in 0..size by max_step {
     invariant every contents: List<u8> {
       if io.holds(file.name, contents) { checksum.bytes == contents[..min(start, size)] }
     }
 
-    block.load(file, start, min(start + max_step, size))
+    block.load(alone, start, min(start + max_step, size))
     checksum.add(block.bytes)
   }
 
@@ -69,8 +72,7 @@ pub fn checksum_of(file: io.File) -> Checksum {
 }
 
 pub type Input {
-  file: read io.File,
-  pub readonly size: Size,
+  pub readonly files: Joined,
   pub readonly block: Block = Block {},
 
   // The two sides of a comparison, where they're outside the block.
@@ -78,22 +80,18 @@ pub type Input {
   later: Block = Block {},
 }
 
-pub fn Input.new(file: io.File) -> Input { Input { file, size: file.size() } }
+pub fn Input.new(take files: Joined) -> Input { Input { files } }
 
-pub spec fn Input.name(self) -> Str { @file.name }
-
-// Whether all that's in memory agrees with a file that has these contents.
-pub spec fn Input.is_from(self, contents: [u8]) -> Bool {
-  @size == contents.size
-    and @block.is_from(contents)
-    and @earlier.is_from(contents)
-    and @later.is_from(contents)
+// Whether all that's in memory agrees with files that have these contents.
+pub spec fn Input.is_from(self, contents: Contents) -> Bool {
+  joined = contents.joined()
+  @block.is_from(joined) and @earlier.is_from(joined) and @later.is_from(joined)
 }
 
-// Replaces the block with the file's bytes from `start` to `end`.
-pub fn Input.load(edit self, start: Size, end: Size) { @block.load(@file, start, end) }
+// Replaces the block with the bytes from `start` to `end`.
+pub fn Input.load(edit self, start: Size, end: Size) { @block.load(@files, start, end) }
 
-// Sends the file's bytes from `start` to `end`, which is no later than the block's end.
+// Sends the bytes from `start` to `end`, which is no later than the block's end.
 pub fn Input.send(
   edit self,
   start: Size,
@@ -101,11 +99,11 @@ pub fn Input.send(
   edit outlet: Outlet,
   add: fn(Parcel) fails io.Error,
 ) {
-  require start < end <= @block.end(), end <= @size
-  claim @name() == (old self).name()
-  claim every contents: List<u8> {
-    if succeeds and io.holds(@name(), contents) and (old self).is_from(contents) {
-      @is_from(contents) and outlet.sent == old outlet.sent + contents[start..end]
+  require start < end <= @block.end(), end <= @files.size
+  claim identical(@files, old @files)
+  claim every contents: Contents {
+    if succeeds and @files.holds(contents) and (old self).is_from(contents) {
+      @is_from(contents) and outlet.sent == old outlet.sent + contents.joined()[start..end]
     }
   }
 
@@ -113,13 +111,13 @@ pub fn Input.send(
   var at = start
   while at < reread_end {
     invariant start <= at <= end and (at == start or at <= reread_end)
-    invariant every contents: List<u8> {
-      if io.holds(@name(), contents) and (old self).is_from(contents) {
-        @is_from(contents) and outlet.sent == old outlet.sent + contents[start..at]
+    invariant every contents: Contents {
+      if @files.holds(contents) and (old self).is_from(contents) {
+        @is_from(contents) and outlet.sent == old outlet.sent + contents.joined()[start..at]
       }
     }
 
-    @later.load(@file, at, min(at + max_step, reread_end))
+    @later.load(@files, at, min(at + max_step, reread_end))
     outlet.send(@later.bytes, add)
     at = @later.end()
   }
@@ -127,19 +125,14 @@ pub fn Input.send(
   if at < end { outlet.send(@block.part(at, end), add) }
 }
 
-// Fails if the file goes on past its size, as one in /proc does.
-pub fn Input.check_end(self) {
-  if @file.read_exact(@size, 1) is not none { fail @file.error(:changed) }
-}
-
 // Returns the longest repeat at this distance that touches `at`, starts no earlier than `floor`,
 // and ends within the block. It's empty if the distance was a wrong guess.
 pub fn Input.repeat_around(edit self, at: Size, distance: Size, floor: Size) -> Repeat {
-  require 1 <= distance <= at, floor <= at <= @size
-  claim @name() == (old self).name()
-  claim every contents: List<u8> {
-    if succeeds and io.holds(@name(), contents) and (old self).is_from(contents) {
-      @is_from(contents) and result.is_in(contents)
+  require 1 <= distance <= at, floor <= at <= @files.size
+  claim identical(@files, old @files)
+  claim every contents: Contents {
+    if succeeds and @files.holds(contents) and (old self).is_from(contents) {
+      @is_from(contents) and result.is_in(contents.joined())
     }
   }
 
@@ -150,22 +143,24 @@ pub fn Input.repeat_around(edit self, at: Size, distance: Size, floor: Size) -> 
 // Returns the repeat with its end moved to the first byte that differs, or to the end of the block.
 pub fn Input.extend_forward(edit self, repeat: Repeat) -> Repeat {
   claim if succeeds { result.start == repeat.start and result.end >= repeat.end }
-  claim @name() == (old self).name()
-  claim every contents: List<u8> {
+  claim identical(@files, old @files)
+  claim every contents: Contents {
     if succeeds
-        and io.holds(@name(), contents)
+        and @files.holds(contents)
         and (old self).is_from(contents)
-        and repeat.is_in(contents) {
-      @is_from(contents) and result.is_in(contents)
+        and repeat.is_in(contents.joined()) {
+      @is_from(contents) and result.is_in(contents.joined())
     }
   }
 
   var end = repeat.end, step = first_step
   while end < @block.end() {
     // Each byte that `end` has moved over was compared.
-    invariant every contents: List<u8> {
-      if io.holds(@name(), contents) and (old self).is_from(contents) and repeat.is_in(contents) {
-        @is_from(contents) and repeats(contents, repeat.start, end, repeat.distance)
+    invariant every contents: Contents {
+      if @files.holds(contents)
+          and (old self).is_from(contents)
+          and repeat.is_in(contents.joined()) {
+        @is_from(contents) and repeats(contents.joined(), repeat.start, end, repeat.distance)
       }
     }
 
@@ -182,13 +177,13 @@ pub fn Input.extend_forward(edit self, repeat: Repeat) -> Repeat {
 }
 
 fn Input.extend_backward(edit self, repeat: Repeat, floor: Size) -> Repeat {
-  claim @name() == (old self).name()
-  claim every contents: List<u8> {
+  claim identical(@files, old @files)
+  claim every contents: Contents {
     if succeeds
-        and io.holds(@name(), contents)
+        and @files.holds(contents)
         and (old self).is_from(contents)
-        and repeat.is_in(contents) {
-      @is_from(contents) and result.is_in(contents)
+        and repeat.is_in(contents.joined()) {
+      @is_from(contents) and result.is_in(contents.joined())
     }
   }
 
@@ -196,9 +191,11 @@ fn Input.extend_backward(edit self, repeat: Repeat, floor: Size) -> Repeat {
   var start = repeat.start, step = first_step
   while start > lowest {
     // Each byte that `start` has moved over was compared.
-    invariant every contents: List<u8> {
-      if io.holds(@name(), contents) and (old self).is_from(contents) and repeat.is_in(contents) {
-        @is_from(contents) and repeats(contents, start, repeat.end, repeat.distance)
+    invariant every contents: Contents {
+      if @files.holds(contents)
+          and (old self).is_from(contents)
+          and repeat.is_in(contents.joined()) {
+        @is_from(contents) and repeats(contents.joined(), start, repeat.end, repeat.distance)
       }
     }
 
@@ -217,23 +214,21 @@ fn Input.extend_backward(edit self, repeat: Repeat, floor: Size) -> Repeat {
 // Brings the bytes from `start` to `end` into memory, and those `distance` before them. It reads a
 // little more, so that one read serves the first step backward and the first step forward.
 fn Input.fetch(edit self, start: Size, end: Size, distance: Size) {
-  claim @name() == (old self).name()
-  claim every contents: List<u8> {
-    if succeeds and io.holds(@name(), contents) and (old self).is_from(contents) {
-      @is_from(contents)
-    }
+  claim identical(@files, old @files)
+  claim every contents: Contents {
+    if succeeds and @files.holds(contents) and (old self).is_from(contents) { @is_from(contents) }
   }
 
   // It stops at the block's end. Bytes past that aren't in the checksum yet, so an edit to them
   // could leave a stale buffer that no second reading would notice.
   ample_end = max(end, min(end + first_step, @block.end()))
   if not @block.has(start, end) and not @later.has(start, end) {
-    @later.load(@file, start, ample_end)
+    @later.load(@files, start, ample_end)
   }
 
   (from, to) = (start - distance, end - distance)
   if not @block.has(from, to) and not @earlier.has(from, to) {
-    @earlier.load(@file, from, ample_end - distance)
+    @earlier.load(@files, from, ample_end - distance)
   }
 }
 

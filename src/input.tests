@@ -24,7 +24,7 @@ test "any guess gives what a plain comparison does" (bits: List<Bool>, choices: 
   while end < block_end and bytes[end] == bytes[end - distance] { end += 1 }
 
   file = open_with(bytes)
-  var input = Input.new(file)
+  var input = Input.new(Joined.new(file))
   input.load(Int(choices[4]) % block_end, block_end)
   expect input.repeat_around(at, distance, floor) == Repeat { start, end, distance }
 
@@ -36,17 +36,17 @@ test "a repeat that takes many reads is followed to the byte, both ways" {
   var rng = random.new(1)
   part = rng.bytes(1_200_000)
   file = open_with(concat(["a", part, "bc", part, "d"]))
-  var input = Input.new(file)
-  input.load(2_000_000, input.size)
+  var input = Input.new(Joined.new(file))
+  input.load(2_000_000, input.files.size)
   expect input.repeat_around(1_800_000, 1_200_002, 0)
     == Repeat { start: 1_200_003, end: 2_400_003, distance: 1_200_002 }
 }
 
 test "a file that shrinks or grows is noticed" {
   file = open_with("abcdef")
-  var input = Input.new(file)
+  var input = Input.new(Joined.new(file))
   io.open_to_write("in").resize(3)
   expect input.load(0, 6) fails io.Error { reason: :changed, .. }
   io.open_to_write("in").resize(7)
-  expect input.check_end() fails io.Error { reason: :changed, .. }
+  expect input.files.check_ends() fails io.Error { reason: :changed, .. }
 }

@@ -5,6 +5,7 @@ import ./bookmark { Bookmark }
 import ./checksum { Checksum }
 import ./index { Index, MemoryLimit }
 import ./input { Block, Input, Repeat }
+import ./joined { Joined }
 import ./landmarks { Landmark }
 import ./outlet { Outlet, Parcel }
 import ./packed { Contents, Header, Piece }
@@ -74,32 +75,28 @@ type Packer {
   open: Repeat? = none,  // starts at `written`, and may go on in the next block
 }
 
-// Whether what the packer holds is true of a file that has these contents.
-spec fn Packer.is_from(self, contents: [u8]) -> Bool {
+// Whether what the packer holds is true of files that have these contents.
+spec fn Packer.is_from(self, contents: Contents) -> Bool {
   @input.is_from(contents)
-    and @written <= contents.size
-    and packed.begins(@outlet.sent, Contents { file: contents }, @written)
+    and @written <= @input.files.size
+    and packed.begins(@outlet.sent, contents, @written)
     and if @open is some(repeat) {
-      repeat.start == @written and repeat.size() > 0 and repeat.is_in(contents)
+      repeat.start == @written and repeat.size() > 0 and repeat.is_in(contents.joined())
     }
 }
 
 // If the packer agreed with the file before, then it still does.
 spec fn Packer.follows(self, earlier: Packer) -> Bool {
-  @input.name() == earlier.input.name()
-    and @input.size == earlier.input.size
-    and every contents: List<u8> {
-      if io.holds(earlier.input.name(), contents) and earlier.is_from(contents) {
-        @is_from(contents)
-      }
-    }
+  identical(@input.files, earlier.input.files) and every contents: Contents {
+    if earlier.input.files.holds(contents) and earlier.is_from(contents) { @is_from(contents) }
+  }
 }
 
 // If the packer agreed with the file before, then the repeat is real and comes next.
 spec fn Packer.may_copy(self, repeat: Repeat, earlier: Packer) -> Bool {
-  every contents: List<u8> {
-    if io.holds(earlier.input.name(), contents) and earlier.is_from(contents) {
-      repeat.start == @written and repeat.is_in(contents)
+  every contents: Contents {
+    if earlier.input.files.holds(contents) and earlier.is_from(contents) {
+      repeat.start == @written and repeat.is_in(contents.joined())
     }
   }
 }
@@ -114,9 +111,9 @@ pub fn pack(file: io.File, settings: Settings, add: fn(Parcel) fails io.Error) -
   }
 
   // What it sends is a packed form of the file, which is what `restore` is proved to undo.
-  claim every contents: List<u8> {
-    if succeeds and io.holds(file.name, contents) {
-      packed.is_packed(result.outlet.sent, Contents { file: contents })
+  claim every contents: Contents {
+    if succeeds and joined.holds(file, none, contents) {
+      packed.is_packed(result.outlet.sent, contents)
     }
   }
 
@@ -144,12 +141,10 @@ pub fn pack(file: io.File, settings: Settings, add: fn(Parcel) fails io.Error) -
 
   var summary = unfinished
   summary.outlet.send(checksum.digest(), add)
-  prove every contents: List<u8> {
-    if io.holds(file.name, contents) {
-      packed.is_packed(summary.outlet.sent, Contents { file: contents })
-    }
+  prove every contents: Contents {
+    if joined.holds(file, none, contents) { packed.is_packed(summary.outlet.sent, contents) }
   } by {
-    packed.checksum_ends(unfinished.outlet.sent, Contents { file: contents })
+    packed.checksum_ends(unfinished.outlet.sent, contents)
   }
 
   summary
@@ -162,36 +157,38 @@ fn pack_blocks(
   add: fn(Parcel) fails io.Error,
 ) -> (Summary, Checksum) {
   claim never uses files except [files.read, add]
-  claim every contents: List<u8> {
-    if succeeds and io.holds(file.name, contents) {
-      packed.begins(result.0.outlet.sent, Contents { file: contents }, contents.size)
-        and result.1.bytes == contents
+  claim every contents: Contents {
+    if succeeds and joined.holds(file, none, contents) {
+      packed.begins(result.0.outlet.sent, contents, contents.joined().size)
+        and result.1.bytes == contents.file
     }
   }
 
   // Whatever the hashes and the index say, a copy is only written where its bytes really repeat.
   claim before Packer.write_copy(packer, repeat, _) {
-    every contents: List<u8> {
-      if io.holds(file.name, contents) { repeat.start == packer.written and repeat.is_in(contents) }
+    every contents: Contents {
+      if joined.holds(file, none, contents) {
+        repeat.start == packer.written and repeat.is_in(contents.joined())
+      }
     }
   }
 
-  input = Input.new(file)
-  size = input.size
-  var packer = Packer { input, index: Index.new(settings.memory_limit, size) }
+  files = Joined.new(file)
+  size = files.size
+  var packer = Packer { input: Input.new(files), index: Index.new(settings.memory_limit, size) }
   var checksum = Checksum.new()
   packer.outlet.send(Header { size }.bytes(), add)
-  prove every contents: List<u8> {
-    if io.holds(file.name, contents) { packer.is_from(contents) }
+  prove every contents: Contents {
+    if joined.holds(file, none, contents) { packer.is_from(contents) }
   } by {
-    packed.header_begins(Header { size }, Contents { file: contents })
+    packed.header_begins(Header { size }, contents)
   }
 
   for start in 0..size by settings.block_size {
-    invariant packer.input.name() == file.name
-    invariant every contents: List<u8> {
-      if io.holds(file.name, contents) {
-        packer.is_from(contents) and checksum.bytes == contents[..min(start, size)]
+    invariant identical(packer.input.files, files)
+    invariant every contents: Contents {
+      if joined.holds(file, none, contents) {
+        packer.is_from(contents) and checksum.bytes == contents.file[..min(start, size)]
       }
     }
 
@@ -201,14 +198,14 @@ fn pack_blocks(
     packer.pack_block(start, end, add)
   }
 
-  packer.input.check_end()
+  files.check_ends()
   packer.write_up_to(size, add)
   (packer.summary(), checksum)
 }
 
 fn Packer.summary(self) -> Summary {
   Summary {
-    size: @input.size,
+    size: @input.files.size,
     copies: @copies,
     copied_bytes: @copied_bytes,
     index_bytes: @index.memory(),
@@ -353,26 +350,26 @@ fn Packer.write_remainder(edit self, end: Size, add: fn(Parcel) fails io.Error) 
   @outlet.send(piece.head(), add)
   @input.send(@written, end, edit @outlet, add)
   @written = end
-  prove every contents: List<u8> {
-    if io.holds(@input.name(), contents) and (old self).is_from(contents) {
-      packed.begins(@outlet.sent, Contents { file: contents }, end)
+  prove every contents: Contents {
+    if @input.files.holds(contents) and (old self).is_from(contents) {
+      packed.begins(@outlet.sent, contents, end)
     }
   } by {
-    packed.piece_goes_on(old @outlet.sent, Contents { file: contents }, old @written, piece)
+    packed.piece_goes_on(old @outlet.sent, contents, old @written, piece)
   }
 }
 
 fn Packer.write_copy(edit self, repeat: Repeat, add: fn(Parcel) fails io.Error) {
   spec piece = Piece.repeat(repeat.size(), repeat.distance)
-  claim every contents: List<u8> {
+  claim every contents: Contents {
     if succeeds
-        and packed.begins(old @outlet.sent, Contents { file: contents }, repeat.start)
-        and repeat.is_in(contents)
+        and packed.begins(old @outlet.sent, contents, repeat.start)
+        and repeat.is_in(contents.joined())
         and repeat.size() > 0 {
-      packed.begins(@outlet.sent, Contents { file: contents }, repeat.end)
+      packed.begins(@outlet.sent, contents, repeat.end)
     }
   } by {
-    packed.piece_goes_on(old @outlet.sent, Contents { file: contents }, repeat.start, piece)
+    packed.piece_goes_on(old @outlet.sent, contents, repeat.start, piece)
   }
 
   @outlet.send(Piece.repeat(repeat.size(), repeat.distance).head(), add)

@@ -329,8 +329,8 @@ test "a place that's both kinds of landmark is only remembered once" {
 
   Fs.files["in"] = noise_among_zeros(seed)
   file = io.open("in")
-  var input = Input.new(file)
-  input.load(0, input.size)
+  var input = Input.new(Joined.new(file))
+  input.load(0, input.files.size)
   ends = search_block(input.block, 0)[0].landmarks.map(landmark => landmark.end)
   expect every i in 1..ends.size { ends[i - 1] < ends[i] }
 }
@@ -339,7 +339,7 @@ test "a place that's both kinds of landmark is only remembered once" {
 test "an index that confuses most keys causes no copy and no panic" {
   Fs.files["in"] = noise(each(0..20), 100_000)
   file = io.open("in")
-  var packer = Packer { input: Input.new(file), index: Index.new(64, 1 << 56) }
+  var packer = Packer { input: Input.new(Joined.new(file)), index: Index.new(64, 1 << 56) }
   packer.input.load(0, 100_000)
   packer.pack_block(0, 100_000, _ => {})
   expect packer.covered() == 0
