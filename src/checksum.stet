@@ -36,6 +36,13 @@ pub fn Checksum.digest(self) -> [u8; 8] {
   @value()
 }
 
+// The same, for the header that names a base. `pack` may only ask for it before it sends anything.
+pub fn Checksum.header_digest(self) -> [u8; 8] {
+  claim result == of(@bytes)
+
+  @value()
+}
+
 fn Checksum.value(self) -> [u8; 8] {
   claim result == of(@bytes)
 

@@ -23,10 +23,10 @@ claim before Index.new(limit, _) {
 }
 
 // The file's size has no say in how much of it is read at a time.
-claim before pack.pack(_, limits, _) { limits.block_size == 4 << 20 }
+claim before pack.pack(_, _, limits, _) { limits.block_size == 4 << 20 }
 
 // The second reading is only skipped if the command line says so.
-claim before pack.pack(_, limits, _) {
+claim before pack.pack(_, _, limits, _) {
   any cli.read<Command>(_, _, _, _, _) returned :pack(_, options) {
     limits.read_once == options.read_once
   }
@@ -93,7 +93,7 @@ fn pack_file(path: Path, options: Pack) -> u8 {
     claim if succeeds { pack.pack returned _ }
 
     limits = pack.Settings { memory_limit: options.memory.bytes, read_once: options.read_once }
-    report = pack.pack(file, limits, parcel => add(parcel.bytes)).report()
+    report = pack.pack(file, none, limits, parcel => add(parcel.bytes)).report()
   })
 
   if options.verbose { io.print_error(report) }

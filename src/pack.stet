@@ -1,4 +1,5 @@
-// Turns a file into packed data in one pass, and checks in a second that the file is the same.
+// Turns a file into packed data in one pass, and checks in a second that the file is the same. Any
+// base is read first, and places count from its start.
 import io
 import parallel
 import ./bookmark { Bookmark }
@@ -8,7 +9,7 @@ import ./input { Block, Input, Repeat }
 import ./joined { Joined }
 import ./landmarks { Landmark }
 import ./outlet { Outlet, Parcel }
-import ./packed { Contents, Header, Piece }
+import ./packed { Contents, Fingerprint, Header, Piece }
 import ./trail { Trail }
 
 const min_copy_size = landmarks.context_size
@@ -39,18 +40,22 @@ pub data Summary {
   size: Size,
   copies: Size,
   copied_bytes: Size,
+  base_size: Size?,
+  copied_from_base: Size,
   index_bytes: Int,
   landmark_spacing: Int,
   outlet: Outlet,  // for claims about what was sent
 }
 
 pub fn Summary.report(self) -> Text {
-  """
+  lines = """
     read    {@size.with_commas()} bytes
     copied  {@copied_bytes.with_commas()} bytes, in {@copies.with_noun("copy", "copies")}
     left    {(@size - @copied_bytes).with_commas()} bytes
     index   {@index_bytes.with_commas()} bytes, with a landmark about every {@landmark_spacing.with_commas()} bytes
     """
+  size = @base_size else return lines
+  "{lines}\nbase    {size.with_commas()} bytes, {@copied_from_base.with_commas()} copied from it"
 }
 
 // What a search found in one stripe.
@@ -71,8 +76,12 @@ type Packer {
   outlet: Outlet = Outlet.new(),
   copies: Size = 0,
   copied_bytes: Size = 0,
-  written: Size = 0,     // the pieces so far stand for this much of the file
+  copied_from_base: Size = 0,
+  written: Size = 0,     // the base and the pieces so far come to this much
   open: Repeat? = none,  // starts at `written`, and may go on in the next block
+
+  // The last guess in the base, since a repeat or a run there may go on in the file.
+  distance_at_join: Size? = none,
 }
 
 // Whether what the packer holds is true of files that have these contents.
@@ -101,94 +110,140 @@ spec fn Packer.may_copy(self, repeat: Repeat, earlier: Packer) -> Bool {
   }
 }
 
-// Passes the packed data to `add`, a part at a time. Fails if the file changes meanwhile.
-pub fn pack(file: io.File, settings: Settings, add: fn(Parcel) fails io.Error) -> Summary {
+// What a first reading did, and the checksums of what it read.
+type Reading { summary: Summary, checksum: Checksum, base_checksum: Checksum }
+
+// Passes the packed data to `add`, a part at a time. Fails if either file changes meanwhile.
+pub fn pack(
+  file: io.File,
+  base: read io.File?,
+  settings: Settings,
+  add: fn(Parcel) fails io.Error,
+) -> Summary {
   claim never uses files except [files.read, add]
 
-  // None of the buffers that hold parts of the file grows with it.
+  // None of the buffers that hold parts of the files grows with them.
   claim before Block.load(_, _, start, end) {
     end - start <= max(settings.block_size + (8 << 10), 258 << 10)
   }
 
   // What it sends is a packed form of the file, which is what `restore` is proved to undo.
   claim every contents: Contents {
-    if succeeds and joined.holds(file, none, contents) {
+    if succeeds and joined.holds(file, base, contents) {
       packed.is_packed(result.outlet.sent, contents)
     }
   }
 
-  // The checksum is what makes the data restorable, so it waits until the file has been checked.
+  // The checksum is what makes the data restorable, so it waits until the files have been checked.
   claim if succeeds { Checksum.digest called }
+  claim before Checksum.header_digest(_) { Outlet.send never called }
   claim before Checksum.digest(sent) {
-    io.File.fail_if_changed returned _
-      and (any pack_blocks(_, _, _) returned first { sent.bytes == first.1.bytes })
-      and (settings.read_once or any input.checksum_of(reread) returned second {
-        reread.name == file.name and checksum.of(second.bytes) == checksum.of(sent.bytes)
-      })
+    was_watched(file)
+      and (if base is some(given) { was_watched(given) })
+      and any pack_blocks(_, _, _, _) returned first {
+        sent.bytes == first.checksum.bytes
+          and if not settings.read_once {
+            was_reread(file, first.checksum)
+              and if base is some(given) { was_reread(given, first.base_checksum) }
+          }
+      }
   }
 
-  // Making the pieces rereads parts of the file, so the second reading comes after all of that.
+  // Making the pieces rereads parts of the files, so the second readings come after all of that.
   claim before input.checksum_of(_) { pack_blocks returned _ and not settings.read_once }
 
-  (unfinished, checksum) = file.fail_if_changed(() => {
-    first = pack_blocks(file, settings, add)
-    if not settings.read_once and not input.checksum_of(file).matches(first.1) {
-      fail file.error(:changed)
-    }
-
-    first
+  reading = file.fail_if_changed(() => match base {
+    some(given) => given.fail_if_changed(() => pack_and_reread(file, base, settings, add))
+    none => pack_and_reread(file, base, settings, add)
   })
 
-  var summary = unfinished
-  summary.outlet.send(checksum.digest(), add)
+  var summary = reading.summary
+  summary.outlet.send(reading.checksum.digest(), add)
   prove every contents: Contents {
-    if joined.holds(file, none, contents) { packed.is_packed(summary.outlet.sent, contents) }
+    if joined.holds(file, base, contents) { packed.is_packed(summary.outlet.sent, contents) }
   } by {
-    packed.checksum_ends(unfinished.outlet.sent, contents)
+    packed.checksum_ends(reading.summary.outlet.sent, contents)
   }
 
   summary
 }
 
-// Sends the header and the pieces, and returns the checksum that has to follow them.
-fn pack_blocks(
+// Whether the file's size and modification time were the same after a reading as before it.
+spec fn was_watched(file: io.File) -> Bool {
+  any io.File.fail_if_changed<Reading>(watched, _) returned _ { watched.name == file.name }
+}
+
+// Whether a second reading of the file has had the same checksum as the first.
+spec fn was_reread(file: io.File, first: Checksum) -> Bool {
+  any input.checksum_of(reread) returned second {
+    reread.name == file.name and checksum.of(second.bytes) == checksum.of(first.bytes)
+  }
+}
+
+fn pack_and_reread(
   file: io.File,
+  base: read io.File?,
   settings: Settings,
   add: fn(Parcel) fails io.Error,
-) -> (Summary, Checksum) {
+) -> Reading {
+  first = pack_blocks(file, base, settings, add)
+  if not settings.read_once {
+    reread(file, first.checksum)
+    if base is some(given) { reread(given, first.base_checksum) }
+  }
+
+  first
+}
+
+fn reread(file: io.File, first: Checksum) {
+  if not input.checksum_of(file).matches(first) { fail file.error(:changed) }
+}
+
+// Sends the header and the pieces, but not the checksum that has to follow them.
+fn pack_blocks(
+  file: io.File,
+  base: read io.File?,
+  settings: Settings,
+  add: fn(Parcel) fails io.Error,
+) -> Reading {
   claim never uses files except [files.read, add]
   claim every contents: Contents {
-    if succeeds and joined.holds(file, none, contents) {
-      packed.begins(result.0.outlet.sent, contents, contents.joined().size)
-        and result.1.bytes == contents.file
+    if succeeds and joined.holds(file, base, contents) {
+      packed.begins(result.summary.outlet.sent, contents, contents.joined().size)
+        and result.checksum.bytes == contents.file
+        and result.base_checksum.bytes == contents.joined()[..contents.base_size()]
     }
   }
 
   // Whatever the hashes and the index say, a copy is only written where its bytes really repeat.
   claim before Packer.write_copy(packer, repeat, _) {
     every contents: Contents {
-      if joined.holds(file, none, contents) {
+      if joined.holds(file, base, contents) {
         repeat.start == packer.written and repeat.is_in(contents.joined())
       }
     }
   }
 
-  files = Joined.new(file)
-  size = files.size
-  var packer = Packer { input: Input.new(files), index: Index.new(settings.memory_limit, size) }
-  var checksum = Checksum.new()
-  packer.outlet.send(Header { size }.bytes(), add)
+  files = Joined.new(file, base)
+  (base_size, size) = (files.base_size, files.size)
+  index = Index.new(settings.memory_limit, size)
+  var packer = Packer { input: Input.new(files), index, written: base_size }
+  base_checksum = packer.visit_base(settings.block_size)
+  fingerprint = Fingerprint { size: base_size, checksum: base_checksum.header_digest() }
+  header = Header { size: size - base_size, base: if base is none { none } else { fingerprint } }
+  packer.outlet.send(header.bytes(), add)
   prove every contents: Contents {
-    if joined.holds(file, none, contents) { packer.is_from(contents) }
+    if joined.holds(file, base, contents) { packer.is_from(contents) }
   } by {
-    packed.header_begins(Header { size }, contents)
+    packed.header_begins(header, contents)
   }
 
-  for start in 0..size by settings.block_size {
+  var checksum = Checksum.new()
+  for start in base_size..size by settings.block_size {
     invariant identical(packer.input.files, files)
     invariant every contents: Contents {
-      if joined.holds(file, none, contents) {
-        packer.is_from(contents) and checksum.bytes == contents.file[..min(start, size)]
+      if joined.holds(file, base, contents) {
+        packer.is_from(contents) and checksum.bytes == contents.file[..min(start, size) - base_size]
       }
     }
 
@@ -200,18 +255,51 @@ fn pack_blocks(
 
   files.check_ends()
   packer.write_up_to(size, add)
-  (packer.summary(), checksum)
+  Reading { summary: packer.summary(header), checksum, base_checksum }
 }
 
-fn Packer.summary(self) -> Summary {
+fn Packer.summary(self, header: Header) -> Summary {
   Summary {
-    size: @input.files.size,
+    size: header.size,
     copies: @copies,
     copied_bytes: @copied_bytes,
+    base_size: header.base?.size,
+    copied_from_base: @copied_from_base,
     index_bytes: @index.memory(),
     landmark_spacing: @index.spacing(),
     outlet: @outlet,
   }
+}
+
+// Remembers the base's landmarks as if it were being packed, and returns its checksum.
+fn Packer.visit_base(edit self, block_size: Size) -> Checksum {
+  require block_size > 0
+  claim identical(@input.files, old @input.files)
+  claim every contents: Contents {
+    if succeeds and @input.files.holds(contents) and (old self).input.is_from(contents) {
+      @input.is_from(contents) and result.bytes == contents.joined()[..contents.base_size()]
+    }
+  }
+
+  size = @input.files.base_size
+  var checksum = Checksum.new()
+  for start in 0..size by block_size {
+    invariant identical(@input.files, old @input.files)
+    invariant every contents: Contents {
+      if @input.files.holds(contents) and (old self).input.is_from(contents) {
+        @input.is_from(contents) and checksum.bytes == contents.joined()[..min(start, size)]
+      }
+    }
+
+    end = min(start + block_size, size)
+    @input.load(max(start - overlap, 0), end)
+    checksum.add(@input.block.bytes.last_items(end - start))
+    for stripe in search_block(@input.block, start) {
+      if @visit_landmarks(stripe).last() is some(guess) { @distance_at_join = guess.distance }
+    }
+  }
+
+  checksum
 }
 
 // Handles the bytes from `start` to `end`, which have just been loaded.
@@ -220,6 +308,7 @@ fn Packer.pack_block(edit self, start: Size, end: Size, add: fn(Parcel) fails io
   claim if succeeds { @follows(old self) }
 
   if @open is some(repeat) and repeat.end == start { @open = @input.extend_forward(repeat) }
+  if @distance_at_join.take() is some(distance) { @try_guess(start, distance, add) }
 
   for stripe in search_block(@input.block, start) {
     invariant @follows(old self)
@@ -316,7 +405,7 @@ fn Packer.visit_landmarks(edit self, stripe: Stripe) -> List<Guess> {
   guesses
 }
 
-// How much of the file is written or is in the open repeat.
+// How far the written pieces and the open repeat reach.
 fn Packer.covered(self) -> Size { @open?.end else @written }
 
 // Looks for a repeat around `at` whose original is `distance` earlier, and opens it if it's long.
@@ -376,4 +465,6 @@ fn Packer.write_copy(edit self, repeat: Repeat, add: fn(Parcel) fails io.Error) 
   @written = repeat.end
   @copies += 1
   @copied_bytes += repeat.size()
+  from = repeat.start - repeat.distance
+  @copied_from_base += (@input.files.base_size - from).clamp(0, repeat.size())
 }

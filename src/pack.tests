@@ -15,14 +15,20 @@ fn noise(seed: Int, size: Size) -> List<u8> {
 }
 
 // Packs the bytes, checks that they're restored exactly, and returns the pieces.
-fn round_trip(original: [u8], settings: Settings = roomy) -> List<Piece> {
+fn round_trip(original: [u8], settings: Settings = roomy, base: List<u8>? = none) -> List<Piece> {
   Fs.files["in"] = copy original
+  if base is some(given) { Fs.files["base"] = given }
   var bytes = List<u8>()
-  summary = pack(io.open("in"), settings, parcel => bytes.extend(parcel.bytes))
+  summary = pack(io.open("in"), open_base(), settings, parcel => bytes.extend(parcel.bytes))
 
   expect restored(bytes) == original
   expect summary.index_bytes <= settings.memory_limit
   pieces_of(bytes)
+}
+
+// A test has a base once it has made a file of that name.
+fn open_base() -> io.File? {
+  if Fs.files.has("base") { io.open("base") } else { none }
 }
 
 fn restored(bytes: [u8]) -> List<u8> {
@@ -30,7 +36,7 @@ fn restored(bytes: [u8]) -> List<u8> {
   Fs.files["restored"] = []
   file = io.open_to_write("restored")
   var output = Output.new(file.handle.id(), 5000)
-  restore.restore(io.reader("packed"), none, edit output)
+  restore.restore(io.reader("packed"), open_base(), edit output)
   file.read_all()
 }
 
@@ -390,7 +396,10 @@ test "a file that's edited while it's packed is refused" {
   editor.add(noise(1, 1000))
   _ = tasks.sleep(1s)  // An edit is known by its time, and a test's clock only moves in a wait.
   file = io.open("in")
-  expect pack(file, roomy, _ => editor.write_at(0, "x")) fails io.Error { reason: :changed, .. }
+  expect pack(file, none, roomy, _ => editor.write_at(0, "x")) fails io.Error {
+    reason: :changed,
+    ..,
+  }
 }
 
 test "what was sent for a file that was edited meanwhile can't be restored" {
@@ -398,7 +407,7 @@ test "what was sent for a file that was edited meanwhile can't be restored" {
   editor.add(noise(1, 500_000))
   _ = tasks.sleep(1s)
   var sent = List<u8>()
-  expect pack(io.open("in"), Settings { ..roomy, block_size: 200_000 }, parcel => {
+  expect pack(io.open("in"), none, Settings { ..roomy, block_size: 200_000 }, parcel => {
     sent.extend(parcel.bytes)
     if sent.size > 1000 {
       editor.write_at(100, "debit")
@@ -410,6 +419,15 @@ test "what was sent for a file that was edited meanwhile can't be restored" {
 }
 
 type Mishap = edit_at(u16) | cut_to(u16) | grow | failed_output
+
+fn Mishap.strike(self, editor: io.File) {
+  match self {
+    :edit_at(at) => editor.write_at(Int(at) % editor.size(), "x")
+    :cut_to(size) => editor.resize(Int(size) % editor.size())
+    :grow => editor.add("x")
+    :failed_output => fail editor.error(:full)
+  }
+}
 
 // In a pipeline, the data outlives the exit code.
 test "what a failed pack has sent is never taken for the whole" (
@@ -425,32 +443,24 @@ test "what a failed pack has sent is never taken for the whole" (
   _ = tasks.sleep(1s)
   settings = Settings { ..roomy, block_size, read_once }
   var parcels = 0
-  _ = pack(io.open("in"), settings, _ => { parcels += 1 })
+  _ = pack(io.open("in"), none, settings, _ => { parcels += 1 })
 
   // It comes with any parcel but the last, by when all of the file should have been checked.
   var sent = List<u8>(), to_go = Int(moment) % (parcels - 1)
-  expect pack(io.open("in"), settings, parcel => {
+  expect pack(io.open("in"), none, settings, parcel => {
     sent.extend(parcel.bytes)
-    if to_go == 0 {
-      match mishap {
-        :edit_at(at) => editor.write_at(Int(at) % original.size, "x")
-        :cut_to(size) => editor.resize(Int(size) % original.size)
-        :grow => editor.add("x")
-        :failed_output => fail editor.error(:full)
-      }
-    }
-
+    if to_go == 0 { mishap.strike(editor) }
     to_go -= 1
   }) fails io.Error { .. }
 
   expect restored(sent) fails packed.Damage.cut_short
 }
 
-// Flips a bit of the file "in", and leaves its size and its modification time as they were.
-fn edit_unseen(at: Size) {
-  editor = io.open_to_write("in")
+// Flips a bit of the file, and leaves its size and its modification time as they were.
+fn edit_unseen(at: Size, name: Str = "in") {
+  editor = io.open_to_write("./{name}")
   modified = editor.stat().modified
-  editor.write_at(at, [Fs.files["in"][at] ^ 1])
+  editor.write_at(at, [Fs.files[name][at] ^ 1])
   file_details.set_metadata(editor, modified: modified)
 }
 
@@ -465,11 +475,11 @@ test "after any unseen edit, pack either fails or has packed the file as it now 
   Fs.files["in"] = original
   settings = Settings { ..roomy, block_size }
   var parcels = 0
-  _ = pack(io.open("in"), settings, _ => { parcels += 1 })
+  _ = pack(io.open("in"), none, settings, _ => { parcels += 1 })
 
   // The last parcel is the checksum, by when the file has been checked.
   var sent = List<u8>(), to_go = Int(moment) % (parcels - 1)
-  _ = pack(io.open("in"), settings, parcel => {
+  _ = pack(io.open("in"), none, settings, parcel => {
     sent.extend(parcel.bytes)
     if to_go == 0 { edit_unseen(Int(place) % original.size) }
     to_go -= 1
@@ -488,7 +498,7 @@ test "an unseen edit is noticed at either end of each part of the second reading
 
   // The file is one block, which has been read by the time that anything follows the header.
   var parcels = 0
-  expect pack(io.open("in"), roomy, _ => {
+  expect pack(io.open("in"), none, roomy, _ => {
     parcels += 1
     if parcels == 2 { edit_unseen(at) }
   }) fails io.Error { reason: :changed, .. }
@@ -502,7 +512,7 @@ test "a file at rest gives the same bytes and summary, whether it's read once or
   [once, twice] = [true, false].map(read_once => {
     var sent = List<u8>()
     settings = Settings { ..roomy, block_size, read_once }
-    report = pack(io.open("in"), settings, parcel => sent.extend(parcel.bytes)).report()
+    report = pack(io.open("in"), none, settings, parcel => sent.extend(parcel.bytes)).report()
     (sent, report)
   }) else panic("there are two")
 
@@ -517,7 +527,7 @@ test "packing and restoring fit in far less memory than the file or any of its p
   copied = tasks.isolated(limits: cap, () => {
     out = io.open_to_write("packed")
     settings = Settings { memory_limit: 1024, block_size: 100_000 }
-    pack(io.open("in"), settings, parcel => out.add(parcel.bytes)).copied_bytes
+    pack(io.open("in"), none, settings, parcel => out.add(parcel.bytes)).copied_bytes
   })
 
   tasks.isolated(limits: cap, () => {
@@ -527,4 +537,145 @@ test "packing and restoring fit in far less memory than the file or any of its p
   })
 
   expect copied == (6 << 20) - 1 and Fs.files["restored"] == Fs.files["in"]
+}
+
+test "any file is restored exactly with its base, wherever the two are cut apart" (
+  parts: List<Part>,
+  cut: u16,
+  memory_limit: SmallLimit,
+  block_size: BlockSize,
+) {
+  both = file_of(parts)
+  at = each(0, Int(cut) % both.size, both.size)
+  for piece in round_trip(both[at..], Settings { memory_limit, block_size }, copy both[..at]) {
+    if piece is :repeat(size, _) { expect size >= 512 }
+  }
+}
+
+test "copies come from anywhere in the base, and from the file too" {
+  (base, fresh) = (noise(1, 30_000), noise(2, 5000))
+  file = concat([base[20_000..], "a", base[..6000], fresh, "b", fresh])
+  expect round_trip(file, Settings { ..roomy, block_size: each(1, 4000, 1 << 20) }, base) == [
+    :repeat(10_000, 10_000),
+    :remainder(1),
+    :repeat(6000, 40_001),
+    :remainder(5001),
+    :repeat(5000, 5001),
+  ]
+}
+
+test "a copy may run on from the base into the file, and only its start counts as the base's" {
+  (base, fresh) = (noise(1, 9000), noise(2, 3000))
+  expect round_trip(concat([fresh, "a", base[5000..], fresh]), base: base)
+    == [:remainder(3001), :repeat(7000, 7001)]
+  summary = pack(io.open("in"), open_base(), roomy, _ => {})
+  expect (summary.size, summary.copied_bytes, summary.copied_from_base) == (10_001, 7000, 4000)
+}
+
+// The file's part is too short to be found by itself.
+test "a run or a repeat that the base ends with goes on in the file" {
+  period = each(1, 300, 50_000)
+  run = noise(1, period).repeat(200_000 / period)
+  at = run.size - 600
+  expect round_trip(run[at..] + noise(2, 1000), Settings { memory_limit: 1024 }, copy run[..at])
+    == [:repeat(600, period), :remainder(1000)]
+}
+
+test "a dump costs no more against its first version than it does joined to it" (
+  layout: Layout,
+  changes: List<RowChange>,
+  gap: PartSize,
+) {
+  dump = versions(layout, changes.first_items(10), 5 * gap)
+  settings = Settings { memory_limit: each(1 << 20, 1024), block_size: 50_000 }
+  var at = 0, left_if_joined = 0
+  for piece in round_trip(dump.first + dump.second, settings) {
+    match piece {
+      :remainder(size) => {
+        at += size
+        left_if_joined += (at - dump.first.size).clamp(0, size)
+      }
+      :repeat(size, _) => at += size
+    }
+  }
+
+  expect left_over(round_trip(dump.second, settings, copy dump.first.bytes)) <= left_if_joined
+}
+
+test "a small file is found at the start of a base that has filled the index" {
+  part = noise(1, 150_000)
+  settings = Settings { memory_limit: 1024, block_size: 10_000 }
+  expect round_trip(part, settings, part + noise(2, 1_500_000)) == [:repeat(150_000, 1_650_000)]
+}
+
+test "a column of a few values is found in the base" {
+  rows = each(copy two_valued_rows(1, 20, 1_000_000).bytes, column(1, 4, 150, 1_000_000))
+  expect round_trip(rows, base: rows + noise(-1, 100_000)).last() is some(:repeat(size, distance))
+    and size >= rows.size / 2
+    and distance == rows.size + 100_000
+}
+
+// All of the base has been read by the time that anything is sent.
+test "any change to the base fails the pack by its name, and what was sent isn't whole" (
+  parts: List<Part>,
+  block_size: BlockSize,
+  change: Mishap?,
+  place: u16,
+  moment: u16,
+  read_once: Bool,
+) {
+  base = file_of(parts)
+  Fs.files["in"] = base[1000..] + noise(-2, 1000)
+  editor = io.open_to_write("base")
+  editor.add(base)
+  _ = tasks.sleep(1s)
+
+  // Only a second reading can notice an unseen edit.
+  settings = Settings { ..roomy, block_size, read_once: read_once and change is not none }
+  var parcels = 0
+  _ = pack(io.open("in"), open_base(), settings, _ => { parcels += 1 })
+
+  var sent = List<u8>(), to_go = Int(moment) % (parcels - 1)
+  expect pack(io.open("in"), open_base(), settings, parcel => {
+    sent.extend(parcel.bytes)
+    if to_go == 0 {
+      match change {
+        some(mishap) => mishap.strike(editor)
+        none => edit_unseen(Int(place) % base.size, "base")
+      }
+    }
+
+    to_go -= 1
+  }) fails io.Error { path: "base", .. }
+
+  Fs.files["base"] = base
+  expect restored(sent) fails packed.Damage.cut_short
+}
+
+test "--read-once skips the base's second reading too" {
+  (Fs.files["in"], Fs.files["base"]) = (noise(1, 1000), noise(2, 1000))
+  var parcels = 0
+  expect pack(io.open("in"), open_base(), Settings { ..roomy, read_once: true }, _ => {
+    parcels += 1
+    if parcels == 1 { edit_unseen(0, "base") }
+  }) succeeds
+}
+
+test "packing and restoring fit in far less memory than the base or a copy from it" {
+  Fs.files["base"] = noise(1, 4 << 20)
+  Fs.files["in"] = noise(1, 4 << 20)
+  cap = tasks.Limits { memory: 1 << 20 }
+  copied = tasks.isolated(limits: cap, () => {
+    out = io.open_to_write("packed")
+    settings = Settings { memory_limit: 1024, block_size: 100_000 }
+    pack(io.open("in"), io.open("base"), settings, parcel => out.add(parcel.bytes)).copied_from_base
+  })
+
+  tasks.isolated(limits: cap, () => {
+    file = io.open_to_write("restored")
+    var output = Output.new(file.handle.id(), 100_000)
+    restore.restore(io.reader("packed"), io.open("base"), edit output)
+  })
+
+  expect copied == 4 << 20 and Fs.files["restored"] == Fs.files["in"]
 }
