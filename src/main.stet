@@ -38,11 +38,12 @@ type Command =
   | restore(file: cli.File?, Restore)  // rebuild the original, from FILE or standard input
 
 data Pack {
-  out: cli.File?,  // where to write, in place of standard output
+  out: cli.File?,   // where to write, in place of standard output
+  base: cli.File?,  // an earlier file to copy from, which restoring will need too
   // the most that the index may take, such as 500K or 2G
   memory: Memory = Memory { bytes: 64 << 20 },
   verbose: Bool,    // print a summary to standard error
-  read_once: Bool,  // skip the second reading, which checks that FILE hasn't changed
+  read_once: Bool,  // skip the second reading, which checks that FILE and BASE haven't changed
 }
 
 data Restore {
@@ -69,7 +70,7 @@ Memory is FromText {
 Command is cli.Cli
 
 Pack is cli.Cli {
-  out as "-o --out", memory as "-m --memory SIZE", verbose as "-v --verbose"
+  out as "-o --out", base as "--base BASE", memory as "-m --memory SIZE", verbose as "-v --verbose"
 }
 
 Restore is cli.Cli { out as "-o --out", base as "--base BASE" }
@@ -80,35 +81,41 @@ const exit_io: u8 = 3
 const exit_wrong_base: u8 = 4
 
 fn pack_file(path: Path, options: Pack) -> u8 {
-  out = options.out?.path()
-  if io.is_same_file(path, out else "/dev/stdout") { return refuse_overwriting(out, "input") }
+  // It only writes to its output, and only once it has seen that that isn't BASE.
+  claim never uses files except [files.read, save_or_print_from]
+  claim before save_or_print_from(_, _, target, _) { was_told_apart(options.base?.path(), target) }
 
+  out = options.out?.path()
+  if refuse_unfit_base(options.base?.path(), out) is some(exit_code) { return exit_code }
+  if io.is_same_file(path, out else "/dev/stdout") { return refuse_overwriting(out, "input") }
   if is_irregular(path) { return refuse_irregular("FILE") }
 
   file = io.open(path)
+  base = open_if_given(options.base?.path())
   if options.out is some(named) { _ = file_name_in(named.text()) }
   var report = ""
-  save_or_print_from(file, out, add => {
+  save_or_print_from(file, base, out, add => {
     // The output is kept once this returns, so it mustn't hide a failure.
     claim if succeeds { pack.pack returned _ }
 
     limits = pack.Settings { memory_limit: options.memory.bytes, read_once: options.read_once }
-    report = pack.pack(file, none, limits, parcel => add(parcel.bytes)).report()
+    report = pack.pack(file, base, limits, parcel => add(parcel.bytes)).report()
   })
 
   if options.verbose { io.print_error(report) }
   0
 }
 
-// Like `io.save_or_print`, but a file that it creates is no more open than `source`.
+// Like `io.save_or_print`, but a file that it creates is no more open than `source` or `base`.
 fn save_or_print_from(
   source: io.File,
+  base: read io.File?,
   out: Path?,
   fill: fn(fn([u8]) fails io.Error) fails io.Error,
 ) {
   claim before io.Folder.save_with(_, _, mode, _, _) {
-    any mode_for_output(file, _, _, _) returned chosen {
-      file?.name == source.name and mode == chosen
+    any mode_for_output(file, base_file, _, _) returned chosen {
+      file?.name == source.name and base_file?.name == base?.name and mode == chosen
     }
   }
 
@@ -116,7 +123,7 @@ fn save_or_print_from(
     target = file_details.resolve_link(path)
     if not is_among_devices(target.display()) {
       (folder, name) = open_place(target)
-      return folder.save_with(name, mode: mode_for_output(source, none, folder, name), fill)
+      return folder.save_with(name, mode: mode_for_output(source, base, folder, name), fill)
     }
   }
 
@@ -142,6 +149,9 @@ fn restore_file(path: Path?, base_path: Path?, out: cli.File) -> u8 {
           and (base is none) == (base_path is none)
       }
   }
+
+  // It only opens the place of its output once it has seen that that isn't BASE.
+  claim before open_place(target) { was_told_apart(base_path, target) }
 
   // There's no other way for it to change a file.
   claim never uses files except [
@@ -254,6 +264,15 @@ fn refuse_unfit_base(base: Path?, out: Path?) -> u8? {
   if io.is_same_file(path, out else "/dev/stdout") { return refuse_overwriting(out, "base") }
   if is_irregular(path) { return refuse_irregular("BASE") }
   none
+}
+
+// Whether any BASE has been found to be another file than the output.
+spec fn was_told_apart(base: Path?, out: Path?) -> Bool {
+  if base is some(path) {
+    any io.is_same_file(first, second) returned false {
+      first == path and if out is some(named) { second == named }
+    }
+  }
 }
 
 fn refuse_overwriting(out: Path?, role: Str) -> u8 {

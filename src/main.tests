@@ -130,7 +130,7 @@ test "--memory counts in powers of 1,024, and is 64M by default" {
     expect Memory.read(text)?.bytes == bytes
   }
 
-  expect Pack { out: none, verbose: false, read_once: false }.memory.bytes == 67_108_864
+  expect Pack { out: none, base: none, verbose: false, read_once: false }.memory.bytes == 67_108_864
 }
 
 test "a memory limit that's too small or isn't a size is refused" with scenarios {
@@ -140,19 +140,23 @@ test "a memory limit that's too small or isn't a size is refused" with scenarios
   })
 }
 
-// Sets up "big", its packed form, and an old "out" that a command would replace.
+// Sets up "big", its packed forms with and without a base, and an old "out" that a command would
+// replace.
 fn with_packed_file(scene: fn()) {
   with_tool(() => {
     write_file("big", "abc".repeat(400))
     write_file("out", "old")
     expect run_command("pack big -o packed") == CommandResult {}
+    expect run_command("pack big --base in -o based") == CommandResult {}
     scene()
   })
 }
 
-table Writing | arguments: Str {
-  pack        | "pack big -o out"
-  restore     | "restore packed -o out"
+table Writing       | arguments: Str {
+  pack              | "pack big -o out"
+  restore           | "restore packed -o out"
+  pack_with_base    | "pack big --base in -o out"
+  restore_with_base | "restore based --base in -o out"
 }
 
 test "after a kill, a power cut or a disk failure, the output is old or complete" with scenarios {
@@ -318,6 +322,8 @@ fn expect_mode_and_group(arguments: Str, expected: (Int, Int)) {
 table MakingWithBase | arguments: Str                       | has_file: Bool {
   restore            | "restore packed --base in -o new"    | true
   restore_with_link  | "restore packed --base to_in -o new" | true
+  pack               | "pack big --base in -o new"          | true
+  pack_with_links    | "pack big --base to_in -o to_new"    | true
   restore_input      | "restore --base in -o new"           | false
 }
 
@@ -401,6 +407,16 @@ test "pack prints to /dev/stdout, and doesn't take a mistyped device for a new f
   })
 }
 
+test "a BASE that's shared by an access list isn't opened to its whole group" with scenarios {
+  command = each("pack big", "restore packed")
+  with_source(0o644, 1, () => {
+    FileInfo.read_attributes.answer_next(:ok([]))
+    FileInfo.read_attributes.answer_next(:ok([copy "system.posix_acl_access".bytes]))
+    expect run_command("{command} --base in -o new") == CommandResult {}
+    expect details_of("new").mode == 0o600
+  })
+}
+
 // Stands for "abcabc", as one copy that starts in the base "abc".
 fn packed_against_abc() -> List<u8> {
   base = packed.Fingerprint { size: 3, checksum: xxh.xxh64("abc").le_bytes() }
@@ -456,7 +472,7 @@ test "a base that changes during a restore is blamed, and gives no file" with sc
 }
 
 test "a base that's the output, isn't a regular file or can't be read is refused" with scenarios {
-  command = "restore packed"
+  command = each("pack big", "restore packed")
   with_paths(() => {
     main_host().run_function(() => {
       file_details.make_symlink("out", "to_out")
@@ -473,5 +489,70 @@ test "a base that's the output, isn't a regular file or can't be read is refused
       == failure(3, "\"new\": no such file or folder")
     expect run_command("{command} --base in -o out") == failure(3, "{io.error("in", :denied)}")
     expect read_file("out") == "old"
+  })
+}
+
+test "FILE may be its own base, and a base may be empty, but it's still needed" with scenarios {
+  (base, line) = each(
+    ("big", "base    70,000 bytes, 70,000 copied from it"),
+    ("empty", "base    0 bytes, 0 copied from it"),
+  )
+
+  var rng = random.new(1)
+  noise = rng.bytes(70_000)
+  with_tool(() => {
+    write_file("big", noise)
+    write_file("empty", "")
+    expect run_command("pack big --base {base} -o packed -v").stderr.lines()[4..] == [line]
+    expect run_command("restore packed -o out").exit_code == 4
+    expect run_command("restore packed --base {base} -o out") == CommandResult {}
+    expect read_file_bytes("out") == noise
+    expect run_command("pack big --base {base} -o {base}") == failure(2, "--out is the base file")
+  })
+}
+
+const monday: [u8] = embed "../test/monday.txt"
+
+test "Tuesday's dump is packed against Monday's, and only restores with that" with scenarios {
+  tuesday = concat(["-- Tuesday\n", monday[..10_000], "-- end\n"])
+  needs = "can't restore: it needs a --base of 12,000 bytes with XXH64 6f809a024ec007a7"
+  with_tool(() => {
+    write_file("mon.txt", monday)
+    write_file("renamed.txt", monday)
+    write_file("other.txt", concat([monday[..11_998], "0\n"]))
+    write_file("tue.txt", tuesday)
+    summary = """
+      read    10,018 bytes
+      copied  10,000 bytes, in 1 copy
+      left    18 bytes
+      index   1,408 bytes, with a landmark about every 512 bytes
+      base    12,000 bytes, 10,000 copied from it
+
+      """
+    expect run_command("pack tue.txt --base mon.txt -o tue.drr -v")
+      == CommandResult { stderr: summary }
+    expect run_command("restore tue.drr --base renamed.txt -o back.txt") == CommandResult {}
+
+    same = run_command("pack back.txt --base tue.txt -o same.drr -v --read-once")
+    expect same.exit_code == 0
+      and same.stderr.contains("base    10,018 bytes, 10,018 copied from it")
+
+    expect run_command("restore tue.drr -o no.txt") == failure(4, needs)
+    expect run_command("restore tue.drr --base other.txt -o no.txt")
+      == failure(4, "{needs}, and \"other.txt\" isn't that file")
+    expect run_command("restore tue.drr --base mon.txt -o mon.txt")
+      == failure(2, "--out is the base file")
+
+    plain = run_command("pack tue.txt -o plain.drr -v")
+    expect plain.exit_code == 0 and plain.stderr.contains("left    10,018 bytes")
+    expect run_command("restore plain.drr --base other.txt -o plain.txt") == CommandResult {}
+
+    // The base's name and the second reading leave no mark on the data.
+    expect run_command("pack tue.txt --base renamed.txt -o twin.drr --read-once")
+      == CommandResult {}
+    expect read_file_bytes("twin.drr") == read_file_bytes("tue.drr")
+
+    expect read_file_bytes("back.txt") == tuesday and read_file_bytes("plain.txt") == tuesday
+    expect read_file("no.txt") is none and read_file_bytes("mon.txt") == monday
   })
 }
