@@ -27,3 +27,11 @@ diff expected summary
 
 "$PROGRAM" restore packed -o restored
 cmp original restored
+
+# As a base, the file has what's wanted past 4 GiB, and no earlier.
+head -c 1000000 /dev/urandom > part
+cat part >> original
+"$PROGRAM" pack part --base original -o packed --memory 256K --read-once --verbose 2> summary
+grep -x 'base    4,521,000,000 bytes, 1,000,000 copied from it' summary
+"$PROGRAM" restore packed --base original -o restored
+cmp part restored

@@ -1,5 +1,5 @@
 #!/bin/sh
-# A command whose output leads to its own input is refused, and the input stays as it was.
+# A command whose output leads to its own input or base is refused, and that file stays as it was.
 set -eu
 
 head -c 300000 /dev/urandom > original
@@ -8,13 +8,14 @@ head -c 300000 /dev/urandom > original
 # Runs a shell line on a fresh file named "in", which has a hard link and a soft one.
 failures=0
 expect_refusal() {
+  role=${2:-input}
   rm -f in hard soft
   cp packed in
   ln in hard
   ln -s in soft
   code=0
   eval "$1" 2> err || code=$?
-  if [ "$code" != 2 ] || ! grep -q 'is the input file$' err || ! cmp -s packed in; then
+  if [ "$code" != 2 ] || ! grep -q "is the $role file$" err || ! cmp -s packed in; then
     echo "$1: exit code $code, and $(cmp -s packed in && echo the same || echo a changed) input"
     failures=$((failures + 1))
   fi
@@ -25,11 +26,16 @@ for name in in ./in hard soft; do
   for input in in '/dev/stdin < in'; do
     for output in -o '>>' '1<>' '-o /dev/stdout >>' '-o /dev/fd/3 3>>'; do
       expect_refusal "\"\$PROGRAM\" pack $input $output $name"
+      expect_refusal "\"\$PROGRAM\" pack original --base $input $output $name" base
     done
   done
 
   for input in in '< in' '<> in' '/dev/stdin < in'; do
     expect_refusal "\"\$PROGRAM\" restore $input -o $name"
+  done
+
+  for base in in soft '/dev/stdin < in'; do
+    expect_refusal "\"\$PROGRAM\" restore packed --base $base -o $name" base
   done
 done
 

@@ -28,6 +28,8 @@ cmp original restored
 
 mkfifo pipe
 expect_failure 2 'regular file' "$PROGRAM" pack pipe
+expect_failure 2 'regular file' "$PROGRAM" pack original --base pipe
+expect_failure 2 'regular file' "$PROGRAM" restore packed --base pipe -o restored
 if [ -e /dev/full ]; then expect_failure 3 'full' "$PROGRAM" pack original -o /dev/full; fi
 
 # A restore that's stopped halfway leaves nothing behind. The pipe holds much less than what's
