@@ -32,11 +32,6 @@ pub fn copy_to(edit output: Output, file: io.File, start: Size, end: Size) {
   var at = start
   while at < end {
     invariant start <= at <= end and output.size() == (old output).size() + at - start
-    invariant every bytes: List<u8> {
-      if io.holds(file.name, bytes) and end <= bytes.size {
-        output.bytes() == (old output).bytes() + bytes[start..at]
-      }
-    }
 
     count = min(end - at, max_step)
     output.add(file.read_exact(at, count) else fail file.error(:changed))

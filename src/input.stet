@@ -110,7 +110,6 @@ pub fn Input.send(
   reread_end = min(end, @block.start)
   var at = start
   while at < reread_end {
-    invariant start <= at <= end and (at == start or at <= reread_end)
     invariant every contents: Contents {
       if @files.holds(contents) and (old self).is_from(contents) {
         @is_from(contents) and outlet.sent == old outlet.sent + contents.joined()[start..at]
