@@ -19,7 +19,7 @@
 ## Other rules
 - A copy is at least 512 bytes. Anything shorter is left for the compressor that follows.
 - Packing fails if the size or modification time of FILE or BASE changes meanwhile, even with `--read-once`. What a failed pack has sent down a pipe has no checksum, so restoring it says that it's cut short. Nothing is sent until all of BASE has been read.
-- The same bytes in FILE and BASE, and the same `--memory`, always give the same packed bytes, on any number of cores, and with or without `--read-once`.
+- The same bytes in FILE and BASE, with the same `--memory`, always give the same packed bytes, on any number of cores, and with or without `--read-once`.
 - `--memory` counts in powers of 1,024, and has to be at least 64 bytes. A small file takes less than the limit.
 - A run of a pattern of up to 4 KiB is found once it's about 75 KB long. A run of a longer pattern is nearly always found once it goes on after its first two patterns for 140 KB, or for ten times the spacing that `--verbose` prints if that's more. A shorter run may be left as it is.
 - In a column of a few values, a repeat is copied from its original only from some way in, typically 35 KB and seldom over 400 KB, and further once the index has been thinned. If the values are over 4 KiB each, or nearly all the same, it may stay as copies of nearby bytes, which remove nearly as much.
@@ -31,4 +31,5 @@
 - If FILE or BASE has a POSIX access list, a new output is for its owner alone. Other kinds of list aren't looked at. A default list on the output's folder applies as it does to any new file: it takes the umask's place, and those that it names can get up to what the output's group may.
 - A copy may start in BASE and run on into FILE. Only the bytes that it reads from BASE count as "copied from it".
 - Damage to the start of the data, where it says which base it needs, gives exit code 1 with any `--base` or none. If that part is whole, a wrong or missing base gives 4 before any later damage is seen.
+- The checksum is of the file. So damage that only points a copy at other bytes that are the same isn't reported, and the file is restored exactly.
 - The packed data only has a file's bytes, and not its name, permissions, times or holes.

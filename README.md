@@ -14,14 +14,36 @@ Build it with `stet build -o distant`. Then:
 
 `pack` fails if the file changes meanwhile. It compares the size and the modification time, and before it completes its data, it reads the file a second time and compares the checksums of the two readings. An edit that's undone again between the readings may be missed, and can spoil the packed data, so don't pack a file that's being written, such as a live database. For a file that you know is at rest, `--read-once` skips the second reading, which adds about a fifth to the time in the table below, and more on a slow disk.
 
-A new `--out` file may be read and written by its owner, and gives its group and others only the read and write permissions that FILE gives them, all less the umask. If its group isn't FILE's, both that group and others get only what FILE gives both its group and others. If FILE is a link, the file that it leads to counts. An output that replaces a file keeps that file's mode. When `restore` reads standard input, or a FILE that isn't a regular file, a new output has the usual mode, and so does a file that the shell's `>` makes.
+A new `--out` file may be read and written by its owner, and gives its group and others only the read and write permissions that FILE gives them, all less the umask. If its group isn't FILE's, both that group and others get only what FILE gives both its group and others. If FILE is a link, the file that it leads to counts. With `--base`, BASE limits the output in the same way, so it gets only what both allow. An output that replaces a file keeps that file's mode. When `restore` reads standard input, or a FILE that isn't a regular file, only BASE counts, and without one a new output has the usual mode. So does any file that the shell's `>` makes.
 
 `restore` has no size limit, and trusts the size that the packed data states. So a few bytes from a stranger can fill your disk.
 
-The exit code is 1 for damaged packed data, 2 for a wrong command line, and 3 if a file can't be read or written.
+The exit code is 1 for damaged packed data, 2 for a wrong command line, 3 if a file can't be read or written, and 4 if the data needs a base that wasn't given.
+
+## Packing against last night's file
+With `--base BASE`, copies may also come from anywhere in BASE. They're found as well as if the two files were joined, but the packed data stands for FILE alone.
+
+    ./distant pack tuesday.sql --base monday.sql -o tuesday.drr --verbose
+    ./distant restore tuesday.drr --base monday.sql -o tuesday.sql
+
+**If you lose BASE, or change a byte of it, you lose the file.** The packed data doesn't have the bytes that it copies. If each night is packed against the one before, you need the first file and every night's data since, and restore them in order. Packing a whole week against Monday's file keeps the nights independent of each other.
+
+Measured on four cores, with the default memory:
+
+| FILE and BASE | Packed | Pack | Pack with `--read-once` | Restore |
+|-|-|-|-|-|
+| Two dumps of 897 MB, with one row in 1,000 changed, from the page cache | 709 KB, or 384 KB after zstd. Without the base, that's 358 MB | 1.2 s, 73 MB | 0.8 s, 73 MB | 0.5 to 1.2 s, 4 MB |
+| 13 GB of noise, and its quarters in another order | 83 bytes | 32 s, 74 MB | 21 s, 74 MB | 37 s, 4 MB |
+
+- BASE has to be a regular file or a link to one, so it can't be compressed or come down a pipe. It may be any size, empty, or FILE itself. It may not be the output, but the shell's `>` empties a file before the program can refuse.
+- One `--memory` covers both files, so the shortest repeat that's sure to be found goes by their combined size. The rest of the memory grows with neither.
+- `pack` checks BASE for changes just as it does FILE, and `--read-once` skips both second readings. `--verbose` adds a line with BASE's size and the bytes that were copied straight from it.
+- The data records BASE's size and XXH64, but not its name. `restore` first reads all of BASE, even if nothing was copied from it. If it's another file, or there's no `--base`, the message gives the size and the XXH64 to look for, as `xxhsum` prints it. That tells files apart, unless one was crafted to match.
+- If BASE changes during a restore, you get either the right file or a failure.
+- Data that needs no base restores whatever BASE holds, though BASE still has to be a readable, regular file. Data that needs one can't be read by versions from before `--base`.
 
 ## How it works
-A rolling hash picks a landmark about every 600 bytes, and the index remembers where each was last seen, in 8 bytes. When one recurs, the earlier place is reread and the match is extended both ways. When the index is nearly full, it halves the share of landmarks that it admits and drops the entries that no longer qualify, so it covers the start of the file as well as the end. Where the data has so little variety that landmarks are scarce, such as a column with two values, a slower hash over 4 KiB picks more of them. Where the same few landmarks keep recurring, a series of 64 still tells places apart, so the index also remembers one such series in 16. Long runs of a short pattern are copied too. The format is described at the top of src/packed.stet.
+A rolling hash picks a landmark about every 600 bytes, and the index remembers where each was last seen, in 8 bytes. When one recurs, the earlier place is reread and the match is extended both ways. When the index is nearly full, it halves the share of landmarks that it admits and drops the entries that no longer qualify, so it covers the start of the file as well as the end. Where the data has so little variety that landmarks are scarce, such as a column with two values, a slower hash over 4 KiB picks more of them. Where the same few landmarks keep recurring, a series of 64 still tells places apart, so the index also remembers one such series in 16. Long runs of a short pattern are copied too. A base is searched for landmarks first, as if it were the start of the file. The format is described at the top of src/packed.stet.
 
 A repeat is found if it contains a remembered landmark, which is nearly certain once it's ten times the spacing that `--verbose` prints. With the default memory, that's about 5 KB in a file of up to 4 GB, and 40 KB in one of 30 GB. In data with very little variety, a repeat may have to be some 100 times longer, and its start may be left, or become short copies of nearby bytes.
 
@@ -35,19 +57,22 @@ Measured on four cores, with the default memory:
 ## What's proved
 The format is stated once for the proofs, as `is_packed` in src/packed_spec.stet. The proofs rely on the claims of Stet's own libraries, including its XXH64. They don't show that a run finishes.
 
-- **The round trip.** If `pack` succeeds, what it sent is a packed form of your file: a header, pieces that cover the file once and in order, and its checksum. `restore` never calls such data damaged, and if it succeeds, it has written exactly your file. This holds as long as neither input changes while it's read, and the disk gives back what `restore` wrote.
-- **Copies.** Every copy that `pack` writes is of bytes that really are the same at both places, whatever the hashes say, as long as the file doesn't change meanwhile.
-- **The second reading.** Unless you give `--read-once`, `pack` reads the whole file again after it has sent its last piece. It only sends the checksum, and only succeeds, if that reading has the same XXH64.
-- **Memory.** A run makes one index at most, with the limit that `--memory` was read as. Its table is never larger than that, at any file size, and remembering or thinning landmarks allocates nothing. None of the buffers that `pack` reads the file into holds more than 4 MiB and 8 KiB.
-- **Modes.** The mode that's worked out for a new output gives its group and others no permission that the mode of a regular FILE withholds from them.
+- **The round trip.** If `pack` succeeds, what it sent is a packed form of your file: a header, pieces that cover the file once and in order, and its checksum. Given the base that it was packed against, if any, `restore` never calls such data damaged or the base wrong, and if it succeeds, it has written exactly your file. This holds as long as no input changes while it's read, and the disk gives back what `restore` wrote.
+- **A wrong base.** With no base, or one of another size or XXH64, `restore` fails on data that needs one before it has restored a byte, and doesn't call the data damaged.
+- **Keeping BASE.** Neither command starts on its `--out` until the system has said that it's another file than BASE.
+- **Copies.** Every copy that `pack` writes is of bytes that really are the same at both places, whatever the hashes say, as long as the file and its base don't change meanwhile.
+- **The second reading.** Unless you give `--read-once`, `pack` reads the whole file and any base again after it has sent its last piece. It only sends the checksum, and only succeeds, if each has the same XXH64 as before.
+- **Memory.** A run makes one index at most, with the limit that `--memory` was read as. Its table is never larger than that, at any file size, and remembering or thinning landmarks allocates nothing. None of the buffers that `pack` reads the files into holds more than 4 MiB and 8 KiB.
+- **Modes.** The mode that's worked out for a new output gives its group and others no permission that the mode of a regular FILE or BASE withholds from them.
 - **Damage.** No packed data can make the decoder panic. It only succeeds if the data ends with the XXH64 of the bytes that it wrote, and those are as many as the header says. A restored file gets its name only after that.
 
 ## What's only tested or checked
 - **The ends of the round trip.** Opening the files that you name, and passing what `pack` sends on to its output, are only tested. So is that a good file doesn't make `pack` fail, or either command report a disk error. The whole trip is tested on generated files and dumps, on a real hash collision, and on a 4.5 GB file.
-- **Finding repeats** is only tested: on noise, on runs, on columns of a few values, and on two versions of a dump in five layouts, with rows edited, inserted and removed. Each of those is also tried with an index that's far too small.
-- **Refusing damage.** That damaged or truncated data is refused is tested at every bit and every length of a sample. What a failed `pack` has sent is tested to be refused too, after generated edits and write errors. The checksum catches accidents, but not deliberate tampering.
+- **Finding repeats** is only tested: on noise, on runs, on columns of a few values, and on two versions of a dump in five layouts, with rows edited, inserted and removed. Each of those is also tried with an index that's far too small. Against a base, generated dumps are tested to leave no more than they do when they're joined to it.
+- **Refusing damage.** That damaged or truncated data is refused is tested at every bit and every length of a sample. With the right base, every change to one byte of a sample, and every length, is tested to be called damage. What a failed `pack` has sent is tested to be refused too, after generated edits and write errors. The checksum catches accidents, but not deliberate tampering.
+- **The rest of `--base`.** The exit codes, the messages and the summary are only tested. So are refusing BASE as the output by each kind of link and redirection, and a BASE that changes during a pack or a restore.
 - **Edits during a pack.** That an edit which keeps the size and the time either makes `pack` fail or is packed with the rest is tested at generated places and moments. An edit that's crafted to keep the XXH64 would be missed.
 - **The mode that an output really gets** is only tested, finished and unfinished, for generated modes, umasks and groups, and through links. That covers telling a new output from one that replaces a file, finding its group, and that it gets all that it should.
-- **The rest of the memory.** Reading a size such as `16M` is tested. A test packs and restores 9 MB under a cap of 1 MB, which catches a buffer that follows the size of the file or of a piece. A slow leak is only caught by slow/memory_stays_flat.sh, which is run by hand, and compares the peaks for 42 MB and 4.2 GB.
+- **The rest of the memory.** Reading a size such as `16M` is tested. A test packs and restores 9 MB under a cap of 1 MB, and another 4 MB against a base, which catches a buffer that follows the size of a file or of a piece. A slow leak is only caught by slow/memory_stays_flat.sh, which is run by hand, and compares the peaks for 42 MB and 4.2 GB, with and without a base.
 - **Crashes.** That a kill, a power cut, a failing disk or a second run leaves the old output or a complete one is tested by simulation.
 - In `pack`, indexes and arithmetic that aren't proved safe are checked at run time.
