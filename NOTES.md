@@ -29,6 +29,7 @@
 - A FILE of `/dev/stdin` counts as the file that it leads to, so a new output takes its mode from that if it's a regular file.
 - Where a new output's group isn't that of FILE, both its group and others get only what FILE gives both, so 604 gives 600. The same goes for BASE.
 - If FILE or BASE has a POSIX access list, a new output is for its owner alone. Other kinds of list aren't looked at. A default list on the output's folder applies as it does to any new file: it takes the umask's place, and those that it names can get up to what the output's group may.
+- A repeat that's too short to be sure of, such as a run under 75 KB, may be found with `--base` and missed in the two files joined, or the other way around.
 - A copy may start in BASE and run on into FILE. Only the bytes that it reads from BASE count as "copied from it".
 - Damage to the start of the data, where it says which base it needs, gives exit code 1 with any `--base` or none. If that part is whole, a wrong or missing base gives 4 before any later damage is seen.
 - The checksum is of the file. So damage that only points a copy at other bytes that are the same isn't reported, and the file is restored exactly.

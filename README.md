@@ -36,7 +36,7 @@ Measured on four cores, with the default memory:
 | 13 GB of noise, and its quarters in another order | 83 bytes | 32 s, 74 MB | 21 s, 74 MB | 37 s, 4 MB |
 
 - BASE has to be a regular file or a link to one, so it can't be compressed or come down a pipe. It may be any size, empty, or FILE itself. It may not be the output, but the shell's `>` empties a file before the program can refuse.
-- One `--memory` covers both files, so the shortest repeat that's sure to be found goes by their combined size. The rest of the memory grows with neither.
+- One `--memory` covers both files, so the shortest repeat that's nearly certain to be found goes by their combined size. The rest of the memory grows with neither.
 - `pack` checks BASE for changes just as it does FILE, and `--read-once` skips both second readings. `--verbose` adds a line with BASE's size and the bytes that were copied straight from it.
 - The data records BASE's size and XXH64, but not its name. `restore` first reads all of BASE, even if nothing was copied from it. If it's another file, or there's no `--base`, the message gives the size and the XXH64 to look for, as `xxhsum` prints it. That tells files apart, unless one was crafted to match.
 - If BASE changes during a restore, you get either the right file or a failure.

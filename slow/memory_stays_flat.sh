@@ -1,7 +1,7 @@
 #!/bin/sh
 # Measures the built program's peak memory on a file of 42 MB and one of 4.2 GB, and fails if the
-# larger takes more, alone or with a base of its own size. The numbers depend on the machine, so this
-# is run by hand, and not by the gate:
+# larger takes more, alone or with a base of its own size. The numbers depend on the machine, so
+# this is run by hand, and not by the gate:
 #
 #     stet build -o distant && slow/memory_stays_flat.sh ./distant
 #

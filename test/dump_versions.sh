@@ -1,7 +1,7 @@
 #!/bin/sh
 # Packs two versions of a dump of a million similar rows, with the default index and with one that
-# has room for about one landmark in twenty. The second version costs the same whether it's joined to
-# the first or has that as its base.
+# has room for about one landmark in twenty. The second version costs the same whether it's joined
+# to the first or has that as its base.
 set -eu
 
 trap 'rm -f first second original packed restored' EXIT
