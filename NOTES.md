@@ -1,8 +1,9 @@
 # Notes
 
 ## Open questions about the spec
-- **Does "any `--base`" include one that can't be a BASE?** Data that needs no base restores whatever BASE holds. But the rules for both commands still apply, so a BASE that's missing gives exit code 3, one that isn't a regular file or is the output gives 2, and BASE narrows a new output's mode. On a first night, a script can pass an empty file.
-- **Which exit code is for a BASE that changes during a restore?** If that spoils the file, it's 3, with a message that BASE changed, since neither the data nor the choice of BASE was at fault. If the file comes out right, the restore succeeds.
+- **What if `--remove` would delete BASE?** FILE may be its own base, but deleting it would leave data that nothing can restore, against rules 1 and 10. So that's refused with exit code 2 before anything is written, and the message has "base" in it. A BASE that's another hard link to FILE stays, so it's allowed.
+- **Is `-o /dev/stdout` a regular file, if the shell has sent it to one?** For `--remove` it isn't, and nor is `/dev/fd/3` or anything else in /dev outside /dev/shm. A stream isn't synced, may hold other bytes too, and may have no name, so rule 11 couldn't be kept. It's exit code 2, or 3 if the stream is named through /proc or a link.
+- **When else should FILE stay, once it's packed?** It stays wherever deleting it could lose something: if FILE has changed since it was opened, even just its mode or its links; if BASE has changed or lost its name; or if the output's folder can't be synced, as when I may write it but not list it. Each counts as a FILE that can't be deleted, so it's exit code 3, and the packed file stays.
 
 ## Rules that must always hold
 1. Restoring a packed file gives me exactly my original file.
@@ -10,11 +11,13 @@
 3. The index never takes more memory than I allowed, however large the file is, and the rest of the memory doesn't grow with FILE or BASE either.
 4. A large repeat is found however far back its original is, even after the index has filled. In a column of a few long values, it may be left as copies of nearby bytes.
 5. If the packed data is damaged or cut short, I'm told so, and get neither a wrong file nor a crash.
-6. A run that fails or is killed leaves my files as they were.
+6. A run that fails or is killed leaves my files as they were, unless its output is already complete. If FILE then can't be deleted, I have both.
 7. Unless I give `--read-once`, `pack` succeeds only if a second reading, of FILE and of any BASE, agrees with what it packed.
 8. A new output gives its group and others no permission that the FILE or the BASE I named withholds. An unfinished output is never open to more people than the finished one.
 9. Data packed against a base restores to exactly my file with that base, and is refused with a different one or none.
 10. Neither command ever changes BASE.
+11. FILE is only deleted once its packed file is complete and safely on disk, so a kill or a power cut never leaves me with neither.
+12. Without `--remove`, FILE is never deleted.
 
 ## Other rules
 - A copy is at least 512 bytes. Anything shorter is left for the compressor that follows.
@@ -24,13 +27,18 @@
 - A run of a pattern of up to 4 KiB is found once it's about 75 KB long. A run of a longer pattern is nearly always found once it goes on after its first two patterns for 140 KB, or for ten times the spacing that `--verbose` prints if that's more. A shorter run may be left as it is.
 - In a column of a few values, a repeat is copied from its original only from some way in, typically 35 KB and seldom over 400 KB, and further once the index has been thinned. If the values are over 4 KiB each, or nearly all the same, it may stay as copies of nearby bytes, which remove nearly as much.
 - The output may not be FILE or BASE, whether by its name, a link or a redirection. If it's both, the message says "base". The shell's `>` empties a file before the program starts, so `pack dump > dump` is refused too late to save it. `restore` also refuses an `--out` that's a symbolic link.
-- Both commands refuse an `--out` that ends in a slash, or whose last part is `.` or `..`, with exit code 3 and the path as it was typed.
+- Both commands refuse an `--out` that ends in a slash, or whose last part is `.` or `..`, with exit code 3 and the path as it was typed. With `--remove`, one that leads to a folder gives 2.
 - Ctrl-C, SIGTERM and SIGHUP remove an unfinished output. A kill may leave a hidden temporary file beside it, which can be as large as the output.
 - A FILE of `/dev/stdin` counts as the file that it leads to, so a new output takes its mode from that if it's a regular file.
 - Where a new output's group isn't that of FILE, both its group and others get only what FILE gives both, so 604 gives 600. The same goes for BASE.
 - If FILE or BASE has a POSIX access list, a new output is for its owner alone. Other kinds of list aren't looked at. A default list on the output's folder applies as it does to any new file: it takes the umask's place, and those that it names can get up to what the output's group may.
 - A repeat that's too short to be sure of, such as a run under 75 KB, may be found with `--base` and missed in the two files joined, or the other way around.
+- Data that needs no base restores with any valid `--base`. A BASE that's missing still gives exit code 3, one that isn't a regular file or is the output gives 2, and BASE narrows a new output's mode.
+- If BASE changes during a restore and that spoils the file, it's exit code 3, with a message that BASE changed. If the file comes out right, the restore succeeds.
 - A copy may start in BASE and run on into FILE. Only the bytes that it reads from BASE count as "copied from it".
 - Damage to the start of the data, where it says which base it needs, gives exit code 1 with any `--base` or none. If that part is whole, a wrong or missing base gives 4 before any later damage is seen.
 - The checksum is of the file. So damage that only points a copy at other bytes that are the same isn't reported, and the file is restored exactly.
 - The packed data only has a file's bytes, and not its name, permissions, times or holes.
+- `--remove` first syncs BASE, since the packed file is no use without it. The deletion itself isn't synced, so a power cut just after it may bring FILE back.
+- `--remove` prints the summary before it deletes FILE, so a failure to delete comes after it. A signal that comes once the packed file has its name may leave both files.
+- No system can check a name and delete it in one step, so a file that takes FILE's name, or is written to, in the instant between the two is deleted.
