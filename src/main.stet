@@ -7,6 +7,7 @@ import io
 import settings
 import sockets
 import system
+import tasks
 import unix { FileInfo }
 import ./index { Index }
 import ./output { Output }
@@ -44,6 +45,7 @@ data Pack {
   memory: Memory = Memory { bytes: 64 << 20 },
   verbose: Bool,    // print a summary to standard error
   read_once: Bool,  // skip the second reading, which checks that FILE and BASE haven't changed
+  remove: Bool,     // delete FILE once --out is complete and safely on disk
 }
 
 data Restore {
@@ -81,11 +83,17 @@ const exit_io: u8 = 3
 const exit_wrong_base: u8 = 4
 
 fn pack_file(path: Path, options: Pack) -> u8 {
-  // It only writes to its output, and only once it has seen that that isn't BASE.
-  claim never uses files except [files.read, save_or_print_from]
-  claim before save_or_print_from(_, _, target, _) { was_told_apart(options.base?.path(), target) }
+  // Apart from removing FILE, it only writes to its output, once it has seen that that isn't BASE.
+  claim never uses files except [files.read, save_or_print_from, remove_original]
+  claim before save_or_print_from(_, _, target, _, _) {
+    was_told_apart(options.base?.path(), target)
+  }
 
   out = options.out?.path()
+  if options.remove and refuse_unfit_removal(path, options.base?.path(), out) is some(exit_code) {
+    return exit_code
+  }
+
   if refuse_unfit_base(options.base?.path(), out) is some(exit_code) { return exit_code }
   if io.is_same_file(path, out else "/dev/stdout") { return refuse_overwriting(out, "input") }
   if is_irregular(path) { return refuse_irregular("FILE") }
@@ -93,8 +101,9 @@ fn pack_file(path: Path, options: Pack) -> u8 {
   file = io.open(path)
   base = open_if_given(options.base?.path())
   if options.out is some(named) { _ = file_name_in(named.text()) }
+  original = if options.remove { prepare_removal(path, file) } else { none }
   var report = ""
-  save_or_print_from(file, base, out, add => {
+  folder = save_or_print_from(file, base, out, must_save: options.remove, add => {
     // The output is kept once this returns, so it mustn't hide a failure.
     claim if succeeds { pack.pack returned _ }
 
@@ -103,31 +112,61 @@ fn pack_file(path: Path, options: Pack) -> u8 {
   })
 
   if options.verbose { io.print_error(report) }
+  if original is some(opened) {
+    remove_original(opened, folder else panic("it had to be saved")) catch e {
+      return report_not_removed(file.name, e)
+    }
+  }
+
   0
 }
 
+// FILE as it was before it was packed.
+type Original { path: Path, details: unix.Metadata }
+
+fn prepare_removal(path: Path, file: io.File) -> Original {
+  Original { path, details: file_details.metadata_of(file) }
+}
+
+// Deletes FILE, unless that could lose something. Its packed file has been saved in `out_folder`.
+fn remove_original(original: Original, out_folder: io.Folder) {
+  // A save passes over a folder that can't be synced, but this fails.
+  out_folder.handle.sync() catch reason { fail io.Error { path: out_folder.name, reason } }
+  if tasks.sleep(0s) is not :woke { fail io.error(original.path, :canceled) }
+
+  // A sync could fail once FILE had gone, and a failure has to mean that it's still there.
+  (folder, name) = open_place(original.path)
+  file_changes.remove_if_same_in(folder, name, original.details, durable: false) catch e {
+    fail io.error(original.path, if e.reason is :busy { :changed } else { e.reason })
+  }
+}
+
 // Like `io.save_or_print`, but a file that it creates is no more open than `source` or `base`.
+// With `must_save`, it never writes to a stream or a device, and returns the file's folder.
 fn save_or_print_from(
   source: io.File,
   base: read io.File?,
   out: Path?,
+  must_save: Bool,
   fill: fn(fn([u8]) fails io.Error) fails io.Error,
-) {
+) -> io.Folder? {
   claim before io.Folder.save_with(_, _, mode, _, _) {
     any mode_for_output(file, base_file, _, _) returned chosen {
       file?.name == source.name and base_file?.name == base?.name and mode == chosen
     }
   }
 
-  if out is some(path) and io.stat(path) is none {
+  if out is some(path) and (must_save or io.stat(path) is none) {
     target = file_details.resolve_link(path)
-    if not is_among_devices(target.display()) {
+    if must_save or not is_among_devices(target.display()) {
       (folder, name) = open_place(target)
-      return folder.save_with(name, mode: mode_for_output(source, base, folder, name), fill)
+      folder.save_with(name, mode: mode_for_output(source, base, folder, name), fill)
+      return folder
     }
   }
 
   io.save_or_print(out, fill)
+  none
 }
 
 // `io.save_or_print` creates no file at such a path, so that a mistyped device is refused.
@@ -266,6 +305,37 @@ fn refuse_unfit_base(base: Path?, out: Path?) -> u8? {
   none
 }
 
+// Reports why --remove would lose FILE or free nothing, and returns the exit code for that.
+fn refuse_unfit_removal(path: Path, base: Path?, out: Path?) -> u8? {
+  named = out else return refuse_removal("needs --out")
+  if is_device_or_irregular(named) {
+    return refuse_removal("needs --out to be a regular file, and not a device or a stream")
+  }
+
+  if is_link(path) {
+    return refuse_removal("would free nothing, since FILE is a symbolic link")
+  }
+
+  if base is some(given) and io.is_same_file(path, given) {
+    return refuse_removal("would delete the base file, which restoring needs")
+  }
+
+  none
+}
+
+fn refuse_removal(reason: Str) -> u8 {
+  io.report(exit_usage, "distant: --remove {system.unquoted_line(reason)}")
+}
+
+// Unlike `is_irregular`, this counts /dev/stdout even if the shell has sent that to a file.
+fn is_device_or_irregular(path: Path) -> Bool {
+  if is_irregular(path) { return true }
+  target = file_details.resolve_link(path)
+  is_among_devices(target.display()) or is_link(target)
+}
+
+fn is_link(path: Path) -> Bool { io.stat_no_follow(path)?.kind is some(:link) }
+
 // Whether any BASE has been found to be another file than the output.
 spec fn was_told_apart(base: Path?, out: Path?) -> Bool {
   if base is some(path) {
@@ -284,6 +354,11 @@ fn is_irregular(path: Path) -> Bool { io.stat(path) is some(stat) and stat.kind 
 
 fn refuse_irregular(operand: Str) -> u8 {
   io.report(exit_usage, "distant: {operand} has to be a regular file, since parts of it are reread")
+}
+
+fn report_not_removed(name: Str, cause: io.Error) -> u8 {
+  if cause.path == name { return io.report(exit_io, "distant: can't remove {cause}") }
+  io.report(exit_io, "distant: can't remove {quoted_line(name)}, because of {cause}")
 }
 
 fn report_wrong_base(given: cli.File?, needed: packed.Fingerprint) -> u8 {

@@ -130,7 +130,8 @@ test "--memory counts in powers of 1,024, and is 64M by default" {
     expect Memory.read(text)?.bytes == bytes
   }
 
-  expect Pack { out: none, base: none, verbose: false, read_once: false }.memory.bytes == 67_108_864
+  options = Pack { out: none, base: none, verbose: false, read_once: false, remove: false }
+  expect options.memory.bytes == 67_108_864
 }
 
 test "a memory limit that's too small or isn't a size is refused" with scenarios {
@@ -235,6 +236,7 @@ table Making        | arguments: Str {
   pack              | "pack big -o new"
   pack_from_link    | "pack to_big -o new"
   pack_to_link      | "pack big -o to_new"
+  pack_and_remove   | "pack big -o new --remove"
   restore           | "restore packed -o new"
   restore_from_link | "restore to_packed -o new"
 }
@@ -324,6 +326,7 @@ table MakingWithBase | arguments: Str                       | has_file: Bool {
   restore_with_link  | "restore packed --base to_in -o new" | true
   pack               | "pack big --base in -o new"          | true
   pack_with_links    | "pack big --base to_in -o to_new"    | true
+  pack_and_remove    | "pack big --base in -o new --remove" | true
   restore_input      | "restore --base in -o new"           | false
 }
 
@@ -554,5 +557,104 @@ test "Tuesday's dump is packed against Monday's, and only restores with that" wi
 
     expect read_file_bytes("back.txt") == tuesday and read_file_bytes("plain.txt") == tuesday
     expect read_file("no.txt") is none and read_file_bytes("mon.txt") == monday
+  })
+}
+
+test "Tuesday's dump is removed once it's packed, and stays if it isn't" with scenarios {
+  tuesday = concat(["-- Tuesday\n", monday[..10_000], "-- end\n"])
+  with_tool(() => {
+    write_file("mon.txt", monday)
+    write_file("tue.txt", tuesday)
+    expect run_command("pack tue.txt --base mon.txt -o tue.drr --remove") == CommandResult {}
+    expect read_file("tue.txt") is none
+    expect run_command("pack tue.txt -o no.drr")
+      == failure(3, "\"tue.txt\": no such file or folder")
+    expect run_command("restore tue.drr --base mon.txt -o tue.txt") == CommandResult {}
+
+    expect run_command("pack tue.txt --remove") == failure(2, "--remove needs --out")
+    expect run_command("pack tue.txt -o /dev/null --remove") == irregular_out()
+    expect run_command("pack tue.txt --base gone.txt -o no.drr --remove")
+      == failure(3, "\"gone.txt\": no such file or folder")
+    expect read_file_bytes("tue.txt") == tuesday
+
+    plain = run_command("pack tue.txt -o plain.drr --remove --read-once -v")
+    expect plain.exit_code == 0 and plain.stdout == ""
+    expect plain.stderr.contains("read    10,018 bytes") and read_file("tue.txt") is none
+    expect run_command("restore plain.drr -o back.txt") == CommandResult {}
+    expect read_file_bytes("back.txt") == tuesday and read_file("no.drr") is none
+  })
+}
+
+fn irregular_out() -> CommandResult {
+  failure(2, "--remove needs --out to be a regular file, and not a device or a stream")
+}
+
+test "--remove changes neither the packed bytes nor the summary, and takes one name"
+    with scenarios {
+  (options, out) = (each("", "--base in", "--read-once -m 1K"), each("new", "out", "to_out"))
+  with_packed_file(() => {
+    main_host().run_function(() => {
+      file_details.make_hard_link("big", "twin")
+      file_details.make_symlink("out", "to_out")
+      file_details.chmod("big", 0o400)
+    })
+
+    usual = run_command("pack big -o usual -v {options}")
+    expect usual.exit_code == 0
+    names = Set.of(all_names() + ["/here/{out}"]).difference(Set.of(["/here/big"]))
+    expect run_command("pack big -o {out} -v {options} --remove") == usual
+    expect read_file_bytes(if out == "new" { "new" } else { "out" }) == read_file_bytes("usual")
+    expect Set.of(all_names()) == names and read_file("twin") == "abc".repeat(400)
+  })
+}
+
+test "--remove is refused before anything is written" with scenarios {
+  link = failure(2, "--remove would free nothing, since FILE is a symbolic link")
+  base = failure(2, "--remove would delete the base file, which restoring needs")
+  with_paths(() => {
+    main_host().run_function(() => {
+      file_details.make_symlink("big", "to_big")
+      file_details.make_symlink("new", "to_new")
+      file_details.make_pipe("pipe", 0o600)
+      file_details.make_symlink("pipe", "to_pipe")
+    })
+
+    names = all_names()
+    for out in ["dir", "link", ".", "pipe", "to_pipe", "/dev/stdout", "/dev/nul"] {
+      expect run_command("pack big -o {out} --remove") == irregular_out()
+    }
+
+    for file in ["to_big", "to_new", "link"] {
+      expect run_command("pack {file} -o out --remove") == link
+    }
+
+    for name in ["big", "./big", "link/../big", "to_big"] {
+      expect run_command("pack big --base {name} -o out --remove") == base
+      expect run_command("pack big -o {name} --remove") == failure(2, "--out is the input file")
+    }
+
+    expect run_command("pack big -o new/ --remove")
+      == failure(3, "\"new/\": the path or the operation is invalid")
+    expect all_names() == names and read_file("out") == "old"
+  })
+}
+
+test "--remove is an option of pack alone" with scenarios {
+  with_packed_file(() => {
+    expect run_command("pack --help").stdout.contains("--remove")
+    refusal = run_command("restore packed -o new --remove")
+    expect refusal.exit_code == 2 and refusal.stderr.contains("--remove")
+    expect read_file_bytes("packed") is not none and read_file("new") is none
+  })
+}
+
+test "a FILE that can't be deleted is named, and its packed file stays" with scenarios {
+  with_paths(() => {
+    write_file("dir/big", "abc".repeat(400))
+    main_host().run_function(() => file_details.chmod("dir", 0o500))
+    expect run_command("pack dir/big -o out --remove")
+      == failure(3, "can't remove \"dir/big\": access is denied")
+    expect read_file("dir/big") == "abc".repeat(400)
+    expect read_file_bytes("out") == read_file_bytes("packed")
   })
 }
