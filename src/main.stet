@@ -6,7 +6,7 @@ import file_details
 import io
 import settings
 import sockets
-import system
+import system { Disk }
 import tasks
 import unix { FileInfo }
 import ./index { Index }
@@ -130,15 +130,26 @@ fn prepare_removal(path: Path, file: io.File) -> Original {
 
 // Deletes FILE, unless that could lose something. Its packed file has been saved in `out_folder`.
 fn remove_original(original: Original, out_folder: io.Folder) {
-  // A save passes over a folder that can't be synced, but this fails.
-  out_folder.handle.sync() catch reason { fail io.Error { path: out_folder.name, reason } }
-  if tasks.sleep(0s) is not :woke { fail io.error(original.path, :canceled) }
+  sync_names(out_folder)
+  if tasks.is_canceled() { fail io.error(original.path, :canceled) }
 
   // A sync could fail once FILE had gone, and a failure has to mean that it's still there.
   (folder, name) = open_place(original.path)
   file_changes.remove_if_same_in(folder, name, original.details, durable: false) catch e {
     fail io.error(original.path, if e.reason is :busy { :changed } else { e.reason })
   }
+}
+
+// Unlike a save and the syncs in `io`, this fails if the folder is one that can't be synced.
+fn sync_names(folder: io.Folder) {
+  reason: system.FsError = match Disk.sync_yielding(folder.handle, true) {
+    :done => return
+    :failed(cause) => cause
+    :canceled => :canceled
+    :timed_out | :malformed => :other
+  }
+
+  fail io.Error { path: folder.name, reason }
 }
 
 // Like `io.save_or_print`, but a file that it creates is no more open than `source` or `base`.

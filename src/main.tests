@@ -658,3 +658,115 @@ test "a FILE that can't be deleted is named, and its packed file stays" with sce
     expect read_file_bytes("out") == read_file_bytes("packed")
   })
 }
+
+// Makes "dir/new" from "big", in a folder whose syncs don't cover FILE's.
+const removal = "pack big -o dir/new --remove"
+
+fn is_packed_in_dir() -> Bool { read_file_bytes("dir/new") == read_file_bytes("packed") }
+
+test "after a kill, a power cut or a disk failure, there's FILE or its packed file" with scenarios {
+  is_replacing = each(false, true)
+  with_paths(() => {
+    if is_replacing { write_file("dir/new", "old") }
+    result = simulate(() => run_command(removal))
+    scenarios.power_loss()
+    expect is_packed_in_dir() or read_file("big") == "abc".repeat(400)
+    if result.exit_code == 0 { expect is_packed_in_dir() }
+    if result.exit_code == 3 { expect read_file("big") == "abc".repeat(400) }
+  })
+}
+
+test "FILE stays if its packed file's name can't be synced" with scenarios {
+  is_listable = each(false, true)
+  with_paths(() => {
+    if is_listable {
+      main_host().edit_disk(disk => { disk.can_sync_folders = false })
+    } else {
+      main_host().run_function(() => file_details.chmod("dir", 0o300))
+    }
+
+    result = run_command(removal)
+    expect result.exit_code == 3
+      and result.stderr.starts_with("distant: can't remove \"big\", because of \"dir\": ")
+    expect is_packed_in_dir() and read_file("big") == "abc".repeat(400)
+  })
+}
+
+test "FILE is removed from a folder that can't be listed, and from a full disk" with scenarios {
+  with_paths(() => {
+    write_file("dir/big", "abc".repeat(400))
+    main_host().run_function(() => file_details.chmod("dir", 0o300))
+    size = read_file_bytes("packed")?.size else panic("it's missing")
+    main_host().edit_disk(disk => { disk.free_bytes = size })
+    expect run_command("pack dir/big -o new --remove") == CommandResult {}
+    expect read_file("dir/big") is none and read_file_bytes("new") == read_file_bytes("packed")
+  })
+}
+
+// The syncs are of the packed file, and then twice of its folder.
+test "a signal during any sync keeps FILE" with scenarios {
+  (signal, delay) = (each(unix.SignalKind.int, :term, :hup), each(1s, 3s, 5s))
+  with_paths(() => {
+    scenarios.set_disk_fault(:slow(2s))
+    process = scenarios.start_command(removal)
+    scenarios.wait(delay)
+    process.signal(signal)
+    expect process.wait_for_exit(1m) == Int(signal.exit_code())
+    expect read_file("big") == "abc".repeat(400)
+    expect if delay < 2s { read_file("dir/new") is none } else { is_packed_in_dir() }
+  })
+}
+
+// What another program may do to "big".
+type Meddling = replace | replace_with_link | append | edit_and_backdate
+
+// Returns what "big" then holds.
+fn meddle(how: Meddling) -> Text {
+  main_host().run_function(() => match how {
+    :replace => io.save("big", "xyz".repeat(400))
+    :replace_with_link => {
+      io.rename("big", "moved")
+      file_details.make_symlink("moved", "big")
+    }
+    :append => io.open_to_write("big").add("more")
+    :edit_and_backdate => {
+      had = file_details.metadata("big", false) else panic("it's missing")
+      io.open_to_write("big").write_at(0, "xyz")
+      file_details.set_times("big", had.modified, had.accessed)
+    }
+  })
+
+  read_through_links("big")
+}
+
+fn read_through_links(path: Path) -> Text { main_host().run_function(() => io.read_text(path)) }
+
+test "a FILE that's replaced or changed after its last reading stays" with scenarios {
+  how = each(Meddling.all)
+  with_paths(() => {
+    // The command is held up by its first sync, and the other program isn't.
+    scenarios.set_disk_fault(:slow(10s))
+    process = scenarios.start_command(removal)
+    scenarios.wait(1s)
+    scenarios.set_disk_fault(:ok)
+    contents = meddle(how)
+    expect process.wait_for_exit(1m) == 3
+    expect process.stderr() == "distant: can't remove {io.error("big", :changed)}\n"
+    expect read_through_links("big") == contents and is_packed_in_dir()
+  })
+}
+
+test "of two runs that remove one FILE at once, each that succeeds has packed it" with scenarios {
+  outs = ["dir/new", each("dir/new", "new")]
+  with_paths(() => {
+    results = simulate(only: [], () => tasks.map_index(2, i => {
+      run_command("pack big -o {outs[i]} --remove")
+    }))
+
+    expect read_file("big") is none and results.any(result => result.exit_code == 0)
+    for i, result in results {
+      expect result.exit_code is 0 | 3
+      if result.exit_code == 0 { expect read_file_bytes(outs[i]) == read_file_bytes("packed") }
+    }
+  })
+}
