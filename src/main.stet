@@ -84,24 +84,24 @@ const exit_wrong_base: u8 = 4
 
 fn pack_file(path: Path, options: Pack) -> u8 {
   // Apart from removing FILE, it only writes to its output, once it has seen that that isn't BASE.
-  claim never uses files except [files.read, save_or_print_from, remove_original]
+  claim never uses files except [files.read, save_or_print_from, prepare_removal, remove_original]
   claim before save_or_print_from(_, _, target, _, _) {
     was_told_apart(options.base?.path(), target)
   }
 
-  out = options.out?.path()
-  if options.remove and refuse_unfit_removal(path, options.base?.path(), out) is some(exit_code) {
+  (base_path, out) = (options.base?.path(), options.out?.path())
+  if options.remove and refuse_unfit_removal(path, base_path, out) is some(exit_code) {
     return exit_code
   }
 
-  if refuse_unfit_base(options.base?.path(), out) is some(exit_code) { return exit_code }
+  if refuse_unfit_base(base_path, out) is some(exit_code) { return exit_code }
   if io.is_same_file(path, out else "/dev/stdout") { return refuse_overwriting(out, "input") }
   if is_irregular(path) { return refuse_irregular("FILE") }
 
   file = io.open(path)
-  base = open_if_given(options.base?.path())
+  base = open_if_given(base_path)
   if options.out is some(named) { _ = file_name_in(named.text()) }
-  original = if options.remove { prepare_removal(path, file) } else { none }
+  original = if options.remove { prepare_removal(path, file, base_path, base) } else { none }
   var report = ""
   folder = save_or_print_from(file, base, out, must_save: options.remove, add => {
     // The output is kept once this returns, so it mustn't hide a failure.
@@ -121,17 +121,28 @@ fn pack_file(path: Path, options: Pack) -> u8 {
   0
 }
 
-// FILE as it was before it was packed.
-type Original { path: Path, details: unix.Metadata }
+// FILE and any BASE, as they were before packing.
+type Original { path: Path, details: unix.Metadata, base: (Path, io.Stat)? }
 
-fn prepare_removal(path: Path, file: io.File) -> Original {
-  Original { path, details: file_details.metadata_of(file) }
+// The packed file is no use without BASE, so that has to be safely on disk too.
+fn prepare_removal(path: Path, file: io.File, base_path: Path?, base: read io.File?) -> Original {
+  var original = Original { path, details: file_details.metadata_of(file), base: none }
+  if base_path is some(named) and base is some(given) {
+    original.base = (named, given.stat())
+
+    // A disk that's never written, such as a DVD, has no sync.
+    given.sync() catch io.Error { reason: :invalid | :read_only, .. } {}
+    io.sync_parent(without_links(named))
+  }
+
+  original
 }
 
 // Deletes FILE, unless that could lose something. Its packed file has been saved in `out_folder`.
 fn remove_original(original: Original, out_folder: io.Folder) {
   sync_names(out_folder)
   if tasks.is_canceled() { fail io.error(original.path, :canceled) }
+  if original.base is some((path, stat)) and io.stat(path) != stat { fail io.error(path, :changed) }
 
   // A sync could fail once FILE had gone, and a failure has to mean that it's still there.
   (folder, name) = open_place(original.path)
@@ -327,7 +338,7 @@ fn refuse_unfit_removal(path: Path, base: Path?, out: Path?) -> u8? {
     return refuse_removal("would free nothing, since FILE is a symbolic link")
   }
 
-  if base is some(given) and io.is_same_file(path, given) {
+  if base is some(given) and is_same_name(path, given) {
     return refuse_removal("would delete the base file, which restoring needs")
   }
 
@@ -344,6 +355,20 @@ fn is_device_or_irregular(path: Path) -> Bool {
   target = file_details.resolve_link(path)
   is_among_devices(target.display()) or is_link(target)
 }
+
+// Whether both paths lead to one name in one folder, which two hard links don't.
+fn is_same_name(first: Path, second: Path) -> Bool {
+  if not io.is_same_file(first, second) { return false }
+
+  // A file or a folder can be mounted in two places, and a disk may ignore case.
+  (one, other) = (without_links(first), without_links(second))
+  file_details.metadata(one, false)?.links == 1
+    or (io.is_same_file(one.parent() else "/", other.parent() else "/")
+      and file_name_in(one.display()).equals_no_case_ascii(file_name_in(other.display())))
+}
+
+// Unlike `file_details.resolve_link`, this also follows /dev/stdin to its file.
+fn without_links(path: Path) -> Path { system.any_path(io.real_path(path)) }
 
 fn is_link(path: Path) -> Bool { io.stat_no_follow(path)?.kind is some(:link) }
 

@@ -303,15 +303,15 @@ test "a new output gives just what FILE does, even while it's unfinished" (
 }
 
 // Checks "new" while it's unfinished and afterward. The command's standard input has "packed".
-fn expect_mode_and_group(arguments: Str, expected: (Int, Int)) {
+fn expect_mode_and_group(arguments: Str, expected: (Int, Int), earlier_syncs: Int = 0) {
   input = read_file_bytes("packed")
 
-  // The command is held up by its first sync.
+  // The command is held up by its output's first sync.
   scenarios.set_disk_fault(:slow(10s))
   process = scenarios.start_command(arguments)
   process.type_bytes(input else [])
   process.close_input()
-  scenarios.wait(1s)
+  scenarios.wait(10s * earlier_syncs + 1s)
   names = main_host().run_function(() => io.list_names("."))
   unfinished = names.filter(name => name.starts_with(".new")).map(name => details_of(name))
   expect unfinished.map(details => (details.mode, details.group)) == [expected]
@@ -349,7 +349,8 @@ test "a new output gives just what both FILE and BASE do, even while it's unfini
       expected &= expected_mode(modes.0, of_user == of_file, umask)
     }
 
-    expect_mode_and_group(command.arguments, (expected, of_user))
+    syncs_of_base = if command is :pack_and_remove { 2 } else { 0 }
+    expect_mode_and_group(command.arguments, (expected, of_user), syncs_of_base)
   })
 }
 
@@ -664,12 +665,18 @@ const removal = "pack big -o dir/new --remove"
 
 fn is_packed_in_dir() -> Bool { read_file_bytes("dir/new") == read_file_bytes("packed") }
 
+// The system may save FILE's deletion before anything else.
+fn cut_power_after_deletion() {
+  main_host().run_function(() => io.sync("."))
+  scenarios.power_loss()
+}
+
 test "after a kill, a power cut or a disk failure, there's FILE or its packed file" with scenarios {
   is_replacing = each(false, true)
   with_paths(() => {
     if is_replacing { write_file("dir/new", "old") }
     result = simulate(() => run_command(removal))
-    scenarios.power_loss()
+    cut_power_after_deletion()
     expect is_packed_in_dir() or read_file("big") == "abc".repeat(400)
     if result.exit_code == 0 { expect is_packed_in_dir() }
     if result.exit_code == 3 { expect read_file("big") == "abc".repeat(400) }
@@ -768,5 +775,74 @@ test "of two runs that remove one FILE at once, each that succeeds has packed it
       expect result.exit_code is 0 | 3
       if result.exit_code == 0 { expect read_file_bytes(outs[i]) == read_file_bytes("packed") }
     }
+  })
+}
+
+test "a BASE that's another hard link to FILE stays, and restores it" with scenarios {
+  base = each("twin", "dir/big", "to_twin")
+  with_paths(() => {
+    main_host().run_function(() => {
+      file_details.make_hard_link("big", "twin")
+      file_details.make_hard_link("big", "dir/big")
+      file_details.make_symlink("twin", "to_twin")
+      file_details.make_symlink("big", "to_big")
+    })
+
+    main_host().edit_disk(disk => { disk.ignores_case = true })
+    for same in ["big", "BIG", "to_big", "link/../big"] {
+      expect run_command("pack big --base {same} -o new --remove")
+        == failure(2, "--remove would delete the base file, which restoring needs")
+    }
+
+    expect run_command("pack big --base {base} -o new --remove") == CommandResult {}
+    expect read_file("big") is none
+    expect run_command("restore new --base {base} -o big") == CommandResult {}
+    expect read_file("big") == "abc".repeat(400)
+  })
+}
+
+test "FILE can be had after a power cut, even if BASE had only just been written" with scenarios {
+  base = each("bases/new", "to_base")
+  with_paths(() => {
+    main_host().run_function(() => {
+      io.make_folders("bases")
+      file_details.make_symlink("bases/new", "to_base")
+      io.save("bases/new", "abc".repeat(300), durable: false)
+    })
+
+    _ = simulate(() => run_command("{removal} --base {base}"))
+    cut_power_after_deletion()
+    if read_file("big") is none {
+      expect run_command("restore dir/new --base bases/new -o big") == CommandResult {}
+    }
+
+    expect read_file("big") == "abc".repeat(400)
+  })
+}
+
+test "a BASE that can't be synced only stops --remove if its disk is failing" with scenarios {
+  (reason, exit_code) = each((system.FsError.invalid, 0), (:read_only, 0), (:other, 3))
+  with_paths(() => {
+    Disk.sync_yielding.answer_next(:failed(reason))
+    expect run_command("{removal} --base in").exit_code == exit_code
+    expect (read_file("big") is none) == (exit_code == 0)
+    expect (read_file("dir/new") is none) == (exit_code == 3)
+  })
+}
+
+test "FILE stays if BASE is changed or lost after its last reading" with scenarios {
+  (how, is_lost) = (each(Meddling.replace, :append), each(false, true))
+  with_paths(() => {
+    // BASE takes two syncs, and the command is held up by the next.
+    scenarios.set_disk_fault(:slow(10s))
+    process = scenarios.start_command("pack in --base big -o dir/new --remove")
+    scenarios.wait(21s)
+    scenarios.set_disk_fault(:ok)
+    _ = meddle(how)
+    if is_lost { scenarios.remove_file("big") }
+    expect process.wait_for_exit(1m) == 3
+    expect process.stderr()
+      == "distant: can't remove \"in\", because of {io.error("big", :changed)}\n"
+    expect read_file("in") == "abc" and read_file_bytes("dir/new") is not none
   })
 }
