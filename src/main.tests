@@ -663,12 +663,16 @@ test "a FILE that can't be deleted is named, and its packed file stays" with sce
 // Makes "dir/new" from "big", in a folder whose syncs don't cover FILE's.
 const removal = "pack big -o dir/new --remove"
 
-fn is_packed_in_dir() -> Bool { read_file_bytes("dir/new") == read_file_bytes("packed") }
+fn is_packed_in_dir() -> Bool {
+  run_command("restore dir/new -o back") == CommandResult {}
+    and read_file("back") == "abc".repeat(400)
+}
 
 // The system may save FILE's deletion before anything else.
 fn cut_power_after_deletion() {
   main_host().run_function(() => io.sync("."))
-  scenarios.power_loss()
+  seed = each(0..4)  // This chooses what else is lost.
+  main_host().edit_disk(disk => disk.restart(seed))
 }
 
 test "after a kill, a power cut or a disk failure, there's FILE or its packed file" with scenarios {
