@@ -9,6 +9,7 @@ import sockets
 import system { Disk }
 import tasks
 import unix { FileInfo }
+import ./draft
 import ./index { Index }
 import ./output { Output }
 import ./pack
@@ -32,6 +33,27 @@ claim before pack.pack(_, _, limits, _) {
     limits.read_once == options.read_once
   }
 }
+
+// One call deletes a file, and it's only made if the command line says so.
+claim before file_changes.remove_if_same_in(_, _, _, _) {
+  not file_changes.remove_if_same_in called
+    and any cli.read<Command>(_, _, _, _, _) returned :pack(_, options) { options.remove }
+}
+
+// Apart from that, the program can only save an output and sync.
+claim never uses files except [
+  files.read,
+  io.Folder.open_to_edit,
+  io.Folder.save_with,
+  io.save_or_print,
+  file_changes.with_uncommitted_file_in,
+  file_changes.PendingFile.commit,
+  draft.Draft.add,
+  io.File.sync,
+  io.sync_parent,
+  Disk.sync_yielding,
+  file_changes.remove_if_same_in,
+]
 
 // Removes large repeats from a file, however far apart they are.
 type Command =
@@ -87,6 +109,32 @@ fn pack_file(path: Path, options: Pack) -> u8 {
   claim never uses files except [files.read, save_or_print_from, prepare_removal, remove_original]
   claim before save_or_print_from(_, _, target, _, _) {
     was_told_apart(options.base?.path(), target)
+  }
+
+  // Nor does the output take FILE's place.
+  claim before save_or_print_from(_, _, target, _, _) { was_told_apart(path, target) }
+
+  // Nothing is deleted until all of the output has been saved durably, and then its folder synced.
+  claim before file_changes.remove_if_same_in(_, _, _, _) {
+    pack.pack returned _
+      and io.save_or_print never called
+      and io.Folder.save_with(durable: true) returned _
+      and after io.Folder.save_with(saved_in, _, _, _, _) returned _ {
+        any sync_names(synced) returned _ { synced.name == saved_in.name }
+      }
+  }
+
+  // The deletion is on condition that FILE is as it was seen, and isn't BASE's name too.
+  claim before file_changes.remove_if_same_in(_, _, details, _) {
+    any io.open(opened) returned original {
+      opened == path and any file_details.metadata_of<io.File>(asked) returned seen {
+        asked.name == original.name and seen == details
+      }
+    }
+  }
+
+  claim before file_changes.remove_if_same_in(_, _, _, _) {
+    if options.base is some(base) { is_same_name(path, base.path()) returned false }
   }
 
   (base_path, out) = (options.base?.path(), options.out?.path())
@@ -153,6 +201,10 @@ fn remove_original(original: Original, out_folder: io.Folder) {
 
 // Unlike a save and the syncs in `io`, this fails if the folder is one that can't be synced.
 fn sync_names(folder: io.Folder) {
+  claim if succeeds {
+    any Disk.sync_yielding(synced, _) returned :done { synced.id() == folder.handle.id() }
+  }
+
   reason: system.FsError = match Disk.sync_yielding(folder.handle, true) {
     :done => return
     :failed(cause) => cause
@@ -211,8 +263,10 @@ fn restore_file(path: Path?, base_path: Path?, out: cli.File) -> u8 {
       }
   }
 
-  // It only opens the place of its output once it has seen that that isn't BASE.
-  claim before open_place(target) { was_told_apart(base_path, target) }
+  // It only opens the place of its output once it has seen that that isn't BASE or FILE.
+  claim before open_place(target) {
+    was_told_apart(base_path, target) and was_told_apart(path, target)
+  }
 
   // There's no other way for it to change a file.
   claim never uses files except [
@@ -372,9 +426,9 @@ fn without_links(path: Path) -> Path { system.any_path(io.real_path(path)) }
 
 fn is_link(path: Path) -> Bool { io.stat_no_follow(path)?.kind is some(:link) }
 
-// Whether any BASE has been found to be another file than the output.
-spec fn was_told_apart(base: Path?, out: Path?) -> Bool {
-  if base is some(path) {
+// Whether the input, if there is one, has been found to be another file than the output.
+spec fn was_told_apart(input: Path?, out: Path?) -> Bool {
+  if input is some(path) {
     any io.is_same_file(first, second) returned false {
       first == path and if out is some(named) { second == named }
     }
