@@ -41,4 +41,4 @@
 - The packed data only has a file's bytes, and not its name, permissions, times or holes.
 - `--remove` first syncs BASE, since the packed file is no use without it. The deletion itself isn't synced, so a power cut just after it may bring FILE back.
 - `--remove` prints the summary before it deletes FILE, so a failure to delete comes after it. A signal that comes once the packed file has its name may leave both files.
-- No system can check a name and delete it in one step, so a file that takes FILE's name, or is written to, in the instant between the two is deleted.
+- If the disk fails just as an output gets its name, that's exit code 3, the complete output may stay, and so does FILE.

@@ -18,7 +18,7 @@ A new `--out` file may be read and written by its owner, and gives its group and
 
 `restore` has no size limit, and trusts the size that the packed data states. So a few bytes from a stranger can fill your disk.
 
-The exit code is 1 for damaged packed data, 2 for a wrong command line, 3 if a file can't be read or written, and 4 if the data needs a base that wasn't given.
+The exit code is 1 for damaged packed data, 2 for a wrong command line, 3 if a file can't be read, written or deleted, and 4 if the data needs a base that wasn't given.
 
 ## Packing against last night's file
 With `--base BASE`, copies may also come from anywhere in BASE. They're found as well as if the two files were joined, but the packed data stands for FILE alone.
@@ -42,6 +42,17 @@ Measured on four cores, with the default memory:
 - If BASE changes during a restore, you get either the right file or a failure.
 - Data that needs no base restores whatever BASE holds, though BASE still has to be a readable, regular file. Data that needs one can't be read by versions from before `--base`.
 
+## Removing the original
+With `--remove`, `pack` deletes FILE once the packed file is complete, has its name and is synced to the disk, along with any BASE. So a kill or a power cut leaves you with FILE, the packed file or both.
+
+    ./distant pack tuesday.sql --base monday.sql -o tuesday.drr --remove
+
+- Only the name that you gave goes, so other hard links stay. The packed bytes, their mode and the summary are as usual.
+- It's refused with exit code 2, before anything is written, if there's no `--out`, if that leads to a folder, a device, a pipe or a stream such as `/dev/stdout`, if FILE is a symbolic link, or if deleting FILE would delete BASE.
+- If packing fails or is interrupted, FILE stays.
+- If FILE can't be deleted, you keep both it and the new packed file, and the exit code is 3. The same goes if another file has taken its name, if it or BASE has changed, or if the output's folder can't be synced. Those are checked just before the deletion, so a change in that last instant is missed.
+- A FILE that's gone can't be tomorrow's BASE until you restore it, and `pack` can't tell that other packed files need it as theirs.
+
 ## How it works
 A rolling hash picks a landmark about every 600 bytes, and the index remembers where each was last seen, in 8 bytes. When one recurs, the earlier place is reread and the match is extended both ways. When the index is nearly full, it halves the share of landmarks that it admits and drops the entries that no longer qualify, so it covers the start of the file as well as the end. Where the data has so little variety that landmarks are scarce, such as a column with two values, a slower hash over 4 KiB picks more of them. Where the same few landmarks keep recurring, a series of 64 still tells places apart, so the index also remembers one such series in 16. Long runs of a short pattern are copied too. A base is searched for landmarks first, as if it were the start of the file. The format is described at the top of src/packed.stet.
 
@@ -60,6 +71,8 @@ The format is stated once for the proofs, as `is_packed` in src/packed_spec.stet
 - **The round trip.** If `pack` succeeds, what it sent is a packed form of your file: a header, pieces that cover the file once and in order, and its checksum. Given the base that it was packed against, if any, `restore` never calls such data damaged or the base wrong, and if it succeeds, it has written exactly your file. This holds as long as no input changes while it's read, and the disk gives back what `restore` wrote.
 - **A wrong base.** With no base, or one of another size or XXH64, `restore` fails on data that needs one before it has restored a byte, and doesn't call the data damaged.
 - **Keeping BASE.** Neither command starts on its `--out` until the system has said that it's another file than BASE.
+- **Keeping FILE.** Without `--remove`, neither command makes a call that deletes a file, beyond what saving its output takes. Nor does it start on its `--out` until the system has said that it's another file than the FILE you named.
+- **Removing FILE.** With `--remove`, `pack` asks for one deletion at most. That's only after packing has succeeded, the output has been saved as a file and synced, and the system has then confirmed a sync of its folder. The deletion is conditional on the identity, size and times that were read from FILE.
 - **Copies.** Every copy that `pack` writes is of bytes that really are the same at both places, whatever the hashes say, as long as the file and its base don't change meanwhile.
 - **The second reading.** Unless you give `--read-once`, `pack` reads the whole file and any base again after it has sent its last piece. It only sends the checksum, and only succeeds, if each has the same XXH64 as before.
 - **Memory.** A run makes one index at most, with the limit that `--memory` was read as. Its table is never larger than that, at any file size, and remembering or thinning landmarks allocates nothing. None of the buffers that `pack` reads the files into holds more than 4 MiB and 8 KiB.
@@ -71,6 +84,7 @@ The format is stated once for the proofs, as `is_packed` in src/packed_spec.stet
 - **Finding repeats** is only tested: on noise, on runs, on columns of a few values, and on two versions of a dump in five layouts, with rows edited, inserted and removed. Each of those is also tried with an index that's far too small. Against a base, generated dumps are tested to leave no more than they do when they're joined to it.
 - **Refusing damage.** That damaged or truncated data is refused is tested at every bit and every length of a sample. With the right base, every change to one byte of a sample, and every length, is tested to be called damage. What a failed `pack` has sent is tested to be refused too, after generated edits and write errors. The checksum catches accidents, but not deliberate tampering.
 - **The rest of `--base`.** The exit codes, the messages and the summary are only tested. So are refusing BASE as the output by each kind of link and redirection, and a BASE that changes during a pack or a restore.
+- **The rest of `--remove`.** That FILE really goes, and no other name, is only tested. So are the refusals, telling BASE's name from FILE's, syncing BASE, and keeping FILE after a signal or a late change to it or to BASE. Simulation tests that FILE can still be had after a kill, a power cut, a failing disk or a second run.
 - **Edits during a pack.** That an edit which keeps the size and the time either makes `pack` fail or is packed with the rest is tested at generated places and moments. An edit that's crafted to keep the XXH64 would be missed.
 - **The mode that an output really gets** is only tested, finished and unfinished, for generated modes, umasks and groups, and through links. That covers telling a new output from one that replaces a file, finding its group, and that it gets all that it should.
 - **The rest of the memory.** Reading a size such as `16M` is tested. A test packs and restores 9 MB under a cap of 1 MB, and another 4 MB against a base, which catches a buffer that follows the size of a file or of a piece. A slow leak is only caught by slow/memory_stays_flat.sh, which is run by hand, and compares the peaks for 42 MB and 4.2 GB, with and without a base.
