@@ -417,7 +417,7 @@ fn is_same_name(first: Path, second: Path) -> Bool {
   // A file or a folder can be mounted in two places, and a disk may ignore case.
   (one, other) = (without_links(first), without_links(second))
   file_details.metadata(one, false)?.links == 1
-    or (io.is_same_file(one.parent() else "/", other.parent() else "/")
+    or (io.is_same_file(one.parent() else ".", other.parent() else ".")
       and file_name_in(one.display()).equals_no_case_ascii(file_name_in(other.display())))
 }
 
