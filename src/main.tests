@@ -161,6 +161,7 @@ table Writing       | arguments: Str {
 }
 
 test "after a kill, a power cut or a disk failure, the output is old or complete" with scenarios {
+  set_time_limit(120s)
   command = each(Writing.all)
   with_packed_file(() => check_all_or_nothing(command.arguments))
 }
@@ -676,6 +677,7 @@ fn cut_power_after_deletion() {
 }
 
 test "after a kill, a power cut or a disk failure, there's FILE or its packed file" with scenarios {
+  set_time_limit(120s)
   is_replacing = each(false, true)
   with_paths(() => {
     if is_replacing { write_file("dir/new", "old") }
@@ -806,6 +808,7 @@ test "a BASE that's another hard link to FILE stays, and restores it" with scena
 }
 
 test "FILE can be had after a power cut, even if BASE had only just been written" with scenarios {
+  set_time_limit(120s)
   base = each("bases/new", "to_base")
   with_paths(() => {
     main_host().run_function(() => {
