@@ -68,16 +68,17 @@ Measured on four cores, with the default memory:
 ## What's proved
 The format is stated once for the proofs, as `is_packed` in src/packed_spec.stet. The proofs rely on the claims of Stet's own libraries, including its XXH64. They don't show that a run finishes.
 
-- **The round trip.** If `pack` succeeds, what it sent is a packed form of your file: a header, pieces that cover the file once and in order, and its checksum. Given the base that it was packed against, if any, `restore` never calls such data damaged or the base wrong, and if it succeeds, it has written exactly your file. This holds as long as no input changes while it's read, and the disk gives back what `restore` wrote.
-- **A wrong base.** With no base, or one of another size or XXH64, `restore` fails on data that needs one before it has restored a byte, and doesn't call the data damaged.
-- **Keeping BASE.** Neither command starts on its `--out` until the system has said that it's another file than BASE.
-- **Keeping FILE.** Without `--remove`, neither command makes a call that deletes a file, beyond what saving its output takes. Nor does it start on its `--out` until the system has said that it's another file than the FILE you named.
-- **Removing FILE.** With `--remove`, `pack` asks for one deletion at most. That's only after packing has succeeded, the output has been saved as a file and synced, and the system has then confirmed a sync of its folder. The deletion is conditional on the identity, size and times that were read from FILE.
+- **The round trip.** If `pack` succeeds, what it sent is a packed form of your file: a header, pieces that cover the file once and in order, and its checksum. Given that data and the right base, if it needs one, `restore` never reports damage or a wrong base. If it succeeds, it has written exactly your file. This holds as long as no input changes while it's read, and the disk gives back what `restore` wrote.
+- **A wrong base.** If data needs a base, and you give none or one of another size or XXH64, `restore` fails before it has restored a byte. It doesn't call the data damaged.
+- **Keeping FILE and BASE.** Neither command writes to `--out` until it has checked that it isn't the FILE or the BASE that you named. Without `--remove`, neither deletes anything but a hidden temporary file.
+- **Removing FILE.** `--remove` deletes one file at most, and only after packing has succeeded and both the output and its folder have been synced to the disk. It first checks that the file has the identity, size and times that were read from FILE. It doesn't read the packed file back, so whether that restores rests on the round trip, and on no input having changed.
 - **Copies.** Every copy that `pack` writes is of bytes that really are the same at both places, whatever the hashes say, as long as the file and its base don't change meanwhile.
 - **The second reading.** Unless you give `--read-once`, `pack` reads the whole file and any base again after it has sent its last piece. It only sends the checksum, and only succeeds, if each has the same XXH64 as before.
 - **Memory.** A run makes one index at most, with the limit that `--memory` was read as. Its table is never larger than that, at any file size, and remembering or thinning landmarks allocates nothing. None of the buffers that `pack` reads the files into holds more than 4 MiB and 8 KiB.
 - **Modes.** The mode that's worked out for a new output gives its group and others no permission that the mode of a regular FILE or BASE withholds from them.
 - **Damage.** No packed data can make the decoder panic. It only succeeds if the data ends with the XXH64 of the bytes that it wrote, and those are as many as the header says. A restored file gets its name only after that.
+
+The proofs don't cover the hidden temporary files, which Stet's libraries manage. They have names like `.NAME.….saving~`, and one that's already there is deleted when NAME is next written or removed, even if it's your FILE, BASE or output. So rename such a file before you use it.
 
 ## What's only tested or checked
 - **The ends of the round trip.** Opening the files that you name, and passing what `pack` sends on to its output, are only tested. So is that a good file doesn't make `pack` fail, or either command report a disk error. The whole trip is tested on generated files and dumps, on a real hash collision, and on a 4.5 GB file.
