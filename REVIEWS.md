@@ -52,3 +52,46 @@ Each of these lost data with exit code 0.
 - Signals while packing, reading BASE, restoring a long copy and waiting for input, and under `nohup`. A failure of each sync, syncs that take 65 s, and a full disk at the deletion, all injected with strace.
 - FILE, BASE and the output's folder renamed, replaced, cut short or removed during a pack, and two packs at once.
 - Not tried: a real power cut, a user other than root, and a round trip of over 700 MB.
+
+## 2027-01-07, second review, of 49d9bcd
+Two more bugs, both seen with the built program. Each needs BASE to be disturbed during a run, so they're rare. The code is the same as above, so those three are still open.
+
+### Bugs, worst first
+**1. `--remove` deletes FILE after BASE has been deleted or replaced, if BASE was given as an open descriptor.**
+
+    head -c 300M /dev/urandom > mon; cat mon mon > tue
+    distant pack tue --base /dev/stdin -o p --remove < mon &
+    sleep 0.2; rm mon; wait $!
+
+- Right: exit code 3, and `tue` stays. NOTES.md says so of a BASE that has "lost its name", and `--base mon` does that. test/original_is_removed.sh uses `--base /dev/stdin` with `--remove`, so it's allowed.
+- Seen: exit code 0, no message, and `tue` is gone. All that's left is a `p` of 48 bytes, which nothing can restore.
+- It's the same with `/dev/fd/3` and `/proc/self/fd/3`, and with `mv other mon` in place of the `rm`. This isn't the last instant that README.md warns of, since it happens early in the pack.
+
+**2. `restore` calls good data damaged, if BASE is edited during the restore and put back before its end.** The pipe is only there to fix the timing.
+
+    head -c 3M /dev/urandom > mon; cp mon saved
+    { head -c 3M /dev/urandom; cat mon; head -c 3M /dev/urandom; } > tue
+    distant pack tue --base mon -o p
+    { head -c 1M p; printf XXXX | dd of=mon conv=notrunc status=none
+      tail -c +1048577 p | head -c 4M; cp saved mon
+      tail -c +5242881 p; } | distant restore --base mon -o back
+
+- Right: exit code 3, and a message that BASE changed. That's the rule in NOTES.md for a change that spoils the file, and TICKET.md confirms it. These are ordinary writes, which move BASE's modification time. An edit that isn't put back does give 3.
+- Seen: exit code 1, and "it's damaged: the checksum doesn't match". No wrong file is written, and a second try restores `p` exactly. But the user has been told that what may be their only copy is ruined.
+
+### For the owner to decide
+The last three are gaps that README.md or NOTES.md names.
+- **Should `--remove` refuse an output or a BASE that's only in memory?** With either in /dev/shm, FILE was deleted, with exit code 0. A restart would then lose it, though rule 11 says "safely on disk". NOTES.md allows /dev/shm, and many systems keep /tmp in memory too.
+- **Should `restore` keep holes, or `--remove` warn of them?** A sparse image of 3 GB that took 4 KB of disk was packed with `--remove`, and came back taking 3 GB. A larger one might not fit on the disk that it came from.
+- **Should `restore` have a size limit, or check the free space first?** 19 bytes that state a size of 1 TiB had written 3.4 GB when I stopped them after two seconds.
+- **Should an output that replaces a file be narrowed as a new one is?** A FILE of mode 600, packed over an old output of 644, left its contents readable by all. So did restoring it from a pipe, as README.md's second example does.
+
+### Tried, with nothing else found
+- A round trip of 9.6 GB against a base of 5.5 GB, with `--remove`. It took 23 s and 75 MB to pack, and 11 s to restore. A SIGTERM during a restore's last sync left nothing behind, and nor did signals during a sync that was slowed to 9 s.
+- A tar of 1.3 GB of real programs and documents. It restored exactly, packed to the same bytes on one to four cores, and was one copy of itself with as little as 64K of memory.
+- 1,087 generated layouts of records, with constants, padding, counters, cycles and skewed values, each against a base 20 MB back, with 64M and 64K. One missed its repeat. It has a fixed heading and cells of two values, like the first review's bug 1.
+- 765 runs of a page that's blank but for one byte, and sparse files with gaps of 2 to 130 KB. Of 3,628 repeats of ten times the spacing, at ten fullnesses of the index, three were missed.
+- 2,836 runs in which strace failed one kind of file call, once or always. None lost FILE, gave a wrong output or widened a mode. Some left a hidden temporary file.
+- Pipes and named pipes that stall or open 200 s late, a pause of 130 s by SIGSTOP, non-blocking pipes, sockets, input that comes a byte at a time, and streams that are appended to or partly read.
+- Replacing an output that has an access list, another owner or a set-ID bit, also while it's unfinished. Paths with `/./` or through /dev/fd, and folders and link targets that aren't UTF-8.
+- Not tried: a real power cut, a user other than root, and a network or FAT disk.
