@@ -853,3 +853,27 @@ test "FILE stays if BASE is changed or lost after its last reading" with scenari
     expect read_file("in") == "abc" and read_file_bytes("dir/new") is not none
   })
 }
+
+const listing: [u8] = embed "../test/listing.txt"
+
+fn existing_out() -> CommandResult {
+  failure(2, "--remove never replaces a file, and --out already exists")
+}
+
+test "a second --remove to one --out keeps the first file, and a plain pack replaces it"
+    with scenarios {
+  with_tool(() => {
+    write_file("a.txt", listing)
+    write_file("copy.txt", listing)
+    write_file("b.txt", monday[..500])
+    expect run_command("pack a.txt -o p.drr --remove") == CommandResult {}
+    expect run_command("pack b.txt -o p.drr --remove") == existing_out()
+    expect run_command("restore p.drr -o back.txt") == CommandResult {}
+    expect read_file("a.txt") is none and read_file_bytes("back.txt") == listing
+    expect read_file_bytes("b.txt") == monday[..500]
+
+    plain = run_command("pack back.txt --base copy.txt -o p.drr -v")
+    expect plain.exit_code == 0
+      and plain.stderr.contains("base    6,000 bytes, 6,000 copied from it")
+  })
+}
