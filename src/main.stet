@@ -114,6 +114,11 @@ fn pack_file(path: Path, options: Pack) -> u8 {
   // Nor does the output take FILE's place.
   claim before save_or_print_from(_, _, target, _, _) { was_told_apart(path, target) }
 
+  // With --remove, it makes no save of a kind that can replace a file.
+  claim if options.remove {
+    io.save_or_print never called and io.Folder.save_with never called
+  }
+
   // Nothing is deleted until all of the output has been saved durably, and then its folder synced.
   claim before file_changes.remove_if_same_in(_, _, _, _) {
     pack.pack returned _

@@ -877,3 +877,49 @@ test "a second --remove to one --out keeps the first file, and a plain pack repl
       and plain.stderr.contains("base    6,000 bytes, 6,000 copied from it")
   })
 }
+
+// Starts a pack of "in" against "big", whose every sync takes 10 s, and returns during the given
+// one. The first two are BASE's, the third is the packed file's, and the last two are its folder's.
+fn start_removal_until(sync: Int, options: Str) -> scenarios.HostProcess {
+  scenarios.set_disk_fault(:slow(10s))
+  process = scenarios.start_command("pack in --remove {options}")
+  scenarios.wait(10s * (sync - 1) + 1s)
+  scenarios.set_disk_fault(:ok)
+  process
+}
+
+// The output is "dir/new", and the other file takes either that name or that of a link to it.
+test "a file that has or takes the output's name stays, and so does FILE" with scenarios {
+  (out, taken) = each(("dir/new", "dir/new"), ("to_new", "dir/new"), ("to_new", "to_new"))
+  (sync, contents) = (each(0..=5), each("", "mine"))
+  with_paths(() => {
+    main_host().run_function(() => file_details.make_symlink("dir/new", "to_new"))
+    write_file("other", contents)
+    options = "--base big -o {out}"
+    running = if sync > 0 { start_removal_until(sync, options) } else { none }
+    main_host().run_function(() => io.rename("other", system.any_path(taken), durable: false))
+    if running is some(process) {
+      expect process.wait_for_exit(1m) == 3
+    } else {
+      expect run_command("pack in --remove {options}") == existing_out()
+    }
+
+    expect read_file(taken) == contents and read_file("in") == "abc"
+    expect not all_names().any(name => name.ends_with("~"))
+  })
+}
+
+test "of two runs that remove their files to one --out at once, neither loses its file"
+    with scenarios {
+  files = [("in", "abc"), ("out", "old")]
+  with_packed_file(() => {
+    results = simulate(only: [], () => tasks.map_index(2, i => {
+      run_command("pack {files[i].0} -o new --remove")
+    }))
+
+    expect run_command("restore new -o back") == CommandResult {}
+    for i, (name, contents) in files {
+      expect read_file(if results[i].exit_code == 0 { "back" } else { "./{name}" }) == contents
+    }
+  })
+}
