@@ -1,9 +1,7 @@
 # Notes
 
 ## Open questions about the spec
-- **What if `--remove` would delete BASE?** FILE may be its own base, but deleting it would leave data that nothing can restore, against rules 1 and 10. So that's refused with exit code 2 before anything is written, and the message has "base" in it. A BASE that's another hard link to FILE stays, so it's allowed.
-- **Is `-o /dev/stdout` a regular file, if the shell has sent it to one?** For `--remove` it isn't, and nor is `/dev/fd/3` or anything else in /dev outside /dev/shm. A stream isn't synced, may hold other bytes too, and may have no name, so rule 11 couldn't be kept. It's exit code 2, or 3 if the stream is named through /proc or a link.
-- **When else should FILE stay, once it's packed?** It stays wherever deleting it could lose something: if FILE has changed since it was opened, even just its mode or its links; if BASE has changed or lost its name; or if the output's folder can't be synced, as when I may write it but not list it. Each counts as a FILE that can't be deleted, so it's exit code 3, and the packed file stays.
+None.
 
 ## Rules that must always hold
 1. Restoring a packed file gives me exactly my original file.
@@ -18,6 +16,7 @@
 10. Neither command ever changes BASE.
 11. FILE is only deleted once its packed file is complete and safely on disk, so a kill or a power cut never leaves me with neither.
 12. Without `--remove`, FILE is never deleted.
+13. `pack --remove` never replaces a file.
 
 ## Other rules
 - A copy is at least 512 bytes. Anything shorter is left for the compressor that follows.
@@ -39,6 +38,11 @@
 - Damage to the start of the data, where it says which base it needs, gives exit code 1 with any `--base` or none. If that part is whole, a wrong or missing base gives 4 before any later damage is seen.
 - The checksum is of the file. So damage that only points a copy at other bytes that are the same isn't reported, and the file is restored exactly.
 - The packed data only has a file's bytes, and not its name, permissions, times or holes.
+- `--remove` is refused with exit code 2 if it would delete BASE, as when FILE is its own base, and the message has "base" in it. A BASE that's another hard link to FILE stays, so it's allowed.
+- For `--remove`, `-o /dev/stdout` isn't a regular file, even if the shell has sent it to one. Nor is `/dev/fd/3` or anything else in /dev outside /dev/shm. It's exit code 2, or 3 if the stream is named through /proc or a link.
+- Once it's packed, FILE stays if it has changed since it was opened, even just its mode or its links; if BASE has changed or lost its name; or if the output's folder can't be synced, as when I may write it but not list it. Each counts as a FILE that can't be deleted, so it's exit code 3, and the packed file stays.
+- With `--remove`, an `--out` that exists is the last thing to be refused, so a missing FILE or BASE still gives exit code 3. A link that leads to no file may be the output.
+- If a file takes the name of `--out` during a `--remove`, no packed file is left under that name. While that pack runs, another run that writes the same output fails with exit code 3.
 - `--remove` first syncs BASE, since the packed file is no use without it. The deletion itself isn't synced, so a power cut just after it may bring FILE back.
 - `--remove` prints the summary before it deletes FILE, so a failure to delete comes after it. A signal that comes once the packed file has its name may leave both files.
 - If the disk fails just as an output gets its name, that's exit code 3, the complete output may stay, and so does FILE.

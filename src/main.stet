@@ -48,6 +48,7 @@ claim never uses files except [
   io.save_or_print,
   file_changes.with_uncommitted_file_in,
   file_changes.PendingFile.commit,
+  write_buffered,
   draft.Draft.add,
   io.File.sync,
   io.sync_parent,
@@ -119,12 +120,14 @@ fn pack_file(path: Path, options: Pack) -> u8 {
     io.save_or_print never called and io.Folder.save_with never called
   }
 
+  claim never uses file_changes.PendingFile.commit except [save_new]
+
   // Nothing is deleted until all of the output has been saved durably, and then its folder synced.
   claim before file_changes.remove_if_same_in(_, _, _, _) {
     pack.pack returned _
-      and io.save_or_print never called
-      and io.Folder.save_with(durable: true) returned _
-      and after io.Folder.save_with(saved_in, _, _, _, _) returned _ {
+      and file_changes.PendingFile.commit returned _
+      and save_new returned _
+      and after save_new(saved_in, _, _, _) returned _ {
         any sync_names(synced) returned _ { synced.name == saved_in.name }
       }
   }
@@ -154,9 +157,13 @@ fn pack_file(path: Path, options: Pack) -> u8 {
   file = io.open(path)
   base = open_if_given(base_path)
   if options.out is some(named) { _ = file_name_in(named.text()) }
+  if options.remove and out is some(named) and io.stat(named) is not none {
+    return refuse_removal("never replaces a file, and --out already exists")
+  }
+
   original = if options.remove { prepare_removal(path, file, base_path, base) } else { none }
   var report = ""
-  folder = save_or_print_from(file, base, out, must_save: options.remove, add => {
+  saved = save_or_print_from(file, base, out, must_be_new: options.remove, add => {
     // The output is kept once this returns, so it mustn't hide a failure.
     claim if succeeds { pack.pack returned _ }
 
@@ -166,7 +173,7 @@ fn pack_file(path: Path, options: Pack) -> u8 {
 
   if options.verbose { io.print_error(report) }
   if original is some(opened) {
-    remove_original(opened, folder else panic("it had to be saved")) catch e {
+    remove_original(opened, saved else panic("it had to be saved")) catch e {
       return report_not_removed(file.name, e)
     }
   }
@@ -191,10 +198,15 @@ fn prepare_removal(path: Path, file: io.File, base_path: Path?, base: read io.Fi
   original
 }
 
-// Deletes FILE, unless that could lose something. Its packed file has been saved in `out_folder`.
-fn remove_original(original: Original, out_folder: io.Folder) {
-  sync_names(out_folder)
+// A new packed file: the path that was given for it, the folder that it went in, and how it was
+// left.
+type Saved { path: Path, folder: io.Folder, stat: io.Stat }
+
+// Deletes FILE, unless that could lose something.
+fn remove_original(original: Original, saved: Saved) {
+  sync_names(saved.folder)
   if tasks.is_canceled() { fail io.error(original.path, :canceled) }
+  if io.stat(saved.path) is some(now) and now != saved.stat { fail io.error(saved.path, :changed) }
   if original.base is some((path, stat)) and io.stat(path) != stat { fail io.error(path, :changed) }
 
   // A sync could fail once FILE had gone, and a failure has to mean that it's still there.
@@ -221,31 +233,94 @@ fn sync_names(folder: io.Folder) {
 }
 
 // Like `io.save_or_print`, but a file that it creates is no more open than `source` or `base`.
-// With `must_save`, it never writes to a stream or a device, and returns the file's folder.
+// With `must_be_new`, it only ever creates a file, and says where.
 fn save_or_print_from(
   source: io.File,
   base: read io.File?,
   out: Path?,
-  must_save: Bool,
+  must_be_new: Bool,
   fill: fn(fn([u8]) fails io.Error) fails io.Error,
-) -> io.Folder? {
-  claim before io.Folder.save_with(_, _, mode, _, _) {
-    any mode_for_output(file, base_file, _, _) returned chosen {
-      file?.name == source.name and base_file?.name == base?.name and mode == chosen
-    }
-  }
+) -> Saved? {
+  claim before io.Folder.save_with(_, _, mode, _, _) { was_chosen_for(source, base, mode) }
+  claim before save_new(_, _, mode, _) { was_chosen_for(source, base, mode) }
 
-  if out is some(path) and (must_save or io.stat(path) is none) {
+  if out is some(path) and (must_be_new or io.stat(path) is none) {
     target = file_details.resolve_link(path)
-    if must_save or not is_among_devices(target.display()) {
+    if must_be_new or not is_among_devices(target.display()) {
       (folder, name) = open_place(target)
-      folder.save_with(name, mode: mode_for_output(source, base, folder, name), fill)
-      return folder
+      mode = mode_for_output(source, base, folder, name)
+      if must_be_new {
+        stat = save_new(folder, name, mode, fill)
+        return Saved { path, folder, stat }
+      }
+
+      folder.save_with(name, mode: mode, fill)
+      return none
     }
   }
 
   io.save_or_print(out, fill)
   none
+}
+
+spec fn was_chosen_for(source: io.File, base: read io.File?, mode: Int?) -> Bool {
+  any mode_for_output(file, base_file, _, _) returned chosen {
+    file?.name == source.name and base_file?.name == base?.name and mode == chosen
+  }
+}
+
+// Like `io.Folder.save_with`, but fails if the name is taken by the time that the file is complete.
+fn save_new(
+  folder: io.Folder,
+  name: Str,
+  mode: permissions.Mode,
+  fill: fn(fn([u8]) fails io.Error) fails io.Error,
+) -> io.Stat {
+  claim before file_changes.with_uncommitted_file_in(place, _, options, _) {
+    place.name == folder.name and options.mode == mode and options.overwrite == :nothing
+  }
+
+  claim before file_changes.PendingFile.commit(pending) {
+    any write_buffered(file, _, _) returned _ { file == pending.file }
+  }
+
+  options = file_changes.SaveOptions { mode, overwrite: :nothing }
+  file_changes.with_uncommitted_file_in(folder, name, options, pending => {
+    write_buffered(pending.file, folder.name_of(name), fill)
+    pending.commit()
+    match Disk.stat_file(pending.file) {
+      :ok(stat) => stat
+      :failed(reason) => fail folder.error(name, reason)
+    }
+  })
+}
+
+const write_size = 64 << 10
+
+// Writes what `fill` adds to an empty file, gathering small parts into larger writes.
+fn write_buffered(
+  file: system.FileId,
+  name: Str,
+  fill: fn(fn([u8]) fails io.Error) fails io.Error,
+) {
+  var held = List<u8>(), size: Size = 0
+  fill(bytes => {
+    if held.size + bytes.size <= write_size {
+      held.extend(bytes)
+    } else {
+      write_at(file, name, size - held.size, held)
+      write_at(file, name, size, bytes)
+      held.clear()
+    }
+
+    size += bytes.size
+  })
+
+  write_at(file, name, size - held.size, held)
+}
+
+fn write_at(file: system.FileId, name: Str, at: Size, bytes: [u8]) {
+  file.write_at(at, bytes) catch reason { fail io.Error { path: name, reason } }
 }
 
 // `io.save_or_print` creates no file at such a path, so that a mistyped device is refused.

@@ -2,6 +2,7 @@
 import codec
 import file_details
 import random
+import system { FakeDisk }
 import unix { FileInfo }
 import xxh
 import server/scenarios {
@@ -369,8 +370,10 @@ test "an output that replaces a file keeps that file's mode" with scenarios {
   with_source(of_file, 1, () => {
     write_file("new", "old")
     main_host().run_function(() => file_details.chmod("new", of_out))
-    expect run_command(command.arguments) == CommandResult {}
-    expect details_of("new").mode == of_out and read_file("new") != "old"
+    is_refused = command is :pack_and_remove
+    expect run_command(command.arguments)
+      == if is_refused { existing_out() } else { CommandResult {} }
+    expect details_of("new").mode == of_out and (read_file("new") == "old") == is_refused
   })
 }
 
@@ -593,19 +596,19 @@ fn irregular_out() -> CommandResult {
 
 test "--remove changes neither the packed bytes nor the summary, and takes one name"
     with scenarios {
-  (options, out) = (each("", "--base in", "--read-once -m 1K"), each("new", "out", "to_out"))
+  (options, out) = (each("", "--base in", "--read-once -m 1K"), each("new", "to_new"))
   with_packed_file(() => {
     main_host().run_function(() => {
       file_details.make_hard_link("big", "twin")
-      file_details.make_symlink("out", "to_out")
+      file_details.make_symlink("new", "to_new")
       file_details.chmod("big", 0o400)
     })
 
     usual = run_command("pack big -o usual -v {options}")
     expect usual.exit_code == 0
-    names = Set.of(all_names() + ["/here/{out}"]).difference(Set.of(["/here/big"]))
+    names = Set.of(all_names() + ["/here/new"]).difference(Set.of(["/here/big"]))
     expect run_command("pack big -o {out} -v {options} --remove") == usual
-    expect read_file_bytes(if out == "new" { "new" } else { "out" }) == read_file_bytes("usual")
+    expect read_file_bytes("new") == read_file_bytes("usual")
     expect Set.of(all_names()) == names and read_file("twin") == "abc".repeat(400)
   })
 }
@@ -617,6 +620,7 @@ test "--remove is refused before anything is written" with scenarios {
     main_host().run_function(() => {
       file_details.make_symlink("big", "to_big")
       file_details.make_symlink("new", "to_new")
+      file_details.make_symlink("out", "to_out")
       file_details.make_pipe("pipe", 0o600)
       file_details.make_symlink("pipe", "to_pipe")
     })
@@ -637,6 +641,18 @@ test "--remove is refused before anything is written" with scenarios {
 
     expect run_command("pack big -o new/ --remove")
       == failure(3, "\"new/\": the path or the operation is invalid")
+
+    // An output that exists is the last thing to be refused.
+    for out in ["out", "to_out"] {
+      expect run_command("pack big -o {out} --remove") == existing_out()
+      expect run_command("pack big --base out -o {out} --remove")
+        == failure(2, "--out is the base file")
+      expect run_command("pack dir -o {out} --remove")
+        == failure(2, "FILE has to be a regular file, since parts of it are reread")
+      expect run_command("pack new -o {out} --remove")
+        == failure(3, "\"new\": no such file or folder")
+    }
+
     expect all_names() == names and read_file("out") == "old"
   })
 }
@@ -654,10 +670,10 @@ test "a FILE that can't be deleted is named, and its packed file stays" with sce
   with_paths(() => {
     write_file("dir/big", "abc".repeat(400))
     main_host().run_function(() => file_details.chmod("dir", 0o500))
-    expect run_command("pack dir/big -o out --remove")
+    expect run_command("pack dir/big -o new --remove")
       == failure(3, "can't remove \"dir/big\": access is denied")
     expect read_file("dir/big") == "abc".repeat(400)
-    expect read_file_bytes("out") == read_file_bytes("packed")
+    expect read_file_bytes("new") == read_file_bytes("packed")
   })
 }
 
@@ -678,14 +694,15 @@ fn cut_power_after_deletion() {
 
 test "after a kill, a power cut or a disk failure, there's FILE or its packed file" with scenarios {
   set_time_limit(120s)
-  is_replacing = each(false, true)
+  is_taken = each(false, true)
   with_paths(() => {
-    if is_replacing { write_file("dir/new", "old") }
+    if is_taken { main_host().run_function(() => io.save("dir/new", "old")) }
     result = simulate(() => run_command(removal))
     cut_power_after_deletion()
     expect is_packed_in_dir() or read_file("big") == "abc".repeat(400)
     if result.exit_code == 0 { expect is_packed_in_dir() }
     if result.exit_code == 3 { expect read_file("big") == "abc".repeat(400) }
+    if is_taken { expect read_file("dir/new") == "old" }
   })
 }
 
@@ -778,7 +795,7 @@ test "of two runs that remove one FILE at once, each that succeeds has packed it
 
     expect read_file("big") is none and results.any(result => result.exit_code == 0)
     for i, result in results {
-      expect result.exit_code is 0 | 3
+      expect result.exit_code is 0 | 3 or (outs[0] == outs[1] and result == existing_out())
       if result.exit_code == 0 { expect read_file_bytes(outs[i]) == read_file_bytes("packed") }
     }
   })
@@ -921,5 +938,23 @@ test "of two runs that remove their files to one --out at once, neither loses it
     for i, (name, contents) in files {
       expect read_file(if results[i].exit_code == 0 { "back" } else { "./{name}" }) == contents
     }
+  })
+}
+
+type PartSize = Int where 0 <= it <= 100_000
+
+test "a new file gets its parts in order, whatever their sizes" (sizes: List<PartSize>)
+    with Fs, Disk, FileInfo, FileControl = FakeDisk.new() {
+  var rng = random.new(1)
+  parts = sizes.first_items(20).map(size => rng.bytes(size))
+  _ = save_new(io.Folder.open_to_edit("."), "new", 0o600, add => for part in parts { add(part) })
+  expect io.read("new") == parts.join([])
+}
+
+test "a --remove that runs out of disk says so, and keeps FILE" with scenarios {
+  with_paths(() => {
+    Disk.write_at.answer_next(:failed(:full))
+    expect run_command(removal) == failure(3, "\"dir/new\": the disk is full")
+    expect read_file("dir/new") is none and read_file("big") == "abc".repeat(400)
   })
 }
