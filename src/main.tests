@@ -958,3 +958,13 @@ test "a --remove that runs out of disk says so, and keeps FILE" with scenarios {
     expect read_file("dir/new") is none and read_file("big") == "abc".repeat(400)
   })
 }
+
+test "FILE stays after an edit to BASE that keeps its size and its modification time"
+    with scenarios {
+  option = each("", "--read-once")
+  with_paths(() => {
+    process = start_removal_until(3, "--base big -o dir/new {option}")
+    _ = meddle(:edit_and_backdate)
+    expect process.wait_for_exit(1m) == 3 and read_file("in") == "abc"
+  })
+}
