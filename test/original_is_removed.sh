@@ -42,6 +42,10 @@ rm packed
 start_and_pause() {
   dd if=/dev/null of=large bs=1048576 seek=4096 2> /dev/null
   "$PROGRAM" pack large -o packed --remove 2> err &
+  pause_once_writing
+}
+
+pause_once_writing() {
   until ls .packed.* > /dev/null 2>&1; do kill -0 $!; done
   kill -STOP $!
 }
@@ -66,3 +70,13 @@ expect_exit 3
 grep -q '^distant: can.t remove "large"' err
 cmp original large
 [ -s packed ]
+
+# BASE is given as standard input, and is deleted during the pack.
+rm packed
+cp original base
+dd if=/dev/null of=large bs=1048576 seek=4096 2> /dev/null
+"$PROGRAM" pack large --base /dev/stdin -o packed --remove < base 2> err &
+pause_once_writing
+rm base
+expect_exit 3
+[ -e large ]
