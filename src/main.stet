@@ -145,6 +145,17 @@ fn pack_file(path: Path, options: Pack) -> u8 {
     if options.base is some(base) { is_same_name(path, base.path()) returned false }
   }
 
+  // After the last sync, BASE has been found to be the file that was opened, with no change since.
+  claim before file_changes.remove_if_same_in(_, _, _, _) {
+    if options.base is some(base) {
+      any io.open(opened) returned given {
+        opened == base.path() and any file_details.metadata_of<io.File>(asked) returned seen {
+          asked.name == given.name and after sync_names(_) returned _ { was_found_as(opened, seen) }
+        }
+      }
+    }
+  }
+
   (base_path, out) = (options.base?.path(), options.out?.path())
   if options.remove and refuse_unfit_removal(path, base_path, out) is some(exit_code) {
     return exit_code
@@ -179,6 +190,16 @@ fn pack_file(path: Path, options: Pack) -> u8 {
   }
 
   0
+}
+
+// Whether the path has led to the same file, with the same size and times. Only the system sets the
+// time of change, so no edit can put that back.
+spec fn was_found_as(path: Path, seen: unix.Metadata) -> Bool {
+  any file_details.metadata(asked, _) returned some(now) {
+    asked == path
+      and (now.device, now.inode, now.size) == (seen.device, seen.inode, seen.size)
+      and (now.modified, now.changed) == (seen.modified, seen.changed)
+  }
 }
 
 // FILE and any BASE, as they were before packing.

@@ -855,7 +855,7 @@ test "a BASE that can't be synced only stops --remove if its disk is failing" wi
 }
 
 test "FILE stays if BASE is changed or lost after its last reading" with scenarios {
-  (how, is_lost) = (each(Meddling.replace, :append), each(false, true))
+  (how, is_lost) = (each(Meddling.all), each(false, true))
   with_paths(() => {
     // BASE takes two syncs, and the command is held up by the next.
     scenarios.set_disk_fault(:slow(10s))
@@ -965,6 +965,30 @@ test "FILE stays after an edit to BASE that keeps its size and its modification 
   with_paths(() => {
     process = start_removal_until(3, "--base big -o dir/new {option}")
     _ = meddle(:edit_and_backdate)
+    expect process.wait_for_exit(1m) == 3 and read_file("in") == "abc"
+  })
+}
+
+test "FILE stays after any edit to BASE, at any stage of the pack" (
+  at: u16,
+  is_backdated: Bool,
+  is_read_once: Bool,
+) with scenarios {
+  (sync, base) = (each(1..=5), each("big", "to_big", "twin"))
+  with_paths(() => {
+    main_host().run_function(() => {
+      file_details.make_symlink("big", "to_big")
+      file_details.make_hard_link("big", "twin")
+    })
+
+    option = if is_read_once { "--read-once" } else { "" }
+    process = start_removal_until(sync, "--base {base} -o dir/new {option}")
+    had = details_of("big")
+    main_host().run_function(() => {
+      io.open_to_write("big", durable: false).write_at(Int(at) % (had.size + 1), "x")
+      if is_backdated { file_details.set_times("big", had.modified, had.accessed) }
+    })
+
     expect process.wait_for_exit(1m) == 3 and read_file("in") == "abc"
   })
 }
