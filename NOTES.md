@@ -17,6 +17,7 @@ None.
 11. FILE is only deleted once its packed file is complete and safely on disk, so a kill or a power cut never leaves me with neither.
 12. Without `--remove`, FILE is never deleted.
 13. `pack --remove` never replaces a file.
+14. FILE is only deleted while the BASE that it was packed against is still there and unchanged, short of a change in the last instant, however I named BASE.
 
 ## Other rules
 - A copy is at least 512 bytes. Anything shorter is left for the compressor that follows.
@@ -40,7 +41,7 @@ None.
 - The packed data only has a file's bytes, and not its name, permissions, times or holes.
 - `--remove` is refused with exit code 2 if it would delete BASE, as when FILE is its own base, and the message has "base" in it. A BASE that's another hard link to FILE stays, so it's allowed.
 - For `--remove`, `-o /dev/stdout` isn't a regular file, even if the shell has sent it to one. Nor is `/dev/fd/3` or anything else in /dev outside /dev/shm. It's exit code 2, or 3 if the stream is named through /proc or a link.
-- Once it's packed, FILE stays if it has changed since it was opened, even just its mode or its links; if BASE has changed or lost its name; or if the output's folder can't be synced, as when I may write it but not list it. Each counts as a FILE that can't be deleted, so it's exit code 3, and the packed file stays.
+- Once it's packed, FILE stays if it or BASE has changed since it was opened, even just its mode or its links; if BASE has lost the name that I gave, or the one that that led to; or if the output's folder can't be synced, as when I may write it but not list it. Each counts as a FILE that can't be deleted, so it's exit code 3, and the packed file stays.
 - With `--remove`, an `--out` that exists is the last thing to be refused, so a missing FILE or BASE still gives exit code 3. A link that leads to no file may be the output.
 - If a file takes the name of `--out` during a `--remove`, no packed file is left under that name. While that pack runs, another run that writes the same output fails with exit code 3.
 - `--remove` first syncs BASE, since the packed file is no use without it. The deletion itself isn't synced, so a power cut just after it may bring FILE back.

@@ -203,17 +203,25 @@ spec fn was_found_as(path: Path, seen: unix.Metadata) -> Bool {
 }
 
 // FILE and any BASE, as they were before packing.
-type Original { path: Path, details: unix.Metadata, base: (Path, io.Stat)? }
+type Original { path: Path, details: unix.Metadata, base: OriginalBase? }
+
+// A path such as /dev/stdin still leads to a file that has lost its name, so that's kept too.
+type OriginalBase { path: Path, real_path: Path, details: unix.Metadata }
 
 // The packed file is no use without BASE, so that has to be safely on disk too.
 fn prepare_removal(path: Path, file: io.File, base_path: Path?, base: read io.File?) -> Original {
   var original = Original { path, details: file_details.metadata_of(file), base: none }
   if base_path is some(named) and base is some(given) {
-    original.base = (named, given.stat())
+    real_path = without_links(named)
+    original.base = OriginalBase {
+      path: named,
+      real_path,
+      details: file_details.metadata_of(given),
+    }
 
     // A disk that's never written, such as a DVD, has no sync.
     given.sync() catch io.Error { reason: :invalid | :read_only, .. } {}
-    io.sync_parent(without_links(named))
+    io.sync_parent(real_path)
   }
 
   original
@@ -228,13 +236,26 @@ fn remove_original(original: Original, saved: Saved) {
   sync_names(saved.folder)
   if tasks.is_canceled() { fail io.error(original.path, :canceled) }
   if io.stat(saved.path) is some(now) and now != saved.stat { fail io.error(saved.path, :changed) }
-  if original.base is some((path, stat)) and io.stat(path) != stat { fail io.error(path, :changed) }
+  if original.base is some(base)
+      and not (is_unchanged(base.path, base.details)
+        and is_unchanged(base.real_path, base.details)) {
+    fail io.error(base.path, :changed)
+  }
 
   // A sync could fail once FILE had gone, and a failure has to mean that it's still there.
   (folder, name) = open_place(original.path)
   file_changes.remove_if_same_in(folder, name, original.details, durable: false) catch e {
     fail io.error(original.path, if e.reason is :busy { :changed } else { e.reason })
   }
+}
+
+// Whether the path still leads to this file, and nothing has been done to it but reading.
+fn is_unchanged(path: Path, was: unix.Metadata) -> Bool {
+  claim if succeeds and result { was_found_as(path, was) }
+
+  file_details.metadata(path, true) is some(now)
+    and now.is_same_file(was)
+    and (now.size, now.modified, now.changed) == (was.size, was.modified, was.changed)
 }
 
 // Unlike a save and the syncs in `io`, this fails if the folder is one that can't be synced.
