@@ -992,3 +992,26 @@ test "FILE stays after any edit to BASE, at any stage of the pack" (
     expect process.wait_for_exit(1m) == 3 and read_file("in") == "abc"
   })
 }
+
+fn temporary_name(operand: Str) -> CommandResult {
+  failure(2, "{operand} has or leads to the name of a temporary file, which could be deleted")
+}
+
+test "a FILE, a BASE or an output with a temporary file's name is refused" with scenarios {
+  (of_p, of_out) = (".p.af63ed4c8602096f.saving~", ".out.19f79b1921bbcfff.saving~")
+  with_tool(() => {
+    write_file("f", "one line\n")
+    write_file(of_p, "left by a kill\n")
+    write_file(of_out, listing)
+    write_file("copy.txt", listing)
+    expect run_command("pack copy.txt --base copy.txt -o p.drr") == CommandResult {}
+
+    names = all_names()
+    expect run_command("pack {of_p} -o p") == temporary_name("FILE")
+    expect run_command("pack f --base {of_p} -o p") == temporary_name("BASE")
+    expect run_command("restore p.drr --base {of_out} -o out") == temporary_name("BASE")
+    expect run_command("pack f -o .f.af63db4c8601ead9.saving~ --remove") == temporary_name("--out")
+    expect all_names() == names and read_file("f") == "one line\n"
+    expect read_file(of_p) == "left by a kill\n" and read_file_bytes(of_out) == listing
+  })
+}
