@@ -1015,3 +1015,54 @@ test "a FILE, a BASE or an output with a temporary file's name is refused" with 
     expect read_file(of_p) == "left by a kill\n" and read_file_bytes(of_out) == listing
   })
 }
+
+// Finds the name that a save of this file uses, by killing one.
+fn temporary_name_for(name: Str) -> Text {
+  scenarios.set_disk_fault(:slow(10s))
+  process = scenarios.start_command("pack in -o {name}")
+  scenarios.wait(1s)
+  process.signal(:kill)
+  _ = process.wait_for_exit(1m)
+  scenarios.set_disk_fault(:ok)
+  [left] = main_host()
+      .run_function(() => io.list_names("."))
+      .filter(entry => entry.starts_with("."))
+    else panic("a kill leaves one file")
+  scenarios.remove_file(left)
+  left
+}
+
+// In each of these, "X" stands for a file that's given another name.
+table Renaming | arguments: Str                      | file: Str {
+  pack_file    | "pack X -o new"                     | "big"
+  pack_base    | "pack big --base X -o new"          | "in"
+  removal_file | "pack X -o new --remove"            | "big"
+  removal_base | "pack big --base X -o new --remove" | "in"
+  removal_out  | "pack big -o X --remove"            | "new"
+  restore_file | "restore X -o new"                  | "packed"
+  restore_base | "restore based --base X -o new"     | "in"
+}
+
+// The names come from the library itself, so this would notice if it chose others.
+test "no file is lost by having a name that a save would use, however it's reached" with scenarios {
+  (command, saved) = (each(Renaming.all), each("new", "big"))
+  (way, is_shouted) = (each("NAME", "dir/../NAME", "to_it", "dir/to_link"), each(false, true))
+  with_paths(() => {
+    temporary = temporary_name_for(saved)
+    name = if is_shouted { temporary.upper_ascii() } else { temporary }
+    contents = read_file_bytes(command.file)
+    main_host().edit_disk(disk => { disk.ignores_case = is_shouted })
+    main_host().run_function(() => {
+      if contents is not none { io.rename("./{command.file}", "./{name}") }
+      file_details.make_symlink(system.any_path(name), "to_it")
+      file_details.make_symlink("../to_it", "dir/to_link")
+    })
+
+    result = run_command(command.arguments.replace("X", way.replace("NAME", name)))
+    if contents is some(bytes) { expect read_file_bytes(name) == bytes }
+    if command.file != "big" { expect read_file("big") == "abc".repeat(400) }
+
+    // Only a file that's there can show that its disk ignores case.
+    expect result.exit_code == if is_shouted and contents is none { 3 } else { 2 }
+  })
+}

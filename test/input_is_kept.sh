@@ -39,9 +39,26 @@ for name in in ./in hard soft; do
   done
 done
 
+# A save of "out" clears this name, so a file that has it is refused, even as a stream.
+hidden=.out.19f79b1921bbcfff.saving~
+for line in 'pack /dev/stdin' 'pack /dev/fd/3' 'pack original --base /proc/self/fd/3' restore \
+  'restore /dev/stdin' 'restore packed --base /dev/fd/3'; do
+  cp packed $hidden
+  code=0
+  "$PROGRAM" $line -o out < $hidden 3< $hidden 2> err || code=$?
+  if [ "$code" != 2 ] || ! grep -q temporary err || ! cmp -s packed $hidden; then
+    echo "$line: exit code $code, and $([ -e $hidden ] && echo a kept || echo a deleted) input"
+    failures=$((failures + 1))
+  fi
+done
+
 # Redirections to and from other files still work.
 "$PROGRAM" pack original > other
 "$PROGRAM" restore -o in < other
 cmp original in
+
+# So does one from a file that has no name.
+{ rm other; "$PROGRAM" restore -o unnamed; } < other
+cmp original unnamed
 
 [ "$failures" = 0 ]
