@@ -15,7 +15,7 @@ None.
 9. Data packed against a base restores to exactly my file with that base, and is refused with a different one or none.
 10. Neither command ever changes BASE.
 11. FILE is only deleted once its packed file is complete and safely on disk, so a kill or a power cut never leaves me with neither.
-12. Without `--remove`, FILE is never deleted.
+12. Neither command ever deletes BASE, nor FILE without `--remove`, whatever they're called.
 13. `pack --remove` never replaces a file.
 14. FILE is only deleted while the BASE that it was packed against is still there and unchanged, short of a change in the last instant, however I named BASE.
 
@@ -29,6 +29,8 @@ None.
 - The output may not be FILE or BASE, whether by its name, a link or a redirection. If it's both, the message says "base". The shell's `>` empties a file before the program starts, so `pack dump > dump` is refused too late to save it. `restore` also refuses an `--out` that's a symbolic link.
 - Both commands refuse an `--out` that ends in a slash, or whose last part is `.` or `..`, with exit code 3 and the path as it was typed. With `--remove`, one that leads to a folder gives 2.
 - Ctrl-C, SIGTERM and SIGHUP remove an unfinished output. A kill may leave a hidden temporary file beside it, which can be as large as the output.
+- A temporary file's name is refused before anything else, even if no such file is there. That goes for each link on the way to FILE, BASE or `--out`, and for a file that `restore` reads as its standard input, but not for a folder that they're in.
+- On a disk that ignores case, a file whose name ends in `.SAVING~` is refused too. If that's a new `--out`, it's written, but `--remove` then keeps FILE, with exit code 3.
 - A FILE of `/dev/stdin` counts as the file that it leads to, so a new output takes its mode from that if it's a regular file.
 - Where a new output's group isn't that of FILE, both its group and others get only what FILE gives both, so 604 gives 600. The same goes for BASE.
 - If FILE or BASE has a POSIX access list, a new output is for its owner alone. Other kinds of list aren't looked at. A default list on the output's folder applies as it does to any new file: it takes the umask's place, and those that it names can get up to what the output's group may.

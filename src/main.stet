@@ -157,6 +157,7 @@ fn pack_file(path: Path, options: Pack) -> u8 {
   }
 
   (base_path, out) = (options.base?.path(), options.out?.path())
+  if refuse_temporary(path, base_path, out) is some(exit_code) { return exit_code }
   if options.remove and refuse_unfit_removal(path, base_path, out) is some(exit_code) {
     return exit_code
   }
@@ -241,6 +242,9 @@ fn remove_original(original: Original, saved: Saved) {
         and is_unchanged(base.real_path, base.details)) {
     fail io.error(base.path, :changed)
   }
+
+  // Until the output was there, its name couldn't be tried in another case.
+  if leads_to_temporary(saved.path) { fail io.error(saved.path, :invalid) }
 
   // A sync could fail once FILE had gone, and a failure has to mean that it's still there.
   (folder, name) = open_place(original.path)
@@ -399,6 +403,10 @@ fn restore_file(path: Path?, base_path: Path?, out: cli.File) -> u8 {
     restore.restore,
   ]
 
+  if refuse_temporary(path else "/dev/stdin", base_path, out.path()) is some(exit_code) {
+    return exit_code
+  }
+
   _ = file_name_in(out.text())
   if refuse_unfit_base(base_path, out.path()) is some(exit_code) { return exit_code }
   if io.is_same_file(path else "/dev/stdin", out.path()) {
@@ -493,6 +501,55 @@ fn file_name_in(path: Str) -> Str {
   name = after_slash else before_slash
   if name is "" | "." | ".." { fail io.Error { path, reason: :invalid } }
   name
+}
+
+// Reports a file that a save or a removal could take for what a killed one has left, and so delete,
+// and returns the exit code for that.
+fn refuse_temporary(file: Path, base: Path?, out: Path?) -> u8? {
+  operand: LogLine = if leads_to_temporary(file) {
+    "FILE"
+  } else if base is some(path) and leads_to_temporary(path) {
+    "BASE"
+  } else if out is some(path) and leads_to_temporary(path) {
+    "--out"
+  } else {
+    return none
+  }
+
+  io.report(exit_usage, "distant: {operand} has or leads to the name of a temporary file")
+}
+
+const max_links = 40  // The system follows no more than this many.
+
+fn leads_to_temporary(path: Path) -> Bool {
+  // A link may lead to a file that isn't there yet, which only reading each in turn can show.
+  var at = path
+  for _ in 0..=max_links {
+    if is_temporary(at) { return true }
+    target = if_reachable(() => system.decode_file_name(file_details.link_target(at))) else break
+    at = if target.starts_with("/") { system.any_path(target) } else { beside(at, target) }
+  }
+
+  // That stops at a stream such as /dev/stdin.
+  if_reachable(() => without_links(path)) is some(real_path) and is_temporary(real_path)
+}
+
+// Whether the path ends in a name like a temporary file's, if only to a disk that ignores case.
+fn is_temporary(path: Path) -> Bool {
+  name = system.decode_file_name(path.name()?.bytes else return false)
+  lower = name.lower_ascii()
+  name.starts_with(".")
+    and lower.ends_with(".saving~")
+    and (name.ends_with(".saving~") or io.is_same_file(path, beside(path, lower)))
+}
+
+fn beside(path: Path, relative: Str) -> Path {
+  system.any_path("{(path.parent() else ".").display()}/{relative}")
+}
+
+// Returns none if what `look` asks about isn't there, or is hidden from this user.
+fn if_reachable<T: Owned>(look: fn() -> T fails io.Error) -> T? {
+  look() catch io.Error { reason: :missing | :not_folder | :invalid | :denied, .. } { return none }
 }
 
 // Reports a BASE that's the output or can't be reread, and returns the exit code for that.

@@ -994,7 +994,7 @@ test "FILE stays after any edit to BASE, at any stage of the pack" (
 }
 
 fn temporary_name(operand: Str) -> CommandResult {
-  failure(2, "{operand} has or leads to the name of a temporary file, which could be deleted")
+  failure(2, "{operand} has or leads to the name of a temporary file")
 }
 
 test "a FILE, a BASE or an output with a temporary file's name is refused" with scenarios {
@@ -1064,5 +1064,24 @@ test "no file is lost by having a name that a save would use, however it's reach
 
     // Only a file that's there can show that its disk ignores case.
     expect result.exit_code == if is_shouted and contents is none { 3 } else { 2 }
+  })
+}
+
+test "only a name that starts with a dot and ends in .saving~ is taken for a temporary one"
+    with scenarios {
+  with_paths(() => {
+    main_host().run_function(() => io.make_folders(".folder.saving~"))
+    for name in [
+      "x.saving~", ".x.saving", ".x.saving~.drr", ".saving", ".x.SAVING~", ".folder.saving~/x",
+    ] {
+      expect run_command("pack in -o {name}") == CommandResult {}
+      expect run_command("restore {name} --base {name} -o back") == CommandResult {}
+    }
+
+    for name in [".saving~", "..saving~", "dir/.x.saving~", "new/.x.saving~"] {
+      expect run_command("pack {name}") == temporary_name("FILE")
+      expect run_command("pack in -o {name}") == temporary_name("--out")
+      expect run_command("restore packed -o {name}") == temporary_name("--out")
+    }
   })
 }
