@@ -320,6 +320,51 @@ test "a large repeat of any column of a few values ends as one copy" (
     and size >= rows.size / 4
 }
 
+type HeadingSize = Int where 1000 <= it <= 20_000
+type HeadingCount = Int where 1 <= it <= 30
+type CellWidth = Int where 8 <= it <= 60
+type Padding = Int where 0 <= it <= 20_000
+
+// Records whose headings come round in a fixed order, so that only their cells tell them apart.
+type Form {
+  heading_size: HeadingSize,
+  headings: HeadingCount,
+  width: CellWidth,
+  padding: (Padding, Padding),
+}
+
+fn Form.records(self, seed: Int, margin: Size, size: Size) -> List<u8> {
+  var rng = random.new(seed), records = List<u8>()
+  headings = List.filled_by(@headings, _ => rng.bytes(@heading_size))
+  while records.size < size {
+    for heading in headings {
+      records.extend(heading)
+      records.grow_by(@padding.0, ' ')
+      records.extend(two_valued_rows(rng.below(1 << 40), @width, 100 * @width))
+      records.grow_by(@padding.1 + margin, ' ')
+    }
+  }
+
+  records
+}
+
+test "a large repeat of records is found within 1 MB, wherever in them their variety is" (
+  seed: Int,
+  form: Form,
+  has_base: Bool,
+) {
+  // A margin keeps the cells out of what any landmark in a heading stands for.
+  margin = each(0, landmarks.context_size)
+  records = form.records(seed, margin, 1_500_000)
+  pieces = if has_base {
+    round_trip(records, base: copy records)
+  } else {
+    round_trip(records + records)
+  }
+
+  expect pieces.last() is some(:repeat(size, _)) and size > records.size - 1_000_000
+}
+
 fn noise_among_zeros(seed: Int) -> List<u8> {
   concat([[u8(0); 4096], noise(seed, 2000), [u8(0); 30_000]])
 }
