@@ -26,6 +26,7 @@ None.
 - `--memory` counts in powers of 1,024, and has to be at least 64 bytes. A small file takes less than the limit.
 - A run of a pattern of up to 4 KiB is found once it's about 75 KB long. A run of a longer pattern is nearly always found once it goes on after its first two patterns for 140 KB, or for ten times the spacing that `--verbose` prints if that's more. A shorter run may be left as it is.
 - In a column of a few values, a repeat is copied from its original only from some way in, typically 35 KB and seldom over 400 KB, and further once the index has been thinned. If the values are over 4 KiB each, or nearly all the same, it may stay as copies of nearby bytes, which remove nearly as much.
+- In records that differ only in cells of a few values, a repeat is likewise found from some way in. With the default memory, it adds under 1 MB, with a base or joined.
 - The output may not be FILE or BASE, whether by its name, a link or a redirection. If it's both, the message says "base". The shell's `>` empties a file before the program starts, so `pack dump > dump` is refused too late to save it. `restore` also refuses an `--out` that's a symbolic link.
 - Both commands refuse an `--out` that ends in a slash, or whose last part is `.` or `..`, with exit code 3 and the path as it was typed. With `--remove`, one that leads to a folder gives 2.
 - Ctrl-C, SIGTERM and SIGHUP remove an unfinished output. A kill may leave a hidden temporary file beside it, which can be as large as the output.

@@ -35,7 +35,7 @@ spec fn Block.is_from(self, contents: [u8]) -> Bool {
 
 fn Block.has(self, start: Size, end: Size) -> Bool { @start <= start and end <= @end() }
 
-fn Block.part(self, start: Size, end: Size) -> [u8] { @bytes[start - @start..end - @start] }
+pub fn Block.part(self, start: Size, end: Size) -> [u8] { @bytes[start - @start..end - @start] }
 
 fn Block.load(edit self, files: Joined, start: Size, end: Size) {
   require start <= end

@@ -59,7 +59,13 @@ pub fn Summary.report(self) -> Text {
 }
 
 // What a search found in one stripe.
-type Stripe { start: Size, end: Size, landmarks: List<Landmark>, period: Size? }
+type Stripe {
+  start: Size,
+  end: Size,
+  landmarks: List<Landmark>,
+  period: Size?,
+  gap_hashes: List<u32> = [],  // one for each landmark but the first
+}
 
 // The bytes around `at` may be the same as those `distance` before them.
 type Guess {
@@ -329,7 +335,11 @@ fn search_block(block: Block, start: Size) -> List<Stripe> {
   })
 
   // With the wide search in the same pass, packing any data was about 7% slower.
-  stripes.parallel_each((_, edit stripe) => stripe.widen_if_scarce(block))
+  stripes.parallel_each((_, edit stripe) => {
+    stripe.widen_if_scarce(block)
+    stripe.gap_hashes = trail.hash_gaps(block, stripe.landmarks)
+  })
+
   stripes
 }
 
@@ -383,14 +393,16 @@ fn Packer.visit_landmarks(edit self, stripe: Stripe) -> List<Guess> {
   // Landmarks inside a copy are remembered too, since a later version of the same data is most
   // like the latest one.
   for landmark in stripe.landmarks { @index.prefetch(landmark) }
-  for landmark in stripe.landmarks {
+  for i, landmark in stripe.landmarks {
     at = landmark.end
     if @index.exchange(landmark) is some(earlier) {
       guesses.push(Guess { at, distance: at - earlier, looks_past_copy: false })
     }
 
+    gap_hash = if i == 0 { @trail.hash_gap_to(@input.block, at) } else { stripe.gap_hashes[i - 1] }
+
     // The index may take the series for the landmark that it was just given, at the same place.
-    if @trail.visit(landmark) is some(series)
+    if @trail.visit(landmark, gap_hash) is some(series)
         and @index.exchange(series) is some(earlier)
         and earlier < at {
       guesses.push(Guess { at, distance: at - earlier })
@@ -401,6 +413,8 @@ fn Packer.visit_landmarks(edit self, stripe: Stripe) -> List<Guess> {
     }
   }
 
+  // The block may be gone by the time that the next landmark comes.
+  _ = @trail.hash_gap_to(@input.block, stripe.end)
   if stripe.period is some(period) { guesses.push(Guess { at: stripe.end, distance: period }) }
   guesses
 }
