@@ -37,7 +37,7 @@ None.
 - If FILE or BASE has a POSIX access list, a new output is for its owner alone. Other kinds of list aren't looked at. A default list on the output's folder applies as it does to any new file: it takes the umask's place, and those that it names can get up to what the output's group may.
 - A repeat that's too short to be sure of, such as a run under 75 KB, may be found with `--base` and missed in the two files joined, or the other way around.
 - Data that needs no base restores with any valid `--base`. A BASE that's missing still gives exit code 3, one that isn't a regular file or is the output gives 2, and BASE narrows a new output's mode.
-- If BASE changes during a restore and that spoils the file, it's exit code 3, with a message that BASE changed. If the file comes out right, the restore succeeds.
+- If BASE changes during a restore and that spoils the file, it's exit code 3, with a message that BASE changed, unless it has been put back by the end. If the file comes out right, the restore succeeds.
 - A copy may start in BASE and run on into FILE. Only the bytes that it reads from BASE count as "copied from it".
 - Damage to the start of the data, where it says which base it needs, gives exit code 1 with any `--base` or none. If that part is whole, a wrong or missing base gives 4 before any later damage is seen.
 - The checksum is of the file. So damage that only points a copy at other bytes that are the same isn't reported, and the file is restored exactly.
@@ -46,7 +46,8 @@ None.
 - For `--remove`, `-o /dev/stdout` isn't a regular file, even if the shell has sent it to one. Nor is `/dev/fd/3` or anything else in /dev outside /dev/shm. It's exit code 2, or 3 if the stream is named through /proc or a link.
 - Once it's packed, FILE stays if it or BASE has changed since it was opened, even just its mode or its links; if BASE has lost the name that I gave, or the one that that led to; or if the output's folder can't be synced, as when I may write it but not list it. Each counts as a FILE that can't be deleted, so it's exit code 3, and the packed file stays.
 - With `--remove`, an `--out` that exists is the last thing to be refused, so a missing FILE or BASE still gives exit code 3. A link that leads to no file may be the output.
-- If a file takes the name of `--out` during a `--remove`, no packed file is left under that name. While that pack runs, another run that writes the same output fails with exit code 3.
+- While a `--remove` is packing, another run that writes the same output fails with exit code 3.
+- With `--remove`, FILE also stays if `--out` leads to another file by the time of the deletion, or the packed file has been edited. That's exit code 3.
 - `--remove` first syncs BASE, since the packed file is no use without it. The deletion itself isn't synced, so a power cut just after it may bring FILE back.
 - `--remove` prints the summary before it deletes FILE, so a failure to delete comes after it. A signal that comes once the packed file has its name may leave both files.
 - If the disk fails just as an output gets its name, that's exit code 3, the complete output may stay, and so does FILE.

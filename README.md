@@ -10,7 +10,9 @@ Build it with `stet build -o distant`. Then:
     ./distant pack dump.sql | zstd > dump.drr.zst
     zstd -dc dump.drr.zst | ./distant restore -o restored.sql
 
-`--memory` limits the index, and is 64M by default. The rest of the program takes about 8 MB more. The original and the restored file have to be regular files, since both are reread. A file named by `-o` is replaced only when the new one is complete.
+`--memory` limits the index, and is 64M by default. The rest of the program takes about 8 MB more. The original and the restored file have to be regular files, since both are reread. A file named by `-o` is replaced only when the new one is complete, and never with `--remove`.
+
+Until then, an output has a hidden name like `.NAME.….saving~`. A kill can leave such a file, and it's deleted when NAME is next written or removed. So both commands refuse a FILE, BASE or `--out` that has, or leads to, a name that starts with a dot and ends in `.saving~`, with exit code 2. Rename it first.
 
 `pack` fails if the file changes meanwhile. It compares the size and the modification time, and before it completes its data, it reads the file a second time and compares the checksums of the two readings. An edit that's undone again between the readings may be missed, and can spoil the packed data, so don't pack a file that's being written, such as a live database. For a file that you know is at rest, `--read-once` skips the second reading, which adds about a fifth to the time in the table below, and more on a slow disk.
 
@@ -39,7 +41,7 @@ Measured on four cores, with the default memory:
 - One `--memory` covers both files, so the shortest repeat that's nearly certain to be found goes by their combined size. The rest of the memory grows with neither.
 - `pack` checks BASE for changes just as it does FILE, and `--read-once` skips both second readings. `--verbose` adds a line with BASE's size and the bytes that were copied straight from it.
 - The data records BASE's size and XXH64, but not its name. `restore` first reads all of BASE, even if nothing was copied from it. If it's another file, or there's no `--base`, the message gives the size and the XXH64 to look for, as `xxhsum` prints it. That tells files apart, unless one was crafted to match.
-- If BASE changes during a restore, you get either the right file or a failure.
+- If BASE changes during a restore, you get either the right file or a failure. If it's edited and put back before the end, good data may be reported as damaged, with exit code 1. A second try settles it.
 - Data that needs no base restores whatever BASE holds, though BASE still has to be a readable, regular file. Data that needs one can't be read by versions from before `--base`.
 
 ## Removing the original
@@ -48,13 +50,21 @@ With `--remove`, `pack` deletes FILE once the packed file is complete, has its n
     ./distant pack tuesday.sql --base monday.sql -o tuesday.drr --remove
 
 - Only the name that you gave goes, so other hard links stay. The packed bytes, their mode and the summary are as usual.
-- It's refused with exit code 2, before anything is written, if there's no `--out`, if that leads to a folder, a device, a pipe or a stream such as `/dev/stdout`, if FILE is a symbolic link, or if deleting FILE would delete BASE.
-- If packing fails or is interrupted, FILE stays.
-- If FILE can't be deleted, you keep both it and the new packed file, and the exit code is 3. The same goes if another file has taken its name, if it or BASE has changed, or if the output's folder can't be synced. Those are checked just before the deletion, so a change in that last instant is missed.
-- A FILE that's gone can't be tomorrow's BASE until you restore it, and `pack` can't tell that other packed files need it as theirs.
+- It's refused with exit code 2, before anything is written, if there's no `--out`, if that leads to a folder, a device, a pipe or a stream such as `/dev/stdout`, if FILE is a symbolic link, if deleting FILE would delete BASE, or if `--out` is or leads to a file that exists, even an empty one.
+- If packing fails or is interrupted, FILE stays. If a file takes the name of `--out` meanwhile, it and FILE both stay, and the exit code is 3.
+- If FILE can't be deleted, you keep both it and the new packed file, and the exit code is 3. The same goes if another file has taken its name, if it or BASE has changed, if BASE has been moved, replaced or deleted, however you named it, or if the output's folder can't be synced.
+
+### What could still cost you a file
+- **A change in the last instant.** FILE and BASE are checked just before the deletion, and a change after that is missed.
+- **An edit that leaves no trace in a file's times.** That last check goes by each file's identity, size, modification time and time of change. It can miss a write through a memory mapping, one within a tick of the disk's clock, or a backdated one on a disk such as FAT. The second reading catches such an edit only if it comes before that and isn't undone, and `--read-once` skips it. The edit is then lost with FILE, or the packed file won't restore. `pack` doesn't check whether another program has FILE or BASE open for writing.
+- **A packed file that's disturbed.** It isn't restored as a check. FILE still goes if another program has spoiled the hidden output during the pack, or has deleted or moved the packed file once it had its name.
+- **An output or a BASE that's only in memory,** as in /dev/shm, and in /tmp on many systems. FILE is deleted, and a restart loses the rest.
+- **A sparse FILE.** Holes aren't kept, so it's restored at its full size, and may not fit on the disk that it came from.
+- **A FILE that's the base of other packed files.** `pack` can't tell that they need it. They can't be restored until it is, and nor can it be tomorrow's BASE.
+- **A disk with neither hard links nor a rename that refuses a taken name,** such as some shared folders. There, a file that takes the name of `--out` in the instant before the packed file does is replaced.
 
 ## How it works
-A rolling hash picks a landmark about every 600 bytes, and the index remembers where each was last seen, in 8 bytes. When one recurs, the earlier place is reread and the match is extended both ways. When the index is nearly full, it halves the share of landmarks that it admits and drops the entries that no longer qualify, so it covers the start of the file as well as the end. Where the data has so little variety that landmarks are scarce, such as a column with two values, a slower hash over 4 KiB picks more of them. Where the same few landmarks keep recurring, a series of 64 still tells places apart, so the index also remembers one such series in 16. Long runs of a short pattern are copied too. A base is searched for landmarks first, as if it were the start of the file. The format is described at the top of src/packed.stet.
+A rolling hash picks a landmark about every 600 bytes, and the index remembers where each was last seen, in 8 bytes. When one recurs, the earlier place is reread and the match is extended both ways. When the index is nearly full, it halves the share of landmarks that it admits and drops the entries that no longer qualify, so it covers the start of the file as well as the end. Where the data has so little variety that landmarks are scarce, such as a column with two values, a slower hash over 4 KiB picks more of them. Where the same few landmarks keep recurring, as in records with a fixed heading, a series of 64 along with all the bytes between them still tells places apart, so the index also remembers one such series in 16. Long runs of a short pattern are copied too. A base is searched for landmarks first, as if it were the start of the file. The format is described at the top of src/packed.stet.
 
 A repeat is found if it contains a remembered landmark, which is nearly certain once it's ten times the spacing that `--verbose` prints. With the default memory, that's about 5 KB in a file of up to 4 GB, and 40 KB in one of 30 GB. In data with very little variety, a repeat may have to be some 100 times longer, and its start may be left, or become short copies of nearby bytes.
 
@@ -71,21 +81,22 @@ The format is stated once for the proofs, as `is_packed` in src/packed_spec.stet
 - **The round trip.** If `pack` succeeds, what it sent is a packed form of your file: a header, pieces that cover the file once and in order, and its checksum. Given that data and the right base, if it needs one, `restore` never reports damage or a wrong base. If it succeeds, it has written exactly your file. This holds as long as no input changes while it's read, and the disk gives back what `restore` wrote.
 - **A wrong base.** If data needs a base, and you give none or one of another size or XXH64, `restore` fails before it has restored a byte. It doesn't call the data damaged.
 - **Keeping FILE and BASE.** Neither command writes to `--out` until it has checked that it isn't the FILE or the BASE that you named. Without `--remove`, neither deletes anything but a hidden temporary file.
-- **Removing FILE.** `--remove` deletes one file at most, and only after packing has succeeded and both the output and its folder have been synced to the disk. It first checks that the file has the identity, size and times that were read from FILE. It doesn't read the packed file back, so whether that restores rests on the round trip, and on no input having changed.
+- **Removing FILE.** `--remove` deletes one file at most, and only after packing has succeeded and both the output and its folder have been synced to the disk. It first checks that the file has the identity, size and times that were read from FILE, and after that sync, that the path you gave for BASE still leads to a file with those that were read from BASE. It doesn't read the packed file back, so whether that restores rests on the round trip, and on no input having changed.
+- **Replacing nothing.** With `--remove`, the output is only saved in a way that asks the system to refuse a name that's taken.
 - **Copies.** Every copy that `pack` writes is of bytes that really are the same at both places, whatever the hashes say, as long as the file and its base don't change meanwhile.
 - **The second reading.** Unless you give `--read-once`, `pack` reads the whole file and any base again after it has sent its last piece. It only sends the checksum, and only succeeds, if each has the same XXH64 as before.
 - **Memory.** A run makes one index at most, with the limit that `--memory` was read as. Its table is never larger than that, at any file size, and remembering or thinning landmarks allocates nothing. None of the buffers that `pack` reads the files into holds more than 4 MiB and 8 KiB.
 - **Modes.** The mode that's worked out for a new output gives its group and others no permission that the mode of a regular FILE or BASE withholds from them.
 - **Damage.** No packed data can make the decoder panic. It only succeeds if the data ends with the XXH64 of the bytes that it wrote, and those are as many as the header says. A restored file gets its name only after that.
 
-The proofs don't cover the hidden temporary files, which Stet's libraries manage. They have names like `.NAME.….saving~`, and one that's already there is deleted when NAME is next written or removed, even if it's your FILE, BASE or output. So rename such a file before you use it.
+The proofs don't cover the hidden temporary files, which Stet's libraries manage. That your FILE, BASE or output is never taken for one is only tested: with the names that a killed save really leaves, through links and streams, and on a disk that ignores case.
 
 ## What's only tested or checked
 - **The ends of the round trip.** Opening the files that you name, and passing what `pack` sends on to its output, are only tested. So is that a good file doesn't make `pack` fail, or either command report a disk error. The whole trip is tested on generated files and dumps, on a real hash collision, and on a 4.5 GB file.
-- **Finding repeats** is only tested: on noise, on runs, on columns of a few values, and on two versions of a dump in five layouts, with rows edited, inserted and removed. Each of those is also tried with an index that's far too small. Against a base, generated dumps are tested to leave no more than they do when they're joined to it.
+- **Finding repeats** is only tested: on noise, on runs, on columns of a few values, and on two versions of a dump in five layouts, with rows edited, inserted and removed. Each of those is also tried with an index that's far too small. Records with fixed headings are tried in generated layouts, and at 102 MB. Against a base, generated dumps are tested to leave no more than they do when they're joined to it.
 - **Refusing damage.** That damaged or truncated data is refused is tested at every bit and every length of a sample. With the right base, every change to one byte of a sample, and every length, is tested to be called damage. What a failed `pack` has sent is tested to be refused too, after generated edits and write errors. The checksum catches accidents, but not deliberate tampering.
 - **The rest of `--base`.** The exit codes, the messages and the summary are only tested. So are refusing BASE as the output by each kind of link and redirection, and a BASE that changes during a pack or a restore.
-- **The rest of `--remove`.** That FILE really goes, and no other name, is only tested. So are the refusals, telling BASE's name from FILE's, syncing BASE, and keeping FILE after a signal or a late change to it or to BASE. Simulation tests that FILE can still be had after a kill, a power cut, a failing disk or a second run.
+- **The rest of `--remove`.** That FILE really goes, and no other name, is only tested. So are the refusals, telling BASE's name from FILE's, syncing BASE, and keeping FILE after a signal, a late change to it, or a file that takes the output's name. That BASE's size and times were read before the pack began, and that it still has its own name where you gave a link or a stream, are only tested too, with five ways to name it and seven to spoil it. Simulation tests that FILE can still be had after a kill, a power cut, a failing disk or a second run.
 - **Edits during a pack.** That an edit which keeps the size and the time either makes `pack` fail or is packed with the rest is tested at generated places and moments. An edit that's crafted to keep the XXH64 would be missed.
 - **The mode that an output really gets** is only tested, finished and unfinished, for generated modes, umasks and groups, and through links. That covers telling a new output from one that replaces a file, finding its group, and that it gets all that it should.
 - **The rest of the memory.** Reading a size such as `16M` is tested. A test packs and restores 9 MB under a cap of 1 MB, and another 4 MB against a base, which catches a buffer that follows the size of a file or of a piece. A slow leak is only caught by slow/memory_stays_flat.sh, which is run by hand, and compares the peaks for 42 MB and 4.2 GB, with and without a base.
