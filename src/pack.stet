@@ -334,10 +334,13 @@ fn search_block(block: Block, start: Size) -> List<Stripe> {
     search_stripe(block, from, min(from + stripe_size, block.end()))
   })
 
+  // If the other cores allocate these, each of them comes to hold more memory.
+  for edit stripe in stripes { stripe.gap_hashes.reserve(stripe.landmarks.size) }
+
   // With the wide search in the same pass, packing any data was about 7% slower.
   stripes.parallel_each((_, edit stripe) => {
     stripe.widen_if_scarce(block)
-    stripe.gap_hashes = trail.hash_gaps(block, stripe.landmarks)
+    trail.hash_gaps(block, stripe.landmarks, edit stripe.gap_hashes)
   })
 
   stripes

@@ -23,12 +23,12 @@ pub type Trail {
 
 pub fn Trail.new() -> Trail { Trail {} }
 
-// Hashes the gap of each of these landmarks but the first. They're in the block, and in order.
-pub fn hash_gaps(block: Block, found: [Landmark]) -> List<u32> {
-  List.filled_by(max(found.size - 1, 0), i => {
-    start = found[i].end
-    crc.crc32c(0, block.part(start, max(found[i + 1].end - context_size, start)))
-  })
+// Adds the hash of each of these landmarks' gaps but the first. They're in the block, and in order.
+pub fn hash_gaps(block: Block, found: [Landmark], edit hashes: List<u32>) {
+  for i in 1..found.size {
+    start = found[i - 1].end
+    hashes.push(crc.crc32c(0, block.part(start, max(found[i].end - context_size, start))))
+  }
 }
 
 // Returns the hash of the gap that a landmark at `at` would have. The block has to start at least a

@@ -49,7 +49,9 @@ test "a gap has one hash, whether it's in one block or goes by in parts" (steps:
 
   var input = Input.new(Joined.new(file)), trail = Trail.new(), at = 600
   input.load(0, bytes.size)
-  expect hash_gaps(input.block, ends) == [expected]
+  var hashes = List<u32>()
+  hash_gaps(input.block, ends, edit hashes)
+  expect hashes == [expected]
 
   // The gap before this one leaves no mark.
   _ = trail.visit(ends[0], trail.hash_gap_to(input.block, at))
