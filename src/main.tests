@@ -1085,3 +1085,118 @@ test "only a name that starts with a dot and ends in .saving~ is taken for a tem
     }
   })
 }
+
+// Stands for five lines, as the first and a copy.
+const five_rows = "DRR\u{1}-\u{12}row 2288\nI\tq3A/h\",8"
+
+test "data is only restored if it's whole, with nothing changed or added" with scenarios {
+  with_tool(() => {
+    write_file("old.txt", "keep me\n")
+    expect run_command("restore -o back.txt", input: five_rows) == CommandResult {}
+    expect read_file("back.txt") == "row 2288\n".repeat(5)
+
+    names = all_names()
+    expect run_command("restore -o old.txt", input: five_rows.replace("row", "raw"))
+      == failure(1, "can't restore: it's damaged: the checksum doesn't match")
+    expect run_command("restore -o no.txt", input: five_rows[..five_rows.size - 1])
+      == failure(1, "can't restore: it's cut short")
+    expect run_command("restore -o no.txt", input: "{five_rows}x")
+      == failure(1, "can't restore: there's more data after its end")
+    expect all_names() == names and read_file("old.txt") == "keep me\n"
+  })
+}
+
+const numbered_rows: [u8] = embed "../test/rows.txt"
+
+test "rows are packed in 128 bytes of memory, and a refused pack leaves no trace" with scenarios {
+  with_paths(() => {
+    write_file("rows.txt", numbered_rows)
+    result = run_command("pack rows.txt -o rows.drr -m 128 -v")
+    expect result.exit_code == 0 and result.stdout == ""
+    expect result.stderr.contains("index   128 bytes")
+
+    names = all_names()
+    too_small = run_command("pack rows.txt -o no.drr --memory 63")
+    expect too_small.exit_code == 2 and too_small.stderr.contains("at least 64 bytes")
+    expect run_command("pack dir -o no.drr") == irregular("FILE")
+    expect run_command("pack rows.txt --base ./rows.txt -o no.drr --remove")
+      == failure(2, "--remove would delete the base file, which restoring needs")
+    expect all_names() == names and read_file_bytes("rows.txt") == numbered_rows
+  })
+}
+
+fn irregular(operand: Str) -> CommandResult {
+  failure(2, "{operand} has to be a regular file, since parts of it are reread")
+}
+
+fn missing(path: Str) -> CommandResult { failure(3, "\"{path}\": no such file or folder") }
+
+fn invalid(path: Str) -> CommandResult {
+  failure(3, "\"{path}\": the path or the operation is invalid")
+}
+
+// Each line also has the fault of the next, or of a later one where the two can't meet.
+fn expect_in_order(command: Str, lines: [(Str, CommandResult)]) {
+  with_paths(() => {
+    names = all_names()
+    for (arguments, expected) in lines { expect run_command("{command} {arguments}") == expected }
+    expect all_names() == names
+  })
+}
+
+test "pack makes its refusals in order" with scenarios {
+  expect_in_order("pack", [
+    (".a.saving~ --base .b.saving~ -o .c.saving~", temporary_name("FILE")),
+    ("dir --base .b.saving~ -o .c.saving~", temporary_name("BASE")),
+    ("dir --base dir -o .c.saving~", temporary_name("--out")),
+    ("dir --base dir -o dir", failure(2, "--out is the base file")),
+    ("dir --base link/.. -o dir", irregular("BASE")),
+    ("dir --base gone -o dir", failure(2, "--out is the input file")),
+    ("dir --base gone -o new/", irregular("FILE")),
+    ("new --base gone -o new/", missing("new")),
+    ("in --base gone -o new/", missing("gone")),
+    ("in -o new/", invalid("new/")),
+  ])
+}
+
+test "pack --remove makes its refusals in order" with scenarios {
+  expect_in_order("pack --remove", [
+    (".a.saving~ --base .b.saving~ -o .c.saving~", temporary_name("FILE")),
+    ("link --base .b.saving~", temporary_name("BASE")),
+    ("link --base link -o .c.saving~", temporary_name("--out")),
+    ("link --base link", failure(2, "--remove needs --out")),
+    ("link --base link -o dir", irregular_out()),
+    (
+      "link --base link -o out",
+      failure(2, "--remove would free nothing, since FILE is a symbolic link"),
+    ),
+    (
+      "in --base in -o in",
+      failure(2, "--remove would delete the base file, which restoring needs"),
+    ),
+    ("dir --base out -o out", failure(2, "--out is the base file")),
+    ("in --base dir -o in", irregular("BASE")),
+    ("in --base gone -o in", failure(2, "--out is the input file")),
+    ("dir --base gone -o out", irregular("FILE")),
+    ("new --base gone -o out", missing("new")),
+    ("in --base gone -o out", missing("gone")),
+    ("in --base gone -o new/", missing("gone")),
+    ("in -o new/", invalid("new/")),
+    ("in -o out", existing_out()),
+  ])
+}
+
+test "restore makes its refusals in order" with scenarios {
+  expect_in_order("restore", [
+    (".a.saving~ --base .b.saving~ -o .c.saving~", temporary_name("FILE")),
+    ("dir --base .b.saving~ -o dir/", temporary_name("BASE")),
+    ("dir --base dir -o .c.saving~", temporary_name("--out")),
+    ("dir --base dir -o dir/", invalid("dir/")),
+    ("dir --base dir -o dir", failure(2, "--out is the base file")),
+    ("packed --base dir -o packed", irregular("BASE")),
+    ("packed --base gone -o packed", failure(2, "--out is the input file")),
+    ("new --base gone -o lost/x", missing("new")),
+    ("packed --base gone -o lost/x", missing("gone")),
+    ("in -o lost/x", missing("lost/x")),
+  ])
+}
