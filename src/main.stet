@@ -1,14 +1,14 @@
-// The command line. Only this module opens files.
+// Carries out a command. Only this module opens files.
 import cli
 import codec
 import file_changes
 import file_details
 import io
-import settings
 import sockets
 import system { Disk }
 import tasks
 import unix { FileInfo }
+import ./command_line { Command, Pack }
 import ./draft
 import ./index { Index }
 import ./output { Output }
@@ -55,50 +55,6 @@ claim never uses files except [
   Disk.sync_yielding,
   file_changes.remove_if_same_in,
 ]
-
-// Removes large repeats from a file, however far apart they are.
-type Command =
-  | pack(file: cli.File, Pack)         // replace a file's repeats with copies
-  | restore(file: cli.File?, Restore)  // rebuild the original, from FILE or standard input
-
-data Pack {
-  out: cli.File?,   // where to write, in place of standard output
-  base: cli.File?,  // an earlier file to copy from, which restoring will need too
-  // the most that the index may take, such as 500K or 2G
-  memory: Memory = Memory { bytes: 64 << 20 },
-  verbose: Bool,    // print a summary to standard error
-  read_once: Bool,  // skip the second reading, which checks that FILE and BASE haven't changed
-  remove: Bool,     // delete FILE once --out is complete and safely on disk
-}
-
-data Restore {
-  out: cli.File,    // where to write the original
-  base: cli.File?,  // the file that it was packed against, if any
-}
-
-type Memory { bytes: index.MemoryLimit }
-
-Memory is Shown {
-  fn text(self) -> Text {
-    if @bytes % (1 << 20) == 0 { "{@bytes >> 20}M" } else { "{@bytes}" }
-  }
-}
-
-Memory is FromText {
-  misfit = "must be a size of at least 64 bytes, such as 500K or 2G"
-
-  fn read(text: Str) -> Memory? {
-    Memory { bytes: try index.MemoryLimit.of(try settings.SizeBase.binary.parse_size(text)) }
-  }
-}
-
-Command is cli.Cli
-
-Pack is cli.Cli {
-  out as "-o --out", base as "--base BASE", memory as "-m --memory SIZE", verbose as "-v --verbose"
-}
-
-Restore is cli.Cli { out as "-o --out", base as "--base BASE" }
 
 const exit_damaged: u8 = 1
 const exit_usage: u8 = 2
