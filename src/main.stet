@@ -16,6 +16,8 @@ import ./pack
 import ./packed
 import ./permissions
 import ./restore
+import ./file_paths
+import ./temporary
 
 // A run makes one index at most, and gives it the limit that's on the command line.
 claim before Index.new(limit, _) {
@@ -98,7 +100,7 @@ fn pack_file(path: Path, options: Pack) -> u8 {
   }
 
   claim before file_changes.remove_if_same_in(_, _, _, _) {
-    if options.base is some(base) { is_same_name(path, base.path()) returned false }
+    if options.base is some(base) { file_paths.is_same_name(path, base.path()) returned false }
   }
 
   // After the last sync, BASE has been found to be the file that was opened, with no change since.
@@ -120,11 +122,11 @@ fn pack_file(path: Path, options: Pack) -> u8 {
 
   if refuse_unfit_base(base_path, out) is some(exit_code) { return exit_code }
   if io.is_same_file(path, out else "/dev/stdout") { return refuse_overwriting(out, "input") }
-  if is_irregular(path) { return refuse_irregular("FILE") }
+  if file_paths.is_irregular(path) { return refuse_irregular("FILE") }
 
   file = io.open(path)
   base = open_if_given(base_path)
-  if options.out is some(named) { _ = file_name_in(named.text()) }
+  if options.out is some(named) { _ = file_paths.file_name_in(named.text()) }
   if options.remove and out is some(named) and io.stat(named) is not none {
     return refuse_removal("never replaces a file, and --out already exists")
   }
@@ -169,7 +171,7 @@ type OriginalBase { path: Path, real_path: Path, details: unix.Metadata }
 fn prepare_removal(path: Path, file: io.File, base_path: Path?, base: read io.File?) -> Original {
   var original = Original { path, details: file_details.metadata_of(file), base: none }
   if base_path is some(named) and base is some(given) {
-    real_path = without_links(named)
+    real_path = file_paths.without_links(named)
     original.base = OriginalBase {
       path: named,
       real_path,
@@ -200,7 +202,7 @@ fn remove_original(original: Original, saved: Saved) {
   }
 
   // Until the output was there, its name couldn't be tried in another case.
-  if leads_to_temporary(saved.path) { fail io.error(saved.path, :invalid) }
+  if temporary.leads_to_temporary(saved.path) { fail io.error(saved.path, :invalid) }
 
   // A sync could fail once FILE had gone, and a failure has to mean that it's still there.
   (folder, name) = open_place(original.path)
@@ -248,7 +250,7 @@ fn save_or_print_from(
 
   if out is some(path) and (must_be_new or io.stat(path) is none) {
     target = file_details.resolve_link(path)
-    if must_be_new or not is_among_devices(target.display()) {
+    if must_be_new or not file_paths.is_among_devices(target.display()) {
       (folder, name) = open_place(target)
       mode = mode_for_output(source, base, folder, name)
       if must_be_new {
@@ -325,11 +327,6 @@ fn write_at(file: system.FileId, name: Str, at: Size, bytes: [u8]) {
   file.write_at(at, bytes) catch reason { fail io.Error { path: name, reason } }
 }
 
-// `io.save_or_print` creates no file at such a path, so that a mistyped device is refused.
-fn is_among_devices(path: Str) -> Bool {
-  path.starts_with("/dev/") and not path.contains("/shm/") and not path.contains("/../")
-}
-
 fn restore_file(path: Path?, base_path: Path?, out: cli.File) -> u8 {
   claim before file_changes.PendingFile.commit(pending) {
     any restore.restore(_, _, output) returned _ { output.draft.file == pending.file }
@@ -363,7 +360,7 @@ fn restore_file(path: Path?, base_path: Path?, out: cli.File) -> u8 {
     return exit_code
   }
 
-  _ = file_name_in(out.text())
+  _ = file_paths.file_name_in(out.text())
   if refuse_unfit_base(base_path, out.path()) is some(exit_code) { return exit_code }
   if io.is_same_file(path else "/dev/stdin", out.path()) {
     return refuse_overwriting(out.path(), "input")
@@ -446,27 +443,19 @@ fn group_of_new_file(folder: io.Folder, name: Str) -> Int {
 // `file_details.with_parent`, this also opens a folder that may be written but not listed.
 fn open_place(path: Path) -> (io.Folder, Text) {
   text = path.display()
-  name = file_name_in(text)
+  name = file_paths.file_name_in(text)
   folder = io.Folder.open_to_edit(path.parent() else ".") catch e { fail io.error(path, e.reason) }
   (folder, name)
-}
-
-// Fails if the path can only be a folder. It takes text to quote as typed, since a Path is tidied.
-fn file_name_in(path: Str) -> Str {
-  (before_slash, after_slash) = path.cut_last('/')
-  name = after_slash else before_slash
-  if name is "" | "." | ".." { fail io.Error { path, reason: :invalid } }
-  name
 }
 
 // Reports a file that a save or a removal could take for what a killed one has left, and so delete,
 // and returns the exit code for that.
 fn refuse_temporary(file: Path, base: Path?, out: Path?) -> u8? {
-  operand: LogLine = if leads_to_temporary(file) {
+  operand: LogLine = if temporary.leads_to_temporary(file) {
     "FILE"
-  } else if base is some(path) and leads_to_temporary(path) {
+  } else if base is some(path) and temporary.leads_to_temporary(path) {
     "BASE"
-  } else if out is some(path) and leads_to_temporary(path) {
+  } else if out is some(path) and temporary.leads_to_temporary(path) {
     "--out"
   } else {
     return none
@@ -475,59 +464,26 @@ fn refuse_temporary(file: Path, base: Path?, out: Path?) -> u8? {
   io.report(exit_usage, "distant: {operand} has or leads to the name of a temporary file")
 }
 
-const max_links = 40  // The system follows no more than this many.
-
-fn leads_to_temporary(path: Path) -> Bool {
-  // A link may lead to a file that isn't there yet, which only reading each in turn can show.
-  var at = path
-  for _ in 0..=max_links {
-    if is_temporary(at) { return true }
-    target = if_reachable(() => system.decode_file_name(file_details.link_target(at))) else break
-    at = if target.starts_with("/") { system.any_path(target) } else { beside(at, target) }
-  }
-
-  // That stops at a stream such as /dev/stdin.
-  if_reachable(() => without_links(path)) is some(real_path) and is_temporary(real_path)
-}
-
-// Whether the path ends in a name like a temporary file's, if only to a disk that ignores case.
-fn is_temporary(path: Path) -> Bool {
-  name = system.decode_file_name(path.name()?.bytes else return false)
-  lower = name.lower_ascii()
-  name.starts_with(".")
-    and lower.ends_with(".saving~")
-    and (name.ends_with(".saving~") or io.is_same_file(path, beside(path, lower)))
-}
-
-fn beside(path: Path, relative: Str) -> Path {
-  system.any_path("{(path.parent() else ".").display()}/{relative}")
-}
-
-// Returns none if what `look` asks about isn't there, or is hidden from this user.
-fn if_reachable<T: Owned>(look: fn() -> T fails io.Error) -> T? {
-  look() catch io.Error { reason: :missing | :not_folder | :invalid | :denied, .. } { return none }
-}
-
 // Reports a BASE that's the output or can't be reread, and returns the exit code for that.
 fn refuse_unfit_base(base: Path?, out: Path?) -> u8? {
   path = try base
   if io.is_same_file(path, out else "/dev/stdout") { return refuse_overwriting(out, "base") }
-  if is_irregular(path) { return refuse_irregular("BASE") }
+  if file_paths.is_irregular(path) { return refuse_irregular("BASE") }
   none
 }
 
 // Reports why --remove would lose FILE or free nothing, and returns the exit code for that.
 fn refuse_unfit_removal(path: Path, base: Path?, out: Path?) -> u8? {
   named = out else return refuse_removal("needs --out")
-  if is_device_or_irregular(named) {
+  if file_paths.is_device_or_irregular(named) {
     return refuse_removal("needs --out to be a regular file, and not a device or a stream")
   }
 
-  if is_link(path) {
+  if file_paths.is_link(path) {
     return refuse_removal("would free nothing, since FILE is a symbolic link")
   }
 
-  if base is some(given) and is_same_name(path, given) {
+  if base is some(given) and file_paths.is_same_name(path, given) {
     return refuse_removal("would delete the base file, which restoring needs")
   }
 
@@ -537,29 +493,6 @@ fn refuse_unfit_removal(path: Path, base: Path?, out: Path?) -> u8? {
 fn refuse_removal(reason: Str) -> u8 {
   io.report(exit_usage, "distant: --remove {system.unquoted_line(reason)}")
 }
-
-// Unlike `is_irregular`, this counts /dev/stdout even if the shell has sent that to a file.
-fn is_device_or_irregular(path: Path) -> Bool {
-  if is_irregular(path) { return true }
-  target = file_details.resolve_link(path)
-  is_among_devices(target.display()) or is_link(target)
-}
-
-// Whether both paths lead to one name in one folder, which two hard links don't.
-fn is_same_name(first: Path, second: Path) -> Bool {
-  if not io.is_same_file(first, second) { return false }
-
-  // A file or a folder can be mounted in two places, and a disk may ignore case.
-  (one, other) = (without_links(first), without_links(second))
-  file_details.metadata(one, false)?.links == 1
-    or (io.is_same_file(one.parent() else ".", other.parent() else ".")
-      and file_name_in(one.display()).equals_no_case_ascii(file_name_in(other.display())))
-}
-
-// Unlike `file_details.resolve_link`, this also follows /dev/stdin to its file.
-fn without_links(path: Path) -> Path { system.any_path(io.real_path(path)) }
-
-fn is_link(path: Path) -> Bool { io.stat_no_follow(path)?.kind is some(:link) }
 
 // Whether the input, if there is one, has been found to be another file than the output.
 spec fn was_told_apart(input: Path?, out: Path?) -> Bool {
@@ -574,8 +507,6 @@ fn refuse_overwriting(out: Path?, role: Str) -> u8 {
   output: LogLine = if out is none { "standard output" } else { "--out" }
   io.report(exit_usage, "distant: {output} is the {role} file")
 }
-
-fn is_irregular(path: Path) -> Bool { io.stat(path) is some(stat) and stat.kind != :file }
 
 fn refuse_irregular(operand: Str) -> u8 {
   io.report(exit_usage, "distant: {operand} has to be a regular file, since parts of it are reread")
