@@ -8,14 +8,6 @@ pub fn is_among_devices(path: Str) -> Bool {
   path.starts_with("/dev/") and not path.contains("/shm/") and not path.contains("/../")
 }
 
-// Fails if the path can only be a folder. It takes text to quote as typed, since a Path is tidied.
-pub fn file_name_in(path: Str) -> Str {
-  (before_slash, after_slash) = path.cut_last('/')
-  name = after_slash else before_slash
-  if name is "" | "." | ".." { fail io.Error { path, reason: :invalid } }
-  name
-}
-
 // Unlike `is_irregular`, this counts /dev/stdout even if the shell has sent that to a file.
 pub fn is_device_or_irregular(path: Path) -> Bool {
   if is_irregular(path) { return true }
@@ -40,3 +32,19 @@ pub fn without_links(path: Path) -> Path { system.any_path(io.real_path(path)) }
 pub fn is_link(path: Path) -> Bool { io.stat_no_follow(path)?.kind is some(:link) }
 
 pub fn is_irregular(path: Path) -> Bool { io.stat(path) is some(stat) and stat.kind != :file }
+
+// Fails if the path can only be a folder, as "new/" can. It takes text so that it can quote a path
+// as it was typed, since a Path is tidied.
+pub fn fail_if_folder_name(path: Str) {
+  if last_part(path) is "" | "." | ".." { fail io.Error { path, reason: :invalid } }
+}
+
+pub fn file_name_in(path: Str) -> Str {
+  fail_if_folder_name(path)
+  last_part(path)
+}
+
+fn last_part(path: Str) -> Str {
+  (before_slash, after_slash) = path.cut_last('/')
+  after_slash else before_slash
+}

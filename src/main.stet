@@ -1,4 +1,4 @@
-// Carries out a command. Only this module opens files.
+// Carries out a command.
 import cli
 import codec
 import file_changes
@@ -8,13 +8,14 @@ import sockets
 import system { Disk }
 import tasks
 import unix { FileInfo }
-import ./command_line { Command, Pack }
+import ./command_line { Command, Pack, Restore }
 import ./draft
 import ./index { Index }
 import ./output { Output }
 import ./pack
 import ./packed
 import ./permissions
+import ./refusals { Refusal, was_told_apart }
 import ./restore
 import ./file_paths
 import ./temporary
@@ -115,20 +116,10 @@ fn pack_file(path: Path, options: Pack) -> u8 {
   }
 
   (base_path, out) = (options.base?.path(), options.out?.path())
-  if refuse_temporary(path, base_path, out) is some(exit_code) { return exit_code }
-  if options.remove and refuse_unfit_removal(path, base_path, out) is some(exit_code) {
-    return exit_code
-  }
-
-  if refuse_unfit_base(base_path, out) is some(exit_code) { return exit_code }
-  if io.is_same_file(path, out else "/dev/stdout") { return refuse_overwriting(out, "input") }
-  if file_paths.is_irregular(path) { return refuse_irregular("FILE") }
-
-  file = io.open(path)
-  base = open_if_given(base_path)
-  if options.out is some(named) { _ = file_paths.file_name_in(named.text()) }
-  if options.remove and out is some(named) and io.stat(named) is not none {
-    return refuse_removal("never replaces a file, and --out already exists")
+  (file, base) = if options.remove {
+    refusals.admit_removal(path, options)
+  } else {
+    refusals.admit_pack(path, options)
   }
 
   original = if options.remove { prepare_removal(path, file, base_path, base) } else { none }
@@ -327,24 +318,23 @@ fn write_at(file: system.FileId, name: Str, at: Size, bytes: [u8]) {
   file.write_at(at, bytes) catch reason { fail io.Error { path: name, reason } }
 }
 
-fn restore_file(path: Path?, base_path: Path?, out: cli.File) -> u8 {
+fn restore_file(path: Path?, options: Restore) -> u8 {
   claim before file_changes.PendingFile.commit(pending) {
     any restore.restore(_, _, output) returned _ { output.draft.file == pending.file }
   }
 
   // It makes no file that's more open than FILE and BASE allow.
-  claim before file_changes.with_uncommitted_file_in(_, _, options, _) {
-    options.mode == permissions.owner_only
-      or any mode_for_output(source, base, _, _) returned mode {
-        options.mode == mode
-          and (source is none) == (path is none)
-          and (base is none) == (base_path is none)
-      }
+  claim before file_changes.with_uncommitted_file_in(_, _, saving, _) {
+    saving.mode == permissions.owner_only or any mode_for_output(source, base, _, _) returned mode {
+      saving.mode == mode
+        and (source is none) == (path is none)
+        and (base is none) == (options.base is none)
+    }
   }
 
   // It only opens the place of its output once it has seen that that isn't BASE or FILE.
   claim before open_place(target) {
-    was_told_apart(base_path, target) and was_told_apart(path, target)
+    was_told_apart(options.base?.path(), target) and was_told_apart(path, target)
   }
 
   // There's no other way for it to change a file.
@@ -356,31 +346,21 @@ fn restore_file(path: Path?, base_path: Path?, out: cli.File) -> u8 {
     restore.restore,
   ]
 
-  if refuse_temporary(path else "/dev/stdin", base_path, out.path()) is some(exit_code) {
-    return exit_code
-  }
-
-  _ = file_paths.file_name_in(out.text())
-  if refuse_unfit_base(base_path, out.path()) is some(exit_code) { return exit_code }
-  if io.is_same_file(path else "/dev/stdin", out.path()) {
-    return refuse_overwriting(out.path(), "input")
-  }
-
-  source = open_if_given(path)
-  base = open_if_given(base_path)
+  (source, base) = refusals.admit_restore(path, options)
+  out = options.out.path()
 
   // The file only gets its name once its checksum has matched. `io.save_with` would do that too,
   // but copies have to read the file while it's being written.
-  (folder, name) = open_place(out.path())
-  options = file_changes.SaveOptions { mode: mode_for_output(source, base, folder, name) }
-  file_changes.with_uncommitted_file_in(folder, name, options, pending => {
+  (folder, name) = open_place(out)
+  saving = file_changes.SaveOptions { mode: mode_for_output(source, base, folder, name) }
+  file_changes.with_uncommitted_file_in(folder, name, saving, pending => {
     var output = Output.new(pending.file)
     restore.restore(
       source?.reader() else io.stdin(),
       base,
       edit output,
     ) catch system.FsError(reason) {
-      fail io.error(out.path(), reason)
+      fail io.error(out, reason)
     }
 
     pending.commit()
@@ -388,8 +368,6 @@ fn restore_file(path: Path?, base_path: Path?, out: cli.File) -> u8 {
 
   0
 }
-
-fn open_if_given(path: Path?) -> io.File? { io.open(try path) }
 
 // The mode that the output `name` gets if it's new.
 fn mode_for_output(
@@ -448,70 +426,6 @@ fn open_place(path: Path) -> (io.Folder, Text) {
   (folder, name)
 }
 
-// Reports a file that a save or a removal could take for what a killed one has left, and so delete,
-// and returns the exit code for that.
-fn refuse_temporary(file: Path, base: Path?, out: Path?) -> u8? {
-  operand: LogLine = if temporary.leads_to_temporary(file) {
-    "FILE"
-  } else if base is some(path) and temporary.leads_to_temporary(path) {
-    "BASE"
-  } else if out is some(path) and temporary.leads_to_temporary(path) {
-    "--out"
-  } else {
-    return none
-  }
-
-  io.report(exit_usage, "distant: {operand} has or leads to the name of a temporary file")
-}
-
-// Reports a BASE that's the output or can't be reread, and returns the exit code for that.
-fn refuse_unfit_base(base: Path?, out: Path?) -> u8? {
-  path = try base
-  if io.is_same_file(path, out else "/dev/stdout") { return refuse_overwriting(out, "base") }
-  if file_paths.is_irregular(path) { return refuse_irregular("BASE") }
-  none
-}
-
-// Reports why --remove would lose FILE or free nothing, and returns the exit code for that.
-fn refuse_unfit_removal(path: Path, base: Path?, out: Path?) -> u8? {
-  named = out else return refuse_removal("needs --out")
-  if file_paths.is_device_or_irregular(named) {
-    return refuse_removal("needs --out to be a regular file, and not a device or a stream")
-  }
-
-  if file_paths.is_link(path) {
-    return refuse_removal("would free nothing, since FILE is a symbolic link")
-  }
-
-  if base is some(given) and file_paths.is_same_name(path, given) {
-    return refuse_removal("would delete the base file, which restoring needs")
-  }
-
-  none
-}
-
-fn refuse_removal(reason: Str) -> u8 {
-  io.report(exit_usage, "distant: --remove {system.unquoted_line(reason)}")
-}
-
-// Whether the input, if there is one, has been found to be another file than the output.
-spec fn was_told_apart(input: Path?, out: Path?) -> Bool {
-  if input is some(path) {
-    any io.is_same_file(first, second) returned false {
-      first == path and if out is some(named) { second == named }
-    }
-  }
-}
-
-fn refuse_overwriting(out: Path?, role: Str) -> u8 {
-  output: LogLine = if out is none { "standard output" } else { "--out" }
-  io.report(exit_usage, "distant: {output} is the {role} file")
-}
-
-fn refuse_irregular(operand: Str) -> u8 {
-  io.report(exit_usage, "distant: {operand} has to be a regular file, since parts of it are reread")
-}
-
 fn report_not_removed(name: Str, cause: io.Error) -> u8 {
   if cause.path == name { return io.report(exit_io, "distant: can't remove {cause}") }
   io.report(exit_io, "distant: can't remove {quoted_line(name)}, because of {cause}")
@@ -531,16 +445,13 @@ fn report_wrong_base(given: cli.File?, needed: packed.Fingerprint) -> u8 {
 fn run(command: Command) -> u8 {
   match command {
     :pack(file, options) => pack_file(file.path(), options)
-    :restore(file, options) => restore_file(
-      file?.path(),
-      options.base?.path(),
-      options.out,
-    ) catch restore.WrongBase(wrong) {
+    :restore(file, options) => restore_file(file?.path(), options) catch restore.WrongBase(wrong) {
       report_wrong_base(options.base, wrong.needed)
     }
   } catch e {
     match e {
       packed.Damage(damage) => io.report(exit_damaged, "distant: can't restore: {damage.message}")
+      Refusal(refusal) => io.report(exit_usage, "distant: {refusal.message}")
       io.Error(error) => io.report(exit_io, "distant: {error}")
     }
   }
