@@ -7,7 +7,7 @@ import io
 import sockets
 import system { Disk }
 import tasks
-import unix { FileInfo }
+import unix
 import ./command_line { Command, Pack, Restore }
 import ./draft
 import ./index { Index }
@@ -236,14 +236,17 @@ fn save_or_print_from(
   must_be_new: Bool,
   fill: fn(fn([u8]) fails io.Error) fails io.Error,
 ) -> Saved? {
-  claim before io.Folder.save_with(_, _, mode, _, _) { was_chosen_for(source, base, mode) }
-  claim before save_new(_, _, mode, _) { was_chosen_for(source, base, mode) }
+  claim before io.Folder.save_with(_, _, mode, _, _) {
+    permissions.was_chosen_for(source, base, mode)
+  }
+
+  claim before save_new(_, _, mode, _) { permissions.was_chosen_for(source, base, mode) }
 
   if out is some(path) and (must_be_new or io.stat(path) is none) {
     target = file_details.resolve_link(path)
     if must_be_new or not file_paths.is_among_devices(target.display()) {
       (folder, name) = open_place(target)
-      mode = mode_for_output(source, base, folder, name)
+      mode = permissions.mode_for_output(source, base, folder, name)
       if must_be_new {
         stat = save_new(folder, name, mode, fill)
         return Saved { path, folder, stat }
@@ -256,12 +259,6 @@ fn save_or_print_from(
 
   io.save_or_print(out, fill)
   none
-}
-
-spec fn was_chosen_for(source: io.File, base: read io.File?, mode: Int?) -> Bool {
-  any mode_for_output(file, base_file, _, _) returned chosen {
-    file?.name == source.name and base_file?.name == base?.name and mode == chosen
-  }
 }
 
 // Like `io.Folder.save_with`, but fails if the name is taken by the time that the file is complete.
@@ -325,11 +322,12 @@ fn restore_file(path: Path?, options: Restore) -> u8 {
 
   // It makes no file that's more open than FILE and BASE allow.
   claim before file_changes.with_uncommitted_file_in(_, _, saving, _) {
-    saving.mode == permissions.owner_only or any mode_for_output(source, base, _, _) returned mode {
-      saving.mode == mode
-        and (source is none) == (path is none)
-        and (base is none) == (options.base is none)
-    }
+    saving.mode == permissions.owner_only
+      or any permissions.mode_for_output(source, base, _, _) returned mode {
+        saving.mode == mode
+          and (source is none) == (path is none)
+          and (base is none) == (options.base is none)
+      }
   }
 
   // It only opens the place of its output once it has seen that that isn't BASE or FILE.
@@ -352,7 +350,10 @@ fn restore_file(path: Path?, options: Restore) -> u8 {
   // The file only gets its name once its checksum has matched. `io.save_with` would do that too,
   // but copies have to read the file while it's being written.
   (folder, name) = open_place(out)
-  saving = file_changes.SaveOptions { mode: mode_for_output(source, base, folder, name) }
+  saving = file_changes.SaveOptions {
+    mode: permissions.mode_for_output(source, base, folder, name),
+  }
+
   file_changes.with_uncommitted_file_in(folder, name, saving, pending => {
     var output = Output.new(pending.file)
     restore.restore(
@@ -367,54 +368,6 @@ fn restore_file(path: Path?, options: Restore) -> u8 {
   })
 
   0
-}
-
-// The mode that the output `name` gets if it's new.
-fn mode_for_output(
-  source: read io.File?,
-  base: read io.File?,
-  folder: io.Folder,
-  name: Str,
-) -> permissions.Mode {
-  claim if succeeds {
-    is_allowed_by(source, result) and is_allowed_by(base, result)
-  }
-
-  permissions.common(mode_allowed_by(source, folder, name), mode_allowed_by(base, folder, name))
-}
-
-// Whether the mode gives nothing that the file withholds, if there is one and it's regular.
-spec fn is_allowed_by(source: read io.File?, mode: permissions.Mode) -> Bool {
-  if source is some(given) {
-    any file_details.metadata_of<io.File>(file) returned details {
-      file.name == given.name and (details.kind != :file or not permissions.exceeds(mode, details))
-    }
-  }
-}
-
-fn mode_allowed_by(given: read io.File?, folder: io.Folder, name: Str) -> permissions.Mode {
-  claim if succeeds { is_allowed_by(given, result) }
-
-  source = given else return permissions.usual
-  details = file_details.metadata_of(source)
-  if details.kind != :file { return permissions.usual }
-
-  // With an access list, the mode no longer says who is kept out.
-  attributes = file_details.attributes(source) catch io.Error { reason: :unsupported, .. } { [] }
-  if attributes.has("system.posix_acl_access") { return permissions.owner_only }
-
-  permissions.derive(details, group_of_new_file(folder, name))
-}
-
-// The group depends on the system, the disk and the folder, so this asks an empty, private file.
-fn group_of_new_file(folder: io.Folder, name: Str) -> Int {
-  options = file_changes.SaveOptions { mode: permissions.owner_only, overwrite: :any_file }
-  file_changes.with_uncommitted_file_in(folder, name, options, trial => {
-    match FileInfo.stat_of(trial.file) {
-      :ok(details) => details.group
-      :failed(reason) => fail folder.error(name, reason)
-    }
-  })
 }
 
 // Returns the folder that a file is to go in, and its name there. Unlike
