@@ -2,6 +2,7 @@
 import cli
 import settings
 import ./index
+import ./pack
 
 // Removes large repeats from a file, however far apart they are.
 pub type Command =
@@ -16,6 +17,10 @@ pub data Pack {
   verbose: Bool,    // print a summary to standard error
   read_once: Bool,  // skip the second reading, which checks that FILE and BASE haven't changed
   remove: Bool,     // delete FILE once --out is complete and safely on disk
+}
+
+pub fn Pack.settings(self) -> pack.Settings {
+  pack.Settings { memory_limit: @memory.bytes, read_once: @read_once }
 }
 
 pub data Restore {

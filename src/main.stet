@@ -15,7 +15,7 @@ import ./output { Output }
 import ./pack
 import ./packed
 import ./permissions
-import ./refusals { Refusal, was_told_apart }
+import ./refusals { OpenedBase, Refusal, was_told_apart }
 import ./restore
 import ./file_paths
 import ./temporary
@@ -64,29 +64,51 @@ const exit_usage: u8 = 2
 const exit_io: u8 = 3
 const exit_wrong_base: u8 = 4
 
-fn pack_file(path: Path, options: Pack) -> u8 {
-  // Apart from removing FILE, it only writes to its output, once it has seen that that isn't BASE.
-  claim never uses files except [files.read, save_or_print_from, prepare_removal, remove_original]
-  claim before save_or_print_from(_, _, target, _, _) {
-    was_told_apart(options.base?.path(), target)
+fn pack_file(path: Path, options: Pack) {
+  // It only writes to its output, once it has seen that that isn't BASE or FILE.
+  claim never uses files except [files.read, save_or_print]
+  claim before save_or_print(_, _, target, _) {
+    was_told_apart(options.base?.path(), target) and was_told_apart(path, target)
   }
 
-  // Nor does the output take FILE's place.
-  claim before save_or_print_from(_, _, target, _, _) { was_told_apart(path, target) }
+  (file, base) = refusals.admit_pack(path, options)
+  var report = ""
+  save_or_print(file, base, options.out?.path(), add => {
+    // The output is kept once this returns, so it mustn't hide a failure.
+    claim if succeeds { pack.pack returned _ }
 
-  // With --remove, it makes no save of a kind that can replace a file.
-  claim if options.remove {
-    io.save_or_print never called and io.Folder.save_with never called
+    report = pack.pack(file, base, options.settings(), parcel => add(parcel.bytes)).report()
+  })
+
+  if options.verbose { io.print_error(report) }
+}
+
+// The packed file is complete, but FILE is still there.
+data NotRemoved { name: Text, cause: io.Error }
+
+fn NotRemoved.message(self) -> LogLine {
+  if @cause.path == @name { return "can't remove {@cause}" }
+  "can't remove {quoted_line(@name)}, because of {@cause}"
+}
+
+fn pack_and_remove(path: Path, options: Pack) {
+  // Apart from removing FILE, it only writes to its output, once it has seen that that isn't BASE
+  // or FILE.
+  claim never uses files except [files.read, prepare_removal, save_new, remove_original]
+  claim before save_new(_, _, target, _) {
+    was_told_apart(options.base?.path(), target) and was_told_apart(path, target)
   }
 
-  claim never uses file_changes.PendingFile.commit except [save_new]
+  // It makes no save of a kind that can replace a file.
+  claim io.save_or_print never called and io.Folder.save_with never called
+  claim never uses file_changes.PendingFile.commit except [save_new_in]
 
   // Nothing is deleted until all of the output has been saved durably, and then its folder synced.
   claim before file_changes.remove_if_same_in(_, _, _, _) {
     pack.pack returned _
       and file_changes.PendingFile.commit returned _
-      and save_new returned _
-      and after save_new(saved_in, _, _, _) returned _ {
+      and save_new_in returned _
+      and after save_new_in(saved_in, _, _, _) returned _ {
         any sync_names(synced) returned _ { synced.name == saved_in.name }
       }
   }
@@ -115,31 +137,18 @@ fn pack_file(path: Path, options: Pack) -> u8 {
     }
   }
 
-  (base_path, out) = (options.base?.path(), options.out?.path())
-  (file, base) = if options.remove {
-    refusals.admit_removal(path, options)
-  } else {
-    refusals.admit_pack(path, options)
-  }
-
-  original = if options.remove { prepare_removal(path, file, base_path, base) } else { none }
+  (file, base, out) = refusals.admit_removal(path, options)
+  original = prepare_removal(path, file, base)
   var report = ""
-  saved = save_or_print_from(file, base, out, must_be_new: options.remove, add => {
+  saved = save_new(file, base?.file, out, add => {
     // The output is kept once this returns, so it mustn't hide a failure.
     claim if succeeds { pack.pack returned _ }
 
-    limits = pack.Settings { memory_limit: options.memory.bytes, read_once: options.read_once }
-    report = pack.pack(file, base, limits, parcel => add(parcel.bytes)).report()
+    report = pack.pack(file, base?.file, options.settings(), parcel => add(parcel.bytes)).report()
   })
 
   if options.verbose { io.print_error(report) }
-  if original is some(opened) {
-    remove_original(opened, saved else panic("it had to be saved")) catch e {
-      return report_not_removed(file.name, e)
-    }
-  }
-
-  0
+  remove_original(original, saved) catch cause { fail NotRemoved { name: file.name, cause } }
 }
 
 // Whether the path has led to the same file, with the same size and times. Only the system sets the
@@ -159,18 +168,15 @@ type Original { path: Path, details: unix.Metadata, base: OriginalBase? }
 type OriginalBase { path: Path, real_path: Path, details: unix.Metadata }
 
 // The packed file is no use without BASE, so that has to be safely on disk too.
-fn prepare_removal(path: Path, file: io.File, base_path: Path?, base: read io.File?) -> Original {
+fn prepare_removal(path: Path, file: io.File, base: read OpenedBase?) -> Original {
   var original = Original { path, details: file_details.metadata_of(file), base: none }
-  if base_path is some(named) and base is some(given) {
-    real_path = file_paths.without_links(named)
-    original.base = OriginalBase {
-      path: named,
-      real_path,
-      details: file_details.metadata_of(given),
-    }
+  if base is some(given) {
+    real_path = file_paths.without_links(given.path)
+    details = file_details.metadata_of(given.file)
+    original.base = OriginalBase { path: given.path, real_path, details }
 
     // A disk that's never written, such as a DVD, has no sync.
-    given.sync() catch io.Error { reason: :invalid | :read_only, .. } {}
+    given.file.sync() catch io.Error { reason: :invalid | :read_only, .. } {}
     io.sync_parent(real_path)
   }
 
@@ -228,41 +234,44 @@ fn sync_names(folder: io.Folder) {
 }
 
 // Like `io.save_or_print`, but a file that it creates is no more open than `source` or `base`.
-// With `must_be_new`, it only ever creates a file, and says where.
-fn save_or_print_from(
+fn save_or_print(
   source: io.File,
   base: read io.File?,
   out: Path?,
-  must_be_new: Bool,
   fill: fn(fn([u8]) fails io.Error) fails io.Error,
-) -> Saved? {
+) {
   claim before io.Folder.save_with(_, _, mode, _, _) {
     permissions.was_chosen_for(source, base, mode)
   }
 
-  claim before save_new(_, _, mode, _) { permissions.was_chosen_for(source, base, mode) }
-
-  if out is some(path) and (must_be_new or io.stat(path) is none) {
+  if out is some(path) and io.stat(path) is none {
     target = file_details.resolve_link(path)
-    if must_be_new or not file_paths.is_among_devices(target.display()) {
+    if not file_paths.is_among_devices(target.display()) {
       (folder, name) = open_place(target)
-      mode = permissions.mode_for_output(source, base, folder, name)
-      if must_be_new {
-        stat = save_new(folder, name, mode, fill)
-        return Saved { path, folder, stat }
-      }
-
-      folder.save_with(name, mode: mode, fill)
-      return none
+      folder.save_with(name, mode: permissions.mode_for_output(source, base, folder, name), fill)
+      return
     }
   }
 
   io.save_or_print(out, fill)
-  none
+}
+
+// Creates a file that's no more open than `source` or `base`, and never replaces one.
+fn save_new(
+  source: io.File,
+  base: read io.File?,
+  path: Path,
+  fill: fn(fn([u8]) fails io.Error) fails io.Error,
+) -> Saved {
+  claim before save_new_in(_, _, mode, _) { permissions.was_chosen_for(source, base, mode) }
+
+  (folder, name) = open_place(file_details.resolve_link(path))
+  stat = save_new_in(folder, name, permissions.mode_for_output(source, base, folder, name), fill)
+  Saved { path, folder, stat }
 }
 
 // Like `io.Folder.save_with`, but fails if the name is taken by the time that the file is complete.
-fn save_new(
+fn save_new_in(
   folder: io.Folder,
   name: Str,
   mode: permissions.Mode,
@@ -315,7 +324,7 @@ fn write_at(file: system.FileId, name: Str, at: Size, bytes: [u8]) {
   file.write_at(at, bytes) catch reason { fail io.Error { path: name, reason } }
 }
 
-fn restore_file(path: Path?, options: Restore) -> u8 {
+fn restore_file(path: Path?, options: Restore) {
   claim before file_changes.PendingFile.commit(pending) {
     any restore.restore(_, _, output) returned _ { output.draft.file == pending.file }
   }
@@ -366,8 +375,6 @@ fn restore_file(path: Path?, options: Restore) -> u8 {
 
     pending.commit()
   })
-
-  0
 }
 
 // Returns the folder that a file is to go in, and its name there. Unlike
@@ -377,11 +384,6 @@ fn open_place(path: Path) -> (io.Folder, Text) {
   name = file_paths.file_name_in(text)
   folder = io.Folder.open_to_edit(path.parent() else ".") catch e { fail io.error(path, e.reason) }
   (folder, name)
-}
-
-fn report_not_removed(name: Str, cause: io.Error) -> u8 {
-  if cause.path == name { return io.report(exit_io, "distant: can't remove {cause}") }
-  io.report(exit_io, "distant: can't remove {quoted_line(name)}, because of {cause}")
 }
 
 fn report_wrong_base(given: cli.File?, needed: packed.Fingerprint) -> u8 {
@@ -395,19 +397,29 @@ fn report_wrong_base(given: cli.File?, needed: packed.Fingerprint) -> u8 {
   io.report(exit_wrong_base, "distant: can't restore: {message}")
 }
 
+// Returns the exit code.
 fn run(command: Command) -> u8 {
+  // With --remove, it runs neither of the commands that can replace a file.
+  claim if command is :pack(_, options) and options.remove {
+    pack_file never called and restore_file never called
+  }
+
   match command {
+    :pack(file, options) if options.remove => pack_and_remove(file.path(), options)
     :pack(file, options) => pack_file(file.path(), options)
     :restore(file, options) => restore_file(file?.path(), options) catch restore.WrongBase(wrong) {
-      report_wrong_base(options.base, wrong.needed)
+      return report_wrong_base(options.base, wrong.needed)
     }
   } catch e {
-    match e {
+    return match e {
       packed.Damage(damage) => io.report(exit_damaged, "distant: can't restore: {damage.message}")
       Refusal(refusal) => io.report(exit_usage, "distant: {refusal.message}")
+      NotRemoved(failure) => io.report(exit_io, "distant: {failure.message()}")
       io.Error(error) => io.report(exit_io, "distant: {error}")
     }
   }
+
+  0
 }
 
 fn main() -> u8 {

@@ -34,8 +34,12 @@ pub fn admit_pack(path: Path, options: Pack) -> (io.File, io.File?) {
   opened
 }
 
+// A removal has to find BASE again, by the path that was given for it.
+pub data OpenedBase { path: Path, file: io.File }
+
 // Opens FILE and any BASE for a pack with --remove, unless that would lose a file or free nothing.
-pub fn admit_removal(path: Path, options: Pack) -> (io.File, io.File?) {
+// It also returns the path of the output.
+pub fn admit_removal(path: Path, options: Pack) -> (io.File, OpenedBase?, Path) {
   base = options.base?.path()
   refuse_temporary(path, base, options.out?.path())
   out = options.out else fail Refusal.no_out
@@ -44,10 +48,11 @@ pub fn admit_removal(path: Path, options: Pack) -> (io.File, io.File?) {
   if base is some(given) and file_paths.is_same_name(path, given) { fail Refusal.file_is_base }
   refuse_unfit_base(base, out.path())
   refuse_unfit_file(path, out.path())
-  opened = (io.open(path), open_if_given(base))
+  file = io.open(path)
+  opened_base = base.map(given => OpenedBase { path: given, file: io.open(given) })
   fail_if_folder_name(out.text())
   if io.stat(out.path()) is not none { fail Refusal.out_exists }
-  opened
+  (file, opened_base, out.path())
 }
 
 // Opens any FILE and any BASE for a restore. FILE is only read once, so it may be a pipe.
