@@ -14,9 +14,9 @@ import ./index { Index }
 import ./output { Output }
 import ./pack
 import ./packed
-import ./permissions
 import ./refusals { OpenedBase, Refusal, was_told_apart }
 import ./restore
+import ./saving
 import ./file_paths
 import ./temporary
 
@@ -51,7 +51,7 @@ claim never uses files except [
   io.save_or_print,
   file_changes.with_uncommitted_file_in,
   file_changes.PendingFile.commit,
-  write_buffered,
+  saving.write_buffered,
   draft.Draft.add,
   io.File.sync,
   io.sync_parent,
@@ -66,14 +66,14 @@ const exit_wrong_base: u8 = 4
 
 fn pack_file(path: Path, options: Pack) {
   // It only writes to its output, once it has seen that that isn't BASE or FILE.
-  claim never uses files except [files.read, save_or_print]
-  claim before save_or_print(_, _, target, _) {
+  claim never uses files except [files.read, saving.save_or_print]
+  claim before saving.save_or_print(_, _, target, _) {
     was_told_apart(options.base?.path(), target) and was_told_apart(path, target)
   }
 
   (file, base) = refusals.admit_pack(path, options)
   var report = ""
-  save_or_print(file, base, options.out?.path(), add => {
+  saving.save_or_print(file, base, options.out?.path(), add => {
     // The output is kept once this returns, so it mustn't hide a failure.
     claim if succeeds { pack.pack returned _ }
 
@@ -94,21 +94,21 @@ fn NotRemoved.message(self) -> LogLine {
 fn pack_and_remove(path: Path, options: Pack) {
   // Apart from removing FILE, it only writes to its output, once it has seen that that isn't BASE
   // or FILE.
-  claim never uses files except [files.read, prepare_removal, save_new, remove_original]
-  claim before save_new(_, _, target, _) {
+  claim never uses files except [files.read, prepare_removal, saving.save_new, remove_original]
+  claim before saving.save_new(_, _, target, _) {
     was_told_apart(options.base?.path(), target) and was_told_apart(path, target)
   }
 
   // It makes no save of a kind that can replace a file.
   claim io.save_or_print never called and io.Folder.save_with never called
-  claim never uses file_changes.PendingFile.commit except [save_new_in]
+  claim never uses file_changes.PendingFile.commit except [saving.save_new_in]
 
   // Nothing is deleted until all of the output has been saved durably, and then its folder synced.
   claim before file_changes.remove_if_same_in(_, _, _, _) {
     pack.pack returned _
       and file_changes.PendingFile.commit returned _
-      and save_new_in returned _
-      and after save_new_in(saved_in, _, _, _) returned _ {
+      and saving.save_new_in returned _
+      and after saving.save_new_in(saved_in, _, _, _) returned _ {
         any sync_names(synced) returned _ { synced.name == saved_in.name }
       }
   }
@@ -140,7 +140,7 @@ fn pack_and_remove(path: Path, options: Pack) {
   (file, base, out) = refusals.admit_removal(path, options)
   original = prepare_removal(path, file, base)
   var report = ""
-  saved = save_new(file, base?.file, out, add => {
+  saved = saving.save_new(file, base?.file, out, add => {
     // The output is kept once this returns, so it mustn't hide a failure.
     claim if succeeds { pack.pack returned _ }
 
@@ -183,12 +183,8 @@ fn prepare_removal(path: Path, file: io.File, base: read OpenedBase?) -> Origina
   original
 }
 
-// A new packed file: the path that was given for it, the folder that it went in, and how it was
-// left.
-type Saved { path: Path, folder: io.Folder, stat: io.Stat }
-
 // Deletes FILE, unless that could lose something.
-fn remove_original(original: Original, saved: Saved) {
+fn remove_original(original: Original, saved: saving.Saved) {
   sync_names(saved.folder)
   if tasks.is_canceled() { fail io.error(original.path, :canceled) }
   if io.stat(saved.path) is some(now) and now != saved.stat { fail io.error(saved.path, :changed) }
@@ -202,7 +198,7 @@ fn remove_original(original: Original, saved: Saved) {
   if temporary.leads_to_temporary(saved.path) { fail io.error(saved.path, :invalid) }
 
   // A sync could fail once FILE had gone, and a failure has to mean that it's still there.
-  (folder, name) = open_place(original.path)
+  (folder, name) = saving.open_place(original.path)
   file_changes.remove_if_same_in(folder, name, original.details, durable: false) catch e {
     fail io.error(original.path, if e.reason is :busy { :changed } else { e.reason })
   }
@@ -233,157 +229,34 @@ fn sync_names(folder: io.Folder) {
   fail io.Error { path: folder.name, reason }
 }
 
-// Like `io.save_or_print`, but a file that it creates is no more open than `source` or `base`.
-fn save_or_print(
-  source: io.File,
-  base: read io.File?,
-  out: Path?,
-  fill: fn(fn([u8]) fails io.Error) fails io.Error,
-) {
-  claim before io.Folder.save_with(_, _, mode, _, _) {
-    permissions.was_chosen_for(source, base, mode)
-  }
-
-  if out is some(path) and io.stat(path) is none {
-    target = file_details.resolve_link(path)
-    if not file_paths.is_among_devices(target.display()) {
-      (folder, name) = open_place(target)
-      folder.save_with(name, mode: permissions.mode_for_output(source, base, folder, name), fill)
-      return
-    }
-  }
-
-  io.save_or_print(out, fill)
-}
-
-// Creates a file that's no more open than `source` or `base`, and never replaces one.
-fn save_new(
-  source: io.File,
-  base: read io.File?,
-  path: Path,
-  fill: fn(fn([u8]) fails io.Error) fails io.Error,
-) -> Saved {
-  claim before save_new_in(_, _, mode, _) { permissions.was_chosen_for(source, base, mode) }
-
-  (folder, name) = open_place(file_details.resolve_link(path))
-  stat = save_new_in(folder, name, permissions.mode_for_output(source, base, folder, name), fill)
-  Saved { path, folder, stat }
-}
-
-// Like `io.Folder.save_with`, but fails if the name is taken by the time that the file is complete.
-fn save_new_in(
-  folder: io.Folder,
-  name: Str,
-  mode: permissions.Mode,
-  fill: fn(fn([u8]) fails io.Error) fails io.Error,
-) -> io.Stat {
-  claim before file_changes.with_uncommitted_file_in(place, _, options, _) {
-    place.name == folder.name and options.mode == mode and options.overwrite == :nothing
-  }
-
-  claim before file_changes.PendingFile.commit(pending) {
-    any write_buffered(file, _, _) returned _ { file == pending.file }
-  }
-
-  options = file_changes.SaveOptions { mode, overwrite: :nothing }
-  file_changes.with_uncommitted_file_in(folder, name, options, pending => {
-    write_buffered(pending.file, folder.name_of(name), fill)
-    pending.commit()
-    match Disk.stat_file(pending.file) {
-      :ok(stat) => stat
-      :failed(reason) => fail folder.error(name, reason)
-    }
-  })
-}
-
-const write_size = 64 << 10
-
-// Writes what `fill` adds to an empty file, gathering small parts into larger writes.
-fn write_buffered(
-  file: system.FileId,
-  name: Str,
-  fill: fn(fn([u8]) fails io.Error) fails io.Error,
-) {
-  var held = List<u8>(), size: Size = 0
-  fill(bytes => {
-    if held.size + bytes.size <= write_size {
-      held.extend(bytes)
-    } else {
-      write_at(file, name, size - held.size, held)
-      write_at(file, name, size, bytes)
-      held.clear()
-    }
-
-    size += bytes.size
-  })
-
-  write_at(file, name, size - held.size, held)
-}
-
-fn write_at(file: system.FileId, name: Str, at: Size, bytes: [u8]) {
-  file.write_at(at, bytes) catch reason { fail io.Error { path: name, reason } }
-}
-
 fn restore_file(path: Path?, options: Restore) {
+  // The file only gets its name once it has been restored, and its checksum has matched.
   claim before file_changes.PendingFile.commit(pending) {
     any restore.restore(_, _, output) returned _ { output.draft.file == pending.file }
   }
 
-  // It makes no file that's more open than FILE and BASE allow.
-  claim before file_changes.with_uncommitted_file_in(_, _, saving, _) {
-    saving.mode == permissions.owner_only
-      or any permissions.mode_for_output(source, base, _, _) returned mode {
-        saving.mode == mode
-          and (source is none) == (path is none)
-          and (base is none) == (options.base is none)
-      }
+  // Both FILE and BASE have a say in the output's mode.
+  claim before saving.save_rereadable(source, base, _, _) {
+    (source is none) == (path is none) and (base is none) == (options.base is none)
   }
 
   // It only opens the place of its output once it has seen that that isn't BASE or FILE.
-  claim before open_place(target) {
+  claim before saving.open_place(target) {
     was_told_apart(options.base?.path(), target) and was_told_apart(path, target)
   }
 
   // There's no other way for it to change a file.
-  claim never uses files except [
-    files.read,
-    io.Folder.open_to_edit,
-    file_changes.with_uncommitted_file_in,
-    file_changes.PendingFile.commit,
-    restore.restore,
-  ]
+  claim never uses files except [files.read, saving.save_rereadable, restore.restore]
 
   (source, base) = refusals.admit_restore(path, options)
   out = options.out.path()
-
-  // The file only gets its name once its checksum has matched. `io.save_with` would do that too,
-  // but copies have to read the file while it's being written.
-  (folder, name) = open_place(out)
-  saving = file_changes.SaveOptions {
-    mode: permissions.mode_for_output(source, base, folder, name),
-  }
-
-  file_changes.with_uncommitted_file_in(folder, name, saving, pending => {
-    var output = Output.new(pending.file)
-    restore.restore(
-      source?.reader() else io.stdin(),
-      base,
-      edit output,
-    ) catch system.FsError(reason) {
+  saving.save_rereadable(source, base, out, file => {
+    var output = Output.new(file)
+    reader = source?.reader() else io.stdin()
+    restore.restore(reader, base, edit output) catch system.FsError(reason) {
       fail io.error(out, reason)
     }
-
-    pending.commit()
   })
-}
-
-// Returns the folder that a file is to go in, and its name there. Unlike
-// `file_details.with_parent`, this also opens a folder that may be written but not listed.
-fn open_place(path: Path) -> (io.Folder, Text) {
-  text = path.display()
-  name = file_paths.file_name_in(text)
-  folder = io.Folder.open_to_edit(path.parent() else ".") catch e { fail io.error(path, e.reason) }
-  (folder, name)
 }
 
 fn report_wrong_base(given: cli.File?, needed: packed.Fingerprint) -> u8 {

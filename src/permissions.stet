@@ -73,9 +73,9 @@ fn common(first: Mode, second: Mode) -> Mode {
 }
 
 // Whether `mode` has been worked out from these two files.
-pub spec fn was_chosen_for(source: io.File, base: read io.File?, mode: Int?) -> Bool {
+pub spec fn was_chosen_for(source: read io.File?, base: read io.File?, mode: Int?) -> Bool {
   any mode_for_output(file, base_file, _, _) returned chosen {
-    file?.name == source.name and base_file?.name == base?.name and mode == chosen
+    file?.name == source?.name and base_file?.name == base?.name and mode == chosen
   }
 }
 
