@@ -6,6 +6,7 @@ limits src/main.stet
   // Restoring builds its output under a temporary name in the folder of --out, and a limit can't name
   // that folder. So the next lines limit which modules can write instead.
   may edit anything
-  only src/main, src/saving, src/permissions, src/draft may use files except files.read
-  only src/main may use src/saving.stet
+  only src/saving, src/removal, src/permissions, src/draft may use files except files.read
+  only src/main, src/removal may use src/saving.stet
+  only src/main may use src/removal.stet
   only src/saving may use src/permissions.stet

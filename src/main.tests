@@ -3,6 +3,7 @@ import codec
 import file_details
 import random
 import system { FakeDisk }
+import tasks
 import unix { FileInfo }
 import xxh
 import server/scenarios {
@@ -669,7 +670,7 @@ test "a FILE that can't be deleted is named, and its packed file stays" with sce
 }
 
 // Makes "dir/new" from "big", in a folder whose syncs don't cover FILE's.
-const removal = "pack big -o dir/new --remove"
+const removal_to_dir = "pack big -o dir/new --remove"
 
 fn is_packed_in_dir() -> Bool {
   run_command("restore dir/new -o back") == CommandResult {}
@@ -688,7 +689,7 @@ test "after a kill, a power cut or a disk failure, there's FILE or its packed fi
   is_taken = each(false, true)
   with_paths(() => {
     if is_taken { main_host().run_function(() => io.save("dir/new", "old")) }
-    result = simulate(() => run_command(removal))
+    result = simulate(() => run_command(removal_to_dir))
     cut_power_after_deletion()
     expect is_packed_in_dir() or read_file("big") == "abc".repeat(400)
     if result.exit_code == 0 { expect is_packed_in_dir() }
@@ -706,7 +707,7 @@ test "FILE stays if its packed file's name can't be synced" with scenarios {
       main_host().run_function(() => file_details.chmod("dir", 0o300))
     }
 
-    result = run_command(removal)
+    result = run_command(removal_to_dir)
     expect result.exit_code == 3
       and result.stderr.starts_with("distant: can't remove \"big\", because of \"dir\": ")
     expect is_packed_in_dir() and read_file("big") == "abc".repeat(400)
@@ -729,7 +730,7 @@ test "a signal during any sync keeps FILE" with scenarios {
   (signal, delay) = (each(unix.SignalKind.int, :term, :hup), each(1s, 3s, 5s))
   with_paths(() => {
     scenarios.set_disk_fault(:slow(2s))
-    process = scenarios.start_command(removal)
+    process = scenarios.start_command(removal_to_dir)
     scenarios.wait(delay)
     process.signal(signal)
     expect process.wait_for_exit(1m) == Int(signal.exit_code())
@@ -767,7 +768,7 @@ test "a FILE that's replaced or changed after its last reading stays" with scena
   with_paths(() => {
     // The command is held up by its first sync, and the other program isn't.
     scenarios.set_disk_fault(:slow(10s))
-    process = scenarios.start_command(removal)
+    process = scenarios.start_command(removal_to_dir)
     scenarios.wait(1s)
     scenarios.set_disk_fault(:ok)
     contents = meddle(how)
@@ -825,7 +826,7 @@ test "FILE can be had after a power cut, even if BASE had only just been written
       io.save("bases/new", "abc".repeat(300), durable: false)
     })
 
-    _ = simulate(() => run_command("{removal} --base {base}"))
+    _ = simulate(() => run_command("{removal_to_dir} --base {base}"))
     cut_power_after_deletion()
     if read_file("big") is none {
       expect run_command("restore dir/new --base bases/new -o big") == CommandResult {}
@@ -839,7 +840,7 @@ test "a BASE that can't be synced only stops --remove if its disk is failing" wi
   (reason, exit_code) = each((system.FsError.invalid, 0), (:read_only, 0), (:other, 3))
   with_paths(() => {
     Disk.sync_yielding.answer_next(:failed(reason))
-    expect run_command("{removal} --base in").exit_code == exit_code
+    expect run_command("{removal_to_dir} --base in").exit_code == exit_code
     expect (read_file("big") is none) == (exit_code == 0)
     expect (read_file("dir/new") is none) == (exit_code == 3)
   })
@@ -935,7 +936,7 @@ test "of two runs that remove their files to one --out at once, neither loses it
 test "a --remove that runs out of disk says so, and keeps FILE" with scenarios {
   with_paths(() => {
     Disk.write_at.answer_next(:failed(:full))
-    expect run_command(removal) == failure(3, "\"dir/new\": the disk is full")
+    expect run_command(removal_to_dir) == failure(3, "\"dir/new\": the disk is full")
     expect read_file("dir/new") is none and read_file("big") == "abc".repeat(400)
   })
 }
