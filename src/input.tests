@@ -1,12 +1,7 @@
-import random
 import system { FakeDisk }
+import ./fixtures { noise, open_with }
 
 with Fs, Disk, FileInfo, FileControl = FakeDisk.new()
-
-fn open_with(bytes: [u8]) -> io.File {
-  Fs.files["in"] = copy bytes
-  io.open("in")
-}
 
 // With only two kinds of byte, a guessed distance is often right for a while.
 test "any guess gives what a plain comparison does" (bits: List<Bool>, choices: [u8; 5]) {
@@ -23,7 +18,7 @@ test "any guess gives what a plain comparison does" (bits: List<Bool>, choices: 
 
   while end < block_end and bytes[end] == bytes[end - distance] { end += 1 }
 
-  file = open_with(bytes)
+  file = open_with("in", bytes)
   var input = Input.new(Joined.new(file))
   input.load(Int(choices[4]) % block_end, block_end)
   expect input.repeat_around(at, distance, floor) == Repeat { start, end, distance }
@@ -33,9 +28,8 @@ test "any guess gives what a plain comparison does" (bits: List<Bool>, choices: 
 }
 
 test "a repeat that takes many reads is followed to the byte, both ways" {
-  var rng = random.new(1)
-  part = rng.bytes(1_200_000)
-  file = open_with(concat(["a", part, "bc", part, "d"]))
+  part = noise(1, 1_200_000)
+  file = open_with("in", concat(["a", part, "bc", part, "d"]))
   var input = Input.new(Joined.new(file))
   input.load(2_000_000, input.files.size)
   expect input.repeat_around(1_800_000, 1_200_002, 0)
@@ -43,7 +37,7 @@ test "a repeat that takes many reads is followed to the byte, both ways" {
 }
 
 test "a file that shrinks or grows is noticed" {
-  file = open_with("abcdef")
+  file = open_with("in", "abcdef")
   var input = Input.new(Joined.new(file))
   io.open_to_write("in").resize(3)
   expect input.load(0, 6) fails io.Error { reason: :changed, .. }

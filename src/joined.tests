@@ -1,11 +1,7 @@
 import system { FakeDisk }
+import ./fixtures { open_with }
 
 with Fs, Disk, FileInfo, FileControl = FakeDisk.new()
-
-fn open_with(name: Str, bytes: [u8]) -> io.File {
-  Fs.files[name] = copy bytes
-  io.open("./{name}")
-}
 
 test "any part reads as it would from the two files joined" (
   first: List<u8>,

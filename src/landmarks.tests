@@ -1,4 +1,4 @@
-import random
+import ./fixtures { noise }
 
 // Works out each place's hash from scratch.
 fn plain_landmarks(bytes: [u8]) -> List<Landmark> {
@@ -18,11 +18,6 @@ fn plain_landmarks(bytes: [u8]) -> List<Landmark> {
   }
 
   found
-}
-
-fn noise(seed: Int, size: Size) -> List<u8> {
-  var rng = random.new(seed)
-  rng.bytes(size)
 }
 
 fn find_all(bytes: [u8]) -> List<Landmark> { find(bytes, 0, 0, bytes.size) }

@@ -2,42 +2,24 @@ import file_details
 import random
 import system { FakeDisk }
 import tasks
+import ./fixtures { noise, open_base, open_with, restored }
 import ./output { Output }
 import ./restore
 
 with Fs, Disk, FileInfo, FileControl = FakeDisk.new()
 
 const roomy = Settings { memory_limit: 1 << 20 }
-
-fn noise(seed: Int, size: Size) -> List<u8> {
-  var rng = random.new(seed)
-  rng.bytes(size)
-}
+const buffer_size = 5000  // for restoring
 
 // Packs the bytes, checks that they're restored exactly, and returns the pieces.
 fn round_trip(original: [u8], settings: Settings = roomy, base: List<u8>? = none) -> List<Piece> {
-  Fs.files["in"] = copy original
-  if base is some(given) { Fs.files["base"] = given }
+  file = open_with("in", original)
   var bytes = List<u8>()
-  summary = pack(io.open("in"), open_base(), settings, parcel => bytes.extend(parcel.bytes))
+  summary = pack(file, open_base(base), settings, parcel => bytes.extend(parcel.bytes))
 
-  expect restored(bytes) == original
+  expect restored(bytes, buffer_size, base) == original
   expect summary.index_bytes <= settings.memory_limit
   pieces_of(bytes)
-}
-
-// A test has a base once it has made a file of that name.
-fn open_base() -> io.File? {
-  if Fs.files.has("base") { io.open("base") } else { none }
-}
-
-fn restored(bytes: [u8]) -> List<u8> {
-  Fs.files["packed"] = copy bytes
-  Fs.files["restored"] = []
-  file = io.open_to_write("restored")
-  var output = Output.new(file.handle.id(), 5000)
-  restore.restore(io.reader("packed"), open_base(), edit output)
-  file.read_all()
 }
 
 fn pieces_of(bytes: [u8]) -> List<Piece> {
@@ -378,8 +360,7 @@ test "a place that's both kinds of landmark is only remembered once" {
   var seed = 0
   while not has_landmark_of_both_kinds(noise_among_zeros(seed)) { seed += 1 }
 
-  Fs.files["in"] = noise_among_zeros(seed)
-  file = io.open("in")
+  file = open_with("in", noise_among_zeros(seed))
   var input = Input.new(Joined.new(file))
   input.load(0, input.files.size)
   ends = search_block(input.block, 0)[0].landmarks.map(landmark => landmark.end)
@@ -388,8 +369,7 @@ test "a place that's both kinds of landmark is only remembered once" {
 
 // The index of the largest file has one bit to tell keys of a rank apart.
 test "an index that confuses most keys causes no copy and no panic" {
-  Fs.files["in"] = noise(each(0..20), 100_000)
-  file = io.open("in")
+  file = open_with("in", noise(each(0..20), 100_000))
   var packer = Packer { input: Input.new(Joined.new(file)), index: Index.new(64, 1 << 56) }
   packer.input.load(0, 100_000)
   packer.pack_block(0, 100_000, _ => {})
@@ -460,7 +440,7 @@ test "what was sent for a file that was edited meanwhile can't be restored" {
     }
   }) fails io.Error { reason: :changed, .. }
 
-  expect restored(sent) fails packed.Damage.cut_short
+  expect restored(sent, buffer_size) fails packed.Damage.cut_short
 }
 
 type Mishap = edit_at(u16) | cut_to(u16) | grow | failed_output
@@ -498,7 +478,7 @@ test "what a failed pack has sent is never taken for the whole" (
     to_go -= 1
   }) fails io.Error { .. }
 
-  expect restored(sent) fails packed.Damage.cut_short
+  expect restored(sent, buffer_size) fails packed.Damage.cut_short
 }
 
 // Flips a bit of the file, and leaves its size and its modification time as they were.
@@ -530,11 +510,11 @@ test "after any unseen edit, pack either fails or has packed the file as it now 
     to_go -= 1
   }) catch e {
     expect e == io.error("in", :changed)
-    expect restored(sent) fails packed.Damage.cut_short
+    expect restored(sent, buffer_size) fails packed.Damage.cut_short
     return
   }
 
-  expect restored(sent) == io.read("in")
+  expect restored(sent, buffer_size) == io.read("in")
 }
 
 test "an unseen edit is noticed at either end of each part of the second reading" {
@@ -613,7 +593,7 @@ test "a copy may run on from the base into the file, and only its start counts a
   (base, fresh) = (noise(1, 9000), noise(2, 3000))
   expect round_trip(concat([fresh, "a", base[5000..], fresh]), base: base)
     == [:remainder(3001), :repeat(7000, 7001)]
-  summary = pack(io.open("in"), open_base(), roomy, _ => {})
+  summary = pack(io.open("in"), io.open("base"), roomy, _ => {})
   expect (summary.size, summary.copied_bytes, summary.copied_from_base) == (10_001, 7000, 4000)
 }
 
@@ -678,10 +658,10 @@ test "any change to the base fails the pack by its name, and what was sent isn't
   // Only a second reading can notice an unseen edit.
   settings = Settings { ..roomy, block_size, read_once: read_once and change is not none }
   var parcels = 0
-  _ = pack(io.open("in"), open_base(), settings, _ => { parcels += 1 })
+  _ = pack(io.open("in"), io.open("base"), settings, _ => { parcels += 1 })
 
   var sent = List<u8>(), to_go = Int(moment) % (parcels - 1)
-  expect pack(io.open("in"), open_base(), settings, parcel => {
+  expect pack(io.open("in"), io.open("base"), settings, parcel => {
     sent.extend(parcel.bytes)
     if to_go == 0 {
       match change {
@@ -693,14 +673,13 @@ test "any change to the base fails the pack by its name, and what was sent isn't
     to_go -= 1
   }) fails io.Error { path: "base", .. }
 
-  Fs.files["base"] = base
-  expect restored(sent) fails packed.Damage.cut_short
+  expect restored(sent, buffer_size, base) fails packed.Damage.cut_short
 }
 
 test "--read-once skips the base's second reading too" {
   (Fs.files["in"], Fs.files["base"]) = (noise(1, 1000), noise(2, 1000))
   var parcels = 0
-  expect pack(io.open("in"), open_base(), Settings { ..roomy, read_once: true }, _ => {
+  expect pack(io.open("in"), io.open("base"), Settings { ..roomy, read_once: true }, _ => {
     parcels += 1
     if parcels == 1 { edit_unseen(0, "base") }
   }) succeeds

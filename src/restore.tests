@@ -1,22 +1,12 @@
 import system { FakeDisk }
 import xxh
+import ./fixtures { restored }
 import ./packed { Piece }
 
 with Fs, Disk, FileInfo, FileControl = FakeDisk.new()
 
 type Small = Int where 1 <= it <= 40
 type Step = literal(u8, List<u8>) | repeat(size: Small, distance: Small)
-
-fn restored(bytes: [u8], buffer_size: Size = 16, base_bytes: List<u8>? = none) -> List<u8> {
-  Fs.files["packed"] = copy bytes
-  Fs.files["restored"] = []
-  Fs.files["base"] = base_bytes else []
-  base_file = if base_bytes is none { none } else { io.open("base") }
-  file = io.open_to_write("restored")
-  var output = Output.new(file.handle.id(), buffer_size)
-  restore(io.reader("packed"), base_file, edit output)
-  file.read_all()
-}
 
 fn fingerprint_of(bytes: [u8]) -> Fingerprint {
   Fingerprint { size: bytes.size, checksum: xxh.xxh64(bytes).le_bytes() }
@@ -105,7 +95,7 @@ fn based_sample() -> List<u8> {
 }
 
 test "a sample with copies from a base" {
-  expect restored(based_sample(), base_bytes: sample_base) == "123-89123-89".bytes
+  expect restored(based_sample(), base: sample_base) == "123-89123-89".bytes
 }
 
 test "data that needs a base is refused with any other, or none" (
@@ -128,17 +118,17 @@ test "data that needs a base is refused with any other, or none" (
 
 test "data that needs no base restores with any" (steps: List<Step>, given: List<u8>) {
   (bytes, original) = packed_and_original(steps)
-  expect restored(bytes, base_bytes: given) == original
+  expect restored(bytes, base: given) == original
 }
 
 test "with the right base, data that's cut short or has any byte changed is called damaged" {
   whole = based_sample()
   for at in 0..whole.size {
-    expect restored(whole[..at], base_bytes: sample_base) fails Damage
+    expect restored(whole[..at], base: sample_base) fails Damage
     for change in 1..256 {
       var bytes = copy whole
       bytes[at] ^= u8(change)
-      expect restored(bytes, base_bytes: sample_base) fails Damage
+      expect restored(bytes, base: sample_base) fails Damage
     }
   }
 }
