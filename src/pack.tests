@@ -454,6 +454,30 @@ fn Mishap.strike(self, editor: io.File) {
   }
 }
 
+// Packs "in", and calls `strike` as the parcel that `moment` picks is sent. That's any but the
+// last, which is the checksum, by when the files have been checked. Returns what was sent, and any
+// failure.
+fn pack_and_strike(
+  base: read io.File?,
+  settings: Settings,
+  moment: u16,
+  strike: fn() fails io.Error,
+) -> (List<u8>, io.Error?) {
+  var parcels = 0
+  _ = pack(io.open("in"), base, settings, _ => { parcels += 1 })
+
+  var sent = List<u8>(), to_go = Int(moment) % (parcels - 1)
+  _ = pack(io.open("in"), base, settings, parcel => {
+    sent.extend(parcel.bytes)
+    if to_go == 0 { strike() }
+    to_go -= 1
+  }) catch e {
+    return (sent, e)
+  }
+
+  (sent, none)
+}
+
 // In a pipeline, the data outlives the exit code.
 test "what a failed pack has sent is never taken for the whole" (
   parts: List<Part>,
@@ -467,17 +491,8 @@ test "what a failed pack has sent is never taken for the whole" (
   editor.add(original)
   _ = tasks.sleep(1s)
   settings = Settings { ..roomy, block_size, read_once }
-  var parcels = 0
-  _ = pack(io.open("in"), none, settings, _ => { parcels += 1 })
-
-  // It comes with any parcel but the last, by when all of the file should have been checked.
-  var sent = List<u8>(), to_go = Int(moment) % (parcels - 1)
-  expect pack(io.open("in"), none, settings, parcel => {
-    sent.extend(parcel.bytes)
-    if to_go == 0 { mishap.strike(editor) }
-    to_go -= 1
-  }) fails io.Error { .. }
-
+  (sent, failure) = pack_and_strike(none, settings, moment, () => mishap.strike(editor))
+  expect failure is not none
   expect restored(sent, buffer_size) fails packed.Damage.cut_short
 }
 
@@ -499,22 +514,14 @@ test "after any unseen edit, pack either fails or has packed the file as it now 
   original = file_of(parts)
   Fs.files["in"] = original
   settings = Settings { ..roomy, block_size }
-  var parcels = 0
-  _ = pack(io.open("in"), none, settings, _ => { parcels += 1 })
-
-  // The last parcel is the checksum, by when the file has been checked.
-  var sent = List<u8>(), to_go = Int(moment) % (parcels - 1)
-  _ = pack(io.open("in"), none, settings, parcel => {
-    sent.extend(parcel.bytes)
-    if to_go == 0 { edit_unseen(Int(place) % original.size) }
-    to_go -= 1
-  }) catch e {
-    expect e == io.error("in", :changed)
+  at = Int(place) % original.size
+  (sent, failure) = pack_and_strike(none, settings, moment, () => edit_unseen(at))
+  if failure is none {
+    expect restored(sent, buffer_size) == io.read("in")
+  } else {
+    expect failure == io.error("in", :changed)
     expect restored(sent, buffer_size) fails packed.Damage.cut_short
-    return
   }
-
-  expect restored(sent, buffer_size) == io.read("in")
 }
 
 test "an unseen edit is noticed at either end of each part of the second reading" {
@@ -544,24 +551,35 @@ test "a file at rest gives the same bytes and summary, whether it's read once or
   expect once == twice
 }
 
-// Has a remainder, a distant copy and a run, each of which is larger than the cap.
-test "packing and restoring fit in far less memory than the file or any of its pieces" {
-  part = noise(1, 3 << 20)
-  Fs.files["in"] = concat([part, part, List.filled(3 << 20, u8(0))])
+// Packs and restores "in", each in 1 MiB of memory, and checks that it comes back exactly.
+fn round_trip_under_cap(base: Path?) -> Summary {
   cap = tasks.Limits { memory: 1 << 20 }
-  copied = tasks.isolated(limits: cap, () => {
+  summary = tasks.isolated(limits: cap, () => {
     out = io.open_to_write("packed")
     settings = Settings { memory_limit: 1024, block_size: 100_000 }
-    pack(io.open("in"), none, settings, parcel => out.add(parcel.bytes)).copied_bytes
+    pack(io.open("in"), base.map(path => io.open(path)), settings, parcel => out.add(parcel.bytes))
   })
 
   tasks.isolated(limits: cap, () => {
     file = io.open_to_write("restored")
     var output = Output.new(file.handle.id(), 100_000)
-    restore.restore(io.reader("packed"), none, edit output)
+    restore.restore(io.reader("packed"), base.map(path => io.open(path)), edit output)
   })
 
-  expect copied == (6 << 20) - 1 and Fs.files["restored"] == Fs.files["in"]
+  expect Fs.files["restored"] == Fs.files["in"]
+  summary
+}
+
+// Has a remainder, a distant copy and a run, each of which is larger than the cap.
+test "packing and restoring fit in far less memory than the file or any of its pieces" {
+  part = noise(1, 3 << 20)
+  Fs.files["in"] = concat([part, part, List.filled(3 << 20, u8(0))])
+  expect round_trip_under_cap(base: none).copied_bytes == (6 << 20) - 1
+}
+
+test "packing and restoring fit in far less memory than the base or a copy from it" {
+  (Fs.files["in"], Fs.files["base"]) = (noise(1, 4 << 20), noise(1, 4 << 20))
+  expect round_trip_under_cap(base: "base").copied_from_base == 4 << 20
 }
 
 test "any file is restored exactly with its base, wherever the two are cut apart" (
@@ -657,22 +675,12 @@ test "any change to the base fails the pack by its name, and what was sent isn't
 
   // Only a second reading can notice an unseen edit.
   settings = Settings { ..roomy, block_size, read_once: read_once and change is not none }
-  var parcels = 0
-  _ = pack(io.open("in"), io.open("base"), settings, _ => { parcels += 1 })
+  (sent, failure) = pack_and_strike(io.open("base"), settings, moment, () => match change {
+    some(mishap) => mishap.strike(editor)
+    none => edit_unseen(Int(place) % base.size, "base")
+  })
 
-  var sent = List<u8>(), to_go = Int(moment) % (parcels - 1)
-  expect pack(io.open("in"), io.open("base"), settings, parcel => {
-    sent.extend(parcel.bytes)
-    if to_go == 0 {
-      match change {
-        some(mishap) => mishap.strike(editor)
-        none => edit_unseen(Int(place) % base.size, "base")
-      }
-    }
-
-    to_go -= 1
-  }) fails io.Error { path: "base", .. }
-
+  expect failure?.path == "base"
   expect restored(sent, buffer_size, base) fails packed.Damage.cut_short
 }
 
@@ -683,23 +691,4 @@ test "--read-once skips the base's second reading too" {
     parcels += 1
     if parcels == 1 { edit_unseen(0, "base") }
   }) succeeds
-}
-
-test "packing and restoring fit in far less memory than the base or a copy from it" {
-  Fs.files["base"] = noise(1, 4 << 20)
-  Fs.files["in"] = noise(1, 4 << 20)
-  cap = tasks.Limits { memory: 1 << 20 }
-  copied = tasks.isolated(limits: cap, () => {
-    out = io.open_to_write("packed")
-    settings = Settings { memory_limit: 1024, block_size: 100_000 }
-    pack(io.open("in"), io.open("base"), settings, parcel => out.add(parcel.bytes)).copied_from_base
-  })
-
-  tasks.isolated(limits: cap, () => {
-    file = io.open_to_write("restored")
-    var output = Output.new(file.handle.id(), 100_000)
-    restore.restore(io.reader("packed"), io.open("base"), edit output)
-  })
-
-  expect copied == 4 << 20 and Fs.files["restored"] == Fs.files["in"]
 }
