@@ -1,15 +1,15 @@
 // Turns a file into packed data in one pass, and checks in a second that the file is the same. Any
 // base is read first, and places count from its start.
 import io
-import parallel
 import ./bookmark { Bookmark }
 import ./checksum { Checksum }
 import ./index { Index, MemoryLimit }
 import ./input { Block, Input, Repeat }
 import ./joined { Joined }
-import ./landmarks { Landmark }
+import ./landmarks
 import ./outlet { Outlet, Parcel }
 import ./packed { Contents, Fingerprint, Header, Piece }
+import ./stripes { Stripe, search_block, stripe_size }
 import ./trail { Trail }
 
 const min_copy_size = landmarks.context_size
@@ -22,9 +22,6 @@ const landmarks_held_back = 32
 // The bookmark is kept for this many landmarks' worth, since a longer pattern nearly always has one
 // that the index admits. One with repeats inside it has fewer, so two stripes are the least.
 const landmarks_per_bookmark = 8
-
-// A block is searched in stripes of this size, and each is checked for a run at its end.
-const stripe_size = 64 << 10
 
 // A block comes with this much of the one before it, since a search looks back from each place.
 const overlap = landmarks.reach
@@ -56,15 +53,6 @@ pub fn Summary.report(self) -> Text {
     """
   size = @base_size else return lines
   "{lines}\nbase    {size.with_commas()} bytes, {@copied_from_base.with_commas()} copied from it"
-}
-
-// What a search found in one stripe.
-type Stripe {
-  start: Size,
-  end: Size,
-  landmarks: List<Landmark>,
-  period: Size?,
-  gap_hashes: List<u32> = [],  // one for each landmark but the first
 }
 
 // The bytes around `at` may be the same as those `distance` before them.
@@ -324,57 +312,6 @@ fn Packer.pack_block(edit self, start: Size, end: Size, add: fn(Parcel) fails io
 
   settled = end - max(landmarks_held_back * @index.spacing(), 2 * stripe_size)
   if settled > @covered() { @write_up_to(settled, add) }
-}
-
-// Searches the block from `start` on, using all cores. Landmarks depend on nothing but the bytes
-// just before them, so the stripes are independent.
-fn search_block(block: Block, start: Size) -> List<Stripe> {
-  var stripes = parallel.filled_by((block.end() - start).ceil_div(stripe_size), i => {
-    from = start + i * stripe_size
-    search_stripe(block, from, min(from + stripe_size, block.end()))
-  })
-
-  // If the other cores allocate these, each of them comes to hold more memory.
-  for edit stripe in stripes { stripe.gap_hashes.reserve(stripe.landmarks.size) }
-
-  // With the wide search in the same pass, packing any data was about 7% slower.
-  stripes.parallel_each((_, edit stripe) => {
-    stripe.widen_if_scarce(block)
-    trail.hash_gaps(block, stripe.landmarks, edit stripe.gap_hashes)
-  })
-
-  stripes
-}
-
-fn search_stripe(block: Block, start: Size, end: Size) -> Stripe {
-  Stripe {
-    start,
-    end,
-    landmarks: landmarks.find(block.bytes, block.start, start, end),
-    period: landmarks.period_at_end(block.bytes[..end - block.start]),
-  }
-}
-
-fn Stripe.widen_if_scarce(edit self, block: Block) {
-  bytes = block.bytes[..@end - block.start]
-  size = @end - @start
-
-  // A stripe that's all one run is copied by its period, and isn't worth the slower search.
-  if landmarks.are_scarce(@landmarks.size, size) and not ends_in_run(bytes, size, @period) {
-    @landmarks = merged(@landmarks, landmarks.find_wide(bytes, block.start, @start, @end))
-  }
-}
-
-// A stripe has each place once and in order, so that the index answers it with an earlier one.
-fn merged(narrow: [Landmark], wide: [Landmark]) -> List<Landmark> {
-  var both = (narrow + wide).sorted_by(landmark => landmark.end)
-  both.dedup_by(landmark => landmark.end)
-  both
-}
-
-// Whether the last `size` bytes are all one pattern, of this period.
-fn ends_in_run(bytes: [u8], size: Size, period: Size?) -> Bool {
-  period is some(step) and bytes.last_items(size)[step..] == bytes.last_items(size)[..size - step]
 }
 
 fn Packer.pack_stripe(edit self, stripe: Stripe, add: fn(Parcel) fails io.Error) {
