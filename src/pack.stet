@@ -333,18 +333,15 @@ fn Packer.visit_landmarks(edit self, stripe: Stripe) -> List<Guess> {
   // Landmarks inside a copy are remembered too, since a later version of the same data is most
   // like the latest one.
   for landmark in stripe.landmarks { @index.prefetch(landmark) }
+  series_at = @trail.follow(@input.block, stripe)
   for i, landmark in stripe.landmarks {
     at = landmark.end
     if @index.exchange(landmark) is some(earlier) {
       guesses.push(Guess { at, distance: at - earlier, looks_past_copy: false })
     }
 
-    gap_hash = if i == 0 { @trail.hash_gap_to(@input.block, at) } else { stripe.gap_hashes[i - 1] }
-
     // The index may take the series for the landmark that it was just given, at the same place.
-    if @trail.visit(landmark, gap_hash) is some(series)
-        and @index.exchange(series) is some(earlier)
-        and earlier < at {
+    if series_at[i] is some(series) and @index.exchange(series) is some(earlier) and earlier < at {
       guesses.push(Guess { at, distance: at - earlier })
     }
 
@@ -353,8 +350,6 @@ fn Packer.visit_landmarks(edit self, stripe: Stripe) -> List<Guess> {
     }
   }
 
-  // The block may be gone by the time that the next landmark comes.
-  _ = @trail.hash_gap_to(@input.block, stripe.end)
   if stripe.period is some(period) { guesses.push(Guess { at: stripe.end, distance: period }) }
   guesses
 }

@@ -1,8 +1,8 @@
 // Searches a block for landmarks and runs. It only reads, so the packer decides what they're worth.
 import parallel
+import ./gap { Gap }
 import ./input { Block }
 import ./landmarks { Landmark }
-import ./trail
 
 // A block is searched in stripes of this size, and each is checked for a run at its end.
 pub const stripe_size = 64 << 10
@@ -13,7 +13,7 @@ pub data Stripe {
   end: Size,
   landmarks: List<Landmark>,
   period: Size?,
-  gap_hashes: List<u32> = [],  // one for each landmark but the first
+  gaps: List<Gap> = [],  // the one after each landmark, as far as it's in the stripe
 }
 
 // Searches the block from `start` on, using all cores. Landmarks depend on nothing but the bytes
@@ -25,12 +25,12 @@ pub fn search_block(block: Block, start: Size) -> List<Stripe> {
   })
 
   // If the other cores allocate these, each of them comes to hold more memory.
-  for edit stripe in stripes { stripe.gap_hashes.reserve(stripe.landmarks.size) }
+  for edit stripe in stripes { stripe.gaps.reserve(stripe.landmarks.size) }
 
   // With the wide search in the same pass, packing any data was about 7% slower.
   stripes.parallel_each((_, edit stripe) => {
     stripe.widen_if_scarce(block)
-    trail.hash_gaps(block, stripe.landmarks, edit stripe.gap_hashes)
+    stripe.hash_gaps(block)
   })
 
   stripes
@@ -52,6 +52,14 @@ fn Stripe.widen_if_scarce(edit self, block: Block) {
   // A stripe that's all one run is copied by its period, and isn't worth the slower search.
   if landmarks.are_scarce(@landmarks.size, size) and not ends_in_run(bytes, size, @period) {
     @landmarks = merged(@landmarks, landmarks.find_wide(bytes, block.start, @start, @end))
+  }
+}
+
+fn Stripe.hash_gaps(edit self, block: Block) {
+  for i, landmark in @landmarks {
+    var after = Gap.new(landmark.end)
+    after.extend_to(block, @landmarks.get(i + 1)?.end else @end)
+    @gaps.push(after)
   }
 }
 

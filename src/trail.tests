@@ -1,6 +1,7 @@
-import io
+import crc
 import random
 import system { FakeDisk }
+import ./fixtures { noise, open_with }
 import ./input { Input }
 import ./joined { Joined }
 
@@ -36,30 +37,30 @@ test "about one series in 16 is chosen, and their gaps tell them apart" {
   expect Set.of(chosen.map(series => series.key)).size == chosen.size
 }
 
-type Step = Int where 1 <= it <= 3000
+// A block of this size is too small for its landmarks to count as scarce.
+type BlockSize = Int where 100 <= it <= 4000
 
-test "a gap has one hash, whether it's in one block or goes by in parts" (steps: List<Step>)
-    with Fs, Disk, FileInfo, FileControl = FakeDisk.new() {
-  var rng = random.new(1)
-  bytes = rng.bytes(600 + steps.sum())
-  Fs.files["in"] = bytes
-  file = io.open("in")
-  ends = [600, bytes.size].map(end => Landmark { end, key: 1 })
-  expected = crc.crc32c(0, bytes[600..max(bytes.size - 512, 600)])
-
-  var input = Input.new(Joined.new(file)), trail = Trail.new(), at = 600
-  input.load(0, bytes.size)
-  var hashes = List<u32>()
-  hash_gaps(input.block, ends, edit hashes)
-  expect hashes == [expected]
-
-  // The gap before this one leaves no mark.
-  _ = trail.visit(ends[0], trail.hash_gap_to(input.block, at))
-  for step in steps {
-    input.load(at - 512, at + step)
-    at += step
-    _ = trail.hash_gap_to(input.block, at)
+// The model hashes each gap whole, from the file's bytes.
+test "a trail finds the same series however the file is cut into blocks" (
+  seed: Int,
+  block_size: BlockSize,
+) with Fs, Disk, FileInfo, FileControl = FakeDisk.new() {
+  bytes = noise(seed, 60_000)
+  var plain = Trail.new(), start = 0, expected = List<Landmark?>()
+  for landmark in landmarks.find(bytes, 0, 0, bytes.size) {
+    gap_hash = crc.crc32c(0, bytes[start..max(landmark.end - 512, start)])
+    expected.push(plain.visit(landmark, gap_hash))
+    start = landmark.end
   }
 
-  expect trail.hash_gap_to(input.block, at) == expected
+  file = open_with("in", bytes)
+  var input = Input.new(Joined.new(file)), trail = Trail.new(), found = List<Landmark?>()
+  for at in 0..bytes.size by block_size {
+    input.load(max(at - landmarks.reach, 0), min(at + block_size, bytes.size))
+    for stripe in stripes.search_block(input.block, at) {
+      found.append(trail.follow(input.block, stripe))
+    }
+  }
+
+  expect found == expected and trail.hash == plain.hash
 }
