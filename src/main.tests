@@ -11,9 +11,15 @@ import server/scenarios {
   write_file, main_host,
 }
 
+const file_text = "abc".repeat(400)
+const base_text = "def".repeat(400)
+
+// The machine starts with "file" and "base", for use as FILE and BASE.
 fn with_tool(scene: fn()) {
-  scenarios.run(main, autostart: false, files: [("in", "abc")], scene)
+  scenarios.run(main, autostart: false, files: [("file", file_text), ("base", base_text)], scene)
 }
+
+fn is_file_kept() -> Bool { read_file("file") == file_text }
 
 fn failure(exit_code: Int, message: Str) -> CommandResult {
   CommandResult { exit_code, stderr: "distant: {message}\n" }
@@ -21,7 +27,8 @@ fn failure(exit_code: Int, message: Str) -> CommandResult {
 
 test "a small file is packed as one remainder" with scenarios {
   with_tool(() => {
-    expect run_command("pack in -o out") == CommandResult {}
+    write_file("file", "abc")
+    expect run_command("pack file -o out") == CommandResult {}
 
     // The published XXH64 of "abc" is 44bc2cf5ad770999.
     expect codec.hex(read_file_bytes("out") else [])
@@ -32,8 +39,8 @@ test "a small file is packed as one remainder" with scenarios {
 test "pack refuses what it can't do" with scenarios {
   with_tool(() => {
     expect run_command("pack x") == failure(3, "\"x\": no such file or folder")
-    expect run_command("pack in -o ./in") == failure(2, "--out is the input file")
-    expect read_file("in") == "abc"
+    expect run_command("pack file -o ./file") == failure(2, "--out is the input file")
+    expect is_file_kept()
     expect run_command("pack .")
       == failure(2, "FILE has to be a regular file, since parts of it are reread")
     expect run_command("pack").exit_code == 2
@@ -43,30 +50,31 @@ test "pack refuses what it can't do" with scenarios {
 
 test "restore undoes pack, from a file or standard input" with scenarios {
   with_tool(() => {
-    expect run_command("pack in -o packed") == CommandResult {}
+    expect run_command("pack file -o packed") == CommandResult {}
     expect run_command("restore packed -o a") == CommandResult {}
     expect run_command("restore -o ./b", input: read_file_bytes("packed") else [])
       == CommandResult {}
-    expect read_file("a") == "abc" and read_file("b") == "abc"
+    expect read_file("a") == file_text and read_file("b") == file_text
   })
 }
 
 test "a restore that fails leaves its output as it was" with scenarios {
   with_tool(() => {
-    expect run_command("restore -o in", input: "hello")
+    write_file("out", "old")
+    expect run_command("restore -o out", input: "hello")
       == failure(1, "can't restore: it isn't packed data")
-    expect run_command("restore -o in", input: "DRR\u{1}\u{1}\u{2}xchecksum")
+    expect run_command("restore -o out", input: "DRR\u{1}\u{1}\u{2}xchecksum")
       == failure(1, "can't restore: it's damaged: the checksum doesn't match")
-    expect run_command("restore x -o in") == failure(3, "\"x\": no such file or folder")
-    expect run_command("restore in -o in") == failure(2, "--out is the input file")
-    expect read_file("in") == "abc"
+    expect run_command("restore x -o out") == failure(3, "\"x\": no such file or folder")
+    expect run_command("restore out -o out") == failure(2, "--out is the input file")
+    expect read_file("out") == "old"
   })
 }
 
 test "restore refuses an --out that can only be a folder, and names it as typed" with scenarios {
   out = each("new/", ".", "..")
   with_tool(() => {
-    expect run_command("pack in -o packed") == CommandResult {}
+    expect run_command("pack file -o packed") == CommandResult {}
     expect run_command("restore packed -o {out}")
       == failure(3, "\"{out}\": the path or the operation is invalid")
   })
@@ -90,7 +98,7 @@ fn file_with_repeat() -> List<u8> {
 
 test "--memory limits the index, and --verbose says what was found" with scenarios {
   with_tool(() => {
-    write_file("big", file_with_repeat())
+    write_file("file", file_with_repeat())
     expected = """
       read    70,000 bytes
       copied  30,000 bytes, in 1 copy
@@ -98,7 +106,7 @@ test "--memory limits the index, and --verbose says what was found" with scenari
       index   256 bytes, with a landmark about every 2,048 bytes
 
       """
-    expect run_command("pack big -o packed -m 0.3K -v") == CommandResult { stderr: expected }
+    expect run_command("pack file -o packed -m 0.3K -v") == CommandResult { stderr: expected }
     expect run_command("restore packed -o out") == CommandResult {}
     expect read_file_bytes("out") == file_with_repeat()
   })
@@ -129,28 +137,26 @@ test "an empty file is packed and restored" with scenarios {
 
 test "a memory limit that's too small or isn't a size is refused" with scenarios {
   with_tool(() => {
-    result = run_command("pack in --memory={each("63", "0", "-1", "lots", "99999999999G")}")
+    result = run_command("pack file --memory={each("63", "0", "-1", "lots", "99999999999G")}")
     expect result.exit_code == 2 and result.stderr.contains("must be a size of at least 64 bytes")
   })
 }
 
-// Sets up "big", its packed forms with and without a base, and an old "out" that a command would
-// replace.
+// Adds FILE's packed forms without and with BASE, and an old "out" that a command would replace.
 fn with_packed_file(scene: fn()) {
   with_tool(() => {
-    write_file("big", "abc".repeat(400))
     write_file("out", "old")
-    expect run_command("pack big -o packed") == CommandResult {}
-    expect run_command("pack big --base in -o based") == CommandResult {}
+    expect run_command("pack file -o packed") == CommandResult {}
+    expect run_command("pack file --base base -o based") == CommandResult {}
     scene()
   })
 }
 
 table Writing       | arguments: Str {
-  pack              | "pack big -o out"
+  pack              | "pack file -o out"
   restore           | "restore packed -o out"
-  pack_with_base    | "pack big --base in -o out"
-  restore_with_base | "restore based --base in -o out"
+  pack_with_base    | "pack file --base base -o out"
+  restore_with_base | "restore based --base base -o out"
 }
 
 test "after a kill, a power cut or a disk failure, the output is old or complete" with scenarios {
@@ -200,7 +206,7 @@ fn all_names() -> List<Text> {
 test "any --out that can only be a folder is refused as typed, and makes nothing" (
   parts: List<PathPart>,
 ) with scenarios {
-  command = each("pack big", "restore packed")
+  command = each("pack file", "restore packed")
   out = (
     parts.first_items(3).map(part => part.text) + [each(".", "..", "new/", "link/", "./")]
   ).join("/")
@@ -213,7 +219,7 @@ test "any --out that can only be a folder is refused as typed, and makes nothing
 }
 
 test "an --out whose folder can't be opened is named in full" with scenarios {
-  command = each("pack big", "restore packed")
+  command = each("pack file", "restore packed")
   (out, reason) = each(
     ("new/x", "no such file or folder"),
     ("dir/new/x", "no such file or folder"),
@@ -225,12 +231,12 @@ test "an --out whose folder can't be opened is named in full" with scenarios {
   })
 }
 
-// Each of these makes "new" from FILE. "to_big" and the like are links, and "new" is missing.
+// Each of these makes "new" from FILE. "to_file" and the like are links, and "new" is missing.
 table Making        | arguments: Str {
-  pack              | "pack big -o new"
-  pack_from_link    | "pack to_big -o new"
-  pack_to_link      | "pack big -o to_new"
-  pack_and_remove   | "pack big -o new --remove"
+  pack              | "pack file -o new"
+  pack_from_link    | "pack to_file -o new"
+  pack_to_link      | "pack file -o to_new"
+  pack_and_remove   | "pack file -o new --remove"
   restore           | "restore packed -o new"
   restore_from_link | "restore to_packed -o new"
 }
@@ -243,12 +249,12 @@ type Group = Int where 1 <= it <= 3
 fn with_source(mode: Mode, group: Group, scene: fn()) {
   with_packed_file(() => {
     main_host().run_function(() => {
-      for name in ["big", "packed"] {
+      for name in ["file", "packed"] {
         file_details.chown("./{name}", none, group)
         file_details.chmod("./{name}", mode)
       }
 
-      file_details.make_symlink("big", "to_big")
+      file_details.make_symlink("file", "to_file")
       file_details.make_symlink("packed", "to_packed")
       file_details.make_symlink("new", "to_new")
     })
@@ -314,14 +320,14 @@ fn expect_mode_and_group(arguments: Str, expected: (Int, Int), earlier_syncs: In
   expect (details_of("new").mode, details_of("new").group) == expected
 }
 
-// Each of these makes "new", with "in" as its BASE.
-table MakingWithBase | arguments: Str                       | has_file: Bool {
-  restore            | "restore packed --base in -o new"    | true
-  restore_with_link  | "restore packed --base to_in -o new" | true
-  pack               | "pack big --base in -o new"          | true
-  pack_with_links    | "pack big --base to_in -o to_new"    | true
-  pack_and_remove    | "pack big --base in -o new --remove" | true
-  restore_input      | "restore --base in -o new"           | false
+// Each of these makes "new", with a BASE.
+table MakingWithBase | arguments: Str                          | has_file: Bool {
+  restore            | "restore packed --base base -o new"     | true
+  restore_with_link  | "restore packed --base to_base -o new"  | true
+  pack               | "pack file --base base -o new"          | true
+  pack_with_links    | "pack file --base to_base -o to_new"    | true
+  pack_and_remove    | "pack file --base base -o new --remove" | true
+  restore_input      | "restore --base base -o new"            | false
 }
 
 test "a new output gives just what both FILE and BASE do, even while it's unfinished" (
@@ -332,9 +338,9 @@ test "a new output gives just what both FILE and BASE do, even while it's unfini
   (command, (of_file, of_base, of_user)) = (each(MakingWithBase.all), groups)
   with_source(modes.0 | 0o400, of_file, () => {
     main_host().run_function(() => {
-      file_details.chown("in", none, of_base)
-      file_details.chmod("in", modes.1 | 0o400)
-      file_details.make_symlink("in", "to_in")
+      file_details.chown("base", none, of_base)
+      file_details.chmod("base", modes.1 | 0o400)
+      file_details.make_symlink("base", "to_base")
     })
 
     main_host().edit_disk(disk => { (disk.default_umask, disk.group) = (umask, of_user) })
@@ -387,7 +393,8 @@ test "a FILE that's shared by an access list isn't opened to its whole group" wi
 }
 
 test "a new output is private in a folder that can't be listed, or in /dev/shm" with scenarios {
-  (command, folder) = (each("pack big", "restore packed"), each("drop", "/dev/shm", "/dev/../here"))
+  (command, folder) =
+    (each("pack file", "restore packed"), each("drop", "/dev/shm", "/dev/../here"))
   with_source(0o600, 1, () => {
     main_host().run_function(() => {
       file_details.make_folder("drop", 0o300)
@@ -402,17 +409,17 @@ test "a new output is private in a folder that can't be listed, or in /dev/shm" 
 test "pack prints to /dev/stdout, and doesn't take a mistyped device for a new file"
     with scenarios {
   with_tool(() => {
-    expect run_command("pack in -o /dev/stdout").stdout.starts_with("DRR")
-    expect run_command("pack in -o /dev/nul").exit_code == 3 and read_file("/dev/nul") is none
+    expect run_command("pack file -o /dev/stdout").stdout.starts_with("DRR")
+    expect run_command("pack file -o /dev/nul").exit_code == 3 and read_file("/dev/nul") is none
   })
 }
 
 test "a BASE that's shared by an access list isn't opened to its whole group" with scenarios {
-  command = each("pack big", "restore packed")
+  command = each("pack file", "restore packed")
   with_source(0o644, 1, () => {
     FileInfo.read_attributes.answer_next(:ok([]))
     FileInfo.read_attributes.answer_next(:ok([copy "system.posix_acl_access".bytes]))
-    expect run_command("{command} --base in -o new") == CommandResult {}
+    expect run_command("{command} --base base -o new") == CommandResult {}
     expect details_of("new").mode == 0o600
   })
 }
@@ -425,11 +432,12 @@ fn packed_against_abc() -> List<u8> {
 
 test "restore takes its base under any name, with data from a file or standard input"
     with scenarios {
-  (base, file) = (each("in", "twin", "link"), each("packed", ""))
+  (base, file) = (each("base", "twin", "link"), each("packed", ""))
   with_tool(() => {
+    write_file("base", "abc")
     write_file("twin", "abc")
     write_file("packed", packed_against_abc())
-    main_host().run_function(() => file_details.make_symlink("in", "link"))
+    main_host().run_function(() => file_details.make_symlink("base", "link"))
     expect run_command("restore {file} --base {base} -o out", input: packed_against_abc())
       == CommandResult {}
     expect read_file("out") == "abcabc"
@@ -439,26 +447,29 @@ test "restore takes its base under any name, with data from a file or standard i
 test "restore names a wrong base as typed, and leaves its output as it was" with scenarios {
   (name, bytes) = (each("other", "./other"), each("", "ab", "abd", "abcd"))
   with_tool(() => {
+    write_file("out", "old")
     write_file("other", bytes)
-    expect run_command("restore --base {name} -o in", input: packed_against_abc()) == failure(
+    expect run_command("restore --base {name} -o out", input: packed_against_abc()) == failure(
       4,
       "can't restore: it needs a --base of 3 bytes with XXH64 44bc2cf5ad770999, "
         + "and \"{name}\" isn't that file",
     )
-    expect read_file("in") == "abc"
+    expect read_file("out") == "old"
   })
 }
 
 test "a base that changes during a restore is blamed, and gives no file" with scenarios {
   (bytes, changed) = (packed_against_abc(), each("abd", "ab"))
   with_tool(() => {
+    write_file("base", "abc")
+
     // The base has been checked by the time that the rest of the data comes.
-    process = scenarios.start_command("restore --base in -o out")
+    process = scenarios.start_command("restore --base base -o out")
     header = packed.Header { ..packed.read_header(bytes).0, size: 106 }
     process.type_bytes(concat([header.bytes(), packed.Piece.remainder(100).head(), [u8(0); 100]]))
     scenarios.wait(1s)
     main_host().run_function(() => {
-      editor = io.open_to_write("in")
+      editor = io.open_to_write("base")
       editor.write_at(0, changed)
       editor.resize(changed.size)
     })
@@ -467,16 +478,17 @@ test "a base that changes during a restore is blamed, and gives no file" with sc
     process.type_bytes(concat([[13, 103], xxh.xxh64(original).le_bytes()]))
     process.close_input()
     expect process.wait_for_exit(1m) == 3
-    expect process.stderr() == "distant: {io.error("in", :changed)}\n" and read_file("out") is none
+    expect process.stderr() == "distant: {io.error("base", :changed)}\n"
+      and read_file("out") is none
   })
 }
 
 test "a base that's the output, isn't a regular file or can't be read is refused" with scenarios {
-  command = each("pack big", "restore packed")
+  command = each("pack file", "restore packed")
   with_paths(() => {
     main_host().run_function(() => {
       file_details.make_symlink("out", "to_out")
-      file_details.chmod("in", 0)
+      file_details.chmod("base", 0)
     })
 
     for (base, out) in [("out", "./out"), ("to_out", "out"), ("out", "to_out")] {
@@ -487,27 +499,27 @@ test "a base that's the output, isn't a regular file or can't be read is refused
       == failure(2, "BASE has to be a regular file, since parts of it are reread")
     expect run_command("{command} --base new -o out")
       == failure(3, "\"new\": no such file or folder")
-    expect run_command("{command} --base in -o out") == failure(3, "{io.error("in", :denied)}")
+    expect run_command("{command} --base base -o out") == failure(3, "{io.error("base", :denied)}")
     expect read_file("out") == "old"
   })
 }
 
 test "FILE may be its own base, and a base may be empty, but it's still needed" with scenarios {
   (base, line) = each(
-    ("big", "base    70,000 bytes, 70,000 copied from it"),
+    ("file", "base    70,000 bytes, 70,000 copied from it"),
     ("empty", "base    0 bytes, 0 copied from it"),
   )
 
   var rng = random.new(1)
   noise = rng.bytes(70_000)
   with_tool(() => {
-    write_file("big", noise)
+    write_file("file", noise)
     write_file("empty", "")
-    expect run_command("pack big --base {base} -o packed -v").stderr.lines()[4..] == [line]
+    expect run_command("pack file --base {base} -o packed -v").stderr.lines()[4..] == [line]
     expect run_command("restore packed -o out").exit_code == 4
     expect run_command("restore packed --base {base} -o out") == CommandResult {}
     expect read_file_bytes("out") == noise
-    expect run_command("pack big --base {base} -o {base}") == failure(2, "--out is the base file")
+    expect run_command("pack file --base {base} -o {base}") == failure(2, "--out is the base file")
   })
 }
 
@@ -588,20 +600,20 @@ fn irregular_out() -> CommandResult {
 
 test "--remove changes neither the packed bytes nor the summary, and takes one name"
     with scenarios {
-  (options, out) = (each("", "--base in", "--read-once -m 1K"), each("new", "to_new"))
+  (options, out) = (each("", "--base base", "--read-once -m 1K"), each("new", "to_new"))
   with_packed_file(() => {
     main_host().run_function(() => {
-      file_details.make_hard_link("big", "twin")
+      file_details.make_hard_link("file", "twin")
       file_details.make_symlink("new", "to_new")
-      file_details.chmod("big", 0o400)
+      file_details.chmod("file", 0o400)
     })
 
-    usual = run_command("pack big -o usual -v {options}")
+    usual = run_command("pack file -o usual -v {options}")
     expect usual.exit_code == 0
-    names = Set.of(all_names() + ["/here/new"]).difference(Set.of(["/here/big"]))
-    expect run_command("pack big -o {out} -v {options} --remove") == usual
+    names = Set.of(all_names() + ["/here/new"]).difference(Set.of(["/here/file"]))
+    expect run_command("pack file -o {out} -v {options} --remove") == usual
     expect read_file_bytes("new") == read_file_bytes("usual")
-    expect Set.of(all_names()) == names and read_file("twin") == "abc".repeat(400)
+    expect Set.of(all_names()) == names and read_file("twin") == file_text
   })
 }
 
@@ -610,7 +622,7 @@ test "--remove is refused before anything is written" with scenarios {
   base = failure(2, "--remove would delete the base file, which restoring needs")
   with_paths(() => {
     main_host().run_function(() => {
-      file_details.make_symlink("big", "to_big")
+      file_details.make_symlink("file", "to_file")
       file_details.make_symlink("new", "to_new")
       file_details.make_symlink("out", "to_out")
       file_details.make_pipe("pipe", 0o600)
@@ -619,25 +631,25 @@ test "--remove is refused before anything is written" with scenarios {
 
     names = all_names()
     for out in ["dir", "link", ".", "pipe", "to_pipe", "/dev/stdout", "/dev/nul"] {
-      expect run_command("pack big -o {out} --remove") == irregular_out()
+      expect run_command("pack file -o {out} --remove") == irregular_out()
     }
 
-    for file in ["to_big", "to_new", "link"] {
+    for file in ["to_file", "to_new", "link"] {
       expect run_command("pack {file} -o out --remove") == link
     }
 
-    for name in ["big", "./big", "link/../big", "to_big"] {
-      expect run_command("pack big --base {name} -o out --remove") == base
-      expect run_command("pack big -o {name} --remove") == failure(2, "--out is the input file")
+    for name in ["file", "./file", "link/../file", "to_file"] {
+      expect run_command("pack file --base {name} -o out --remove") == base
+      expect run_command("pack file -o {name} --remove") == failure(2, "--out is the input file")
     }
 
-    expect run_command("pack big -o new/ --remove")
+    expect run_command("pack file -o new/ --remove")
       == failure(3, "\"new/\": the path or the operation is invalid")
 
     // An output that exists is the last thing to be refused.
     for out in ["out", "to_out"] {
-      expect run_command("pack big -o {out} --remove") == existing_out()
-      expect run_command("pack big --base out -o {out} --remove")
+      expect run_command("pack file -o {out} --remove") == existing_out()
+      expect run_command("pack file --base out -o {out} --remove")
         == failure(2, "--out is the base file")
       expect run_command("pack dir -o {out} --remove")
         == failure(2, "FILE has to be a regular file, since parts of it are reread")
@@ -660,21 +672,20 @@ test "--remove is an option of pack alone" with scenarios {
 
 test "a FILE that can't be deleted is named, and its packed file stays" with scenarios {
   with_paths(() => {
-    write_file("dir/big", "abc".repeat(400))
+    write_file("dir/file", file_text)
     main_host().run_function(() => file_details.chmod("dir", 0o500))
-    expect run_command("pack dir/big -o new --remove")
-      == failure(3, "can't remove \"dir/big\": access is denied")
-    expect read_file("dir/big") == "abc".repeat(400)
+    expect run_command("pack dir/file -o new --remove")
+      == failure(3, "can't remove \"dir/file\": access is denied")
+    expect read_file("dir/file") == file_text
     expect read_file_bytes("new") == read_file_bytes("packed")
   })
 }
 
-// Makes "dir/new" from "big", in a folder whose syncs don't cover FILE's.
-const removal_to_dir = "pack big -o dir/new --remove"
+// Makes "dir/new" from "file", in a folder whose syncs don't cover FILE's.
+const removal_to_dir = "pack file -o dir/new --remove"
 
 fn is_packed_in_dir() -> Bool {
-  run_command("restore dir/new -o back") == CommandResult {}
-    and read_file("back") == "abc".repeat(400)
+  run_command("restore dir/new -o back") == CommandResult {} and read_file("back") == file_text
 }
 
 // The system may save FILE's deletion before anything else.
@@ -691,9 +702,9 @@ test "after a kill, a power cut or a disk failure, there's FILE or its packed fi
     if is_taken { main_host().run_function(() => io.save("dir/new", "old")) }
     result = simulate(() => run_command(removal_to_dir))
     cut_power_after_deletion()
-    expect is_packed_in_dir() or read_file("big") == "abc".repeat(400)
+    expect is_packed_in_dir() or is_file_kept()
     if result.exit_code == 0 { expect is_packed_in_dir() }
-    if result.exit_code == 3 { expect read_file("big") == "abc".repeat(400) }
+    if result.exit_code == 3 { expect is_file_kept() }
     if is_taken { expect read_file("dir/new") == "old" }
   })
 }
@@ -709,19 +720,19 @@ test "FILE stays if its packed file's name can't be synced" with scenarios {
 
     result = run_command(removal_to_dir)
     expect result.exit_code == 3
-      and result.stderr.starts_with("distant: can't remove \"big\", because of \"dir\": ")
-    expect is_packed_in_dir() and read_file("big") == "abc".repeat(400)
+      and result.stderr.starts_with("distant: can't remove \"file\", because of \"dir\": ")
+    expect is_packed_in_dir() and is_file_kept()
   })
 }
 
 test "FILE is removed from a folder that can't be listed, and from a full disk" with scenarios {
   with_paths(() => {
-    write_file("dir/big", "abc".repeat(400))
+    write_file("dir/file", file_text)
     main_host().run_function(() => file_details.chmod("dir", 0o300))
     size = read_file_bytes("packed")?.size else panic("it's missing")
     main_host().edit_disk(disk => { disk.free_bytes = size })
-    expect run_command("pack dir/big -o new --remove") == CommandResult {}
-    expect read_file("dir/big") is none and read_file_bytes("new") == read_file_bytes("packed")
+    expect run_command("pack dir/file -o new --remove") == CommandResult {}
+    expect read_file("dir/file") is none and read_file_bytes("new") == read_file_bytes("packed")
   })
 }
 
@@ -734,31 +745,33 @@ test "a signal during any sync keeps FILE" with scenarios {
     scenarios.wait(delay)
     process.signal(signal)
     expect process.wait_for_exit(1m) == Int(signal.exit_code())
-    expect read_file("big") == "abc".repeat(400)
+    expect is_file_kept()
     expect if delay < 2s { read_file("dir/new") is none } else { is_packed_in_dir() }
   })
 }
 
-// What another program may do to "big".
+// What another program may do to FILE or BASE. Only appending changes its size.
 type Meddling = replace | replace_with_link | append | edit_and_backdate
 
-// Returns what "big" then holds.
-fn meddle(how: Meddling) -> Text {
-  main_host().run_function(() => match how {
-    :replace => io.save("big", "xyz".repeat(400))
-    :replace_with_link => {
-      io.rename("big", "moved")
-      file_details.make_symlink("moved", "big")
-    }
-    :append => io.open_to_write("big").add("more")
-    :edit_and_backdate => {
-      had = file_details.metadata("big", false) else panic("it's missing")
-      io.open_to_write("big").write_at(0, "xyz")
-      file_details.set_times("big", had.modified, had.accessed)
+// Returns what the path then leads to.
+fn meddle(path: Path, how: Meddling) -> Text {
+  main_host().run_function(() => {
+    had = file_details.metadata(path, false) else panic("it's missing")
+    match how {
+      :replace => io.save(path, "x".repeat(had.size))
+      :replace_with_link => {
+        io.rename(path, "moved")
+        file_details.make_symlink("moved", path)
+      }
+      :append => io.open_to_write(path).add("more")
+      :edit_and_backdate => {
+        io.open_to_write(path).write_at(0, "xyz")
+        file_details.set_times(path, had.modified, had.accessed)
+      }
     }
   })
 
-  read_through_links("big")
+  read_through_links(path)
 }
 
 fn read_through_links(path: Path) -> Text { main_host().run_function(() => io.read_text(path)) }
@@ -771,10 +784,10 @@ test "a FILE that's replaced or changed after its last reading stays" with scena
     process = scenarios.start_command(removal_to_dir)
     scenarios.wait(1s)
     scenarios.set_disk_fault(:ok)
-    contents = meddle(how)
+    contents = meddle("file", how)
     expect process.wait_for_exit(1m) == 3
-    expect process.stderr() == "distant: can't remove {io.error("big", :changed)}\n"
-    expect read_through_links("big") == contents and is_packed_in_dir()
+    expect process.stderr() == "distant: can't remove {io.error("file", :changed)}\n"
+    expect read_through_links("file") == contents and is_packed_in_dir()
   })
 }
 
@@ -782,10 +795,10 @@ test "of two runs that remove one FILE at once, each that succeeds has packed it
   outs = ["dir/new", each("dir/new", "new")]
   with_paths(() => {
     results = simulate(only: [], () => tasks.map_index(2, i => {
-      run_command("pack big -o {outs[i]} --remove")
+      run_command("pack file -o {outs[i]} --remove")
     }))
 
-    expect read_file("big") is none and results.any(result => result.exit_code == 0)
+    expect read_file("file") is none and results.any(result => result.exit_code == 0)
     for i, result in results {
       expect result.exit_code is 0 | 3 or (outs[0] == outs[1] and result == existing_out())
       if result.exit_code == 0 { expect read_file_bytes(outs[i]) == read_file_bytes("packed") }
@@ -794,25 +807,25 @@ test "of two runs that remove one FILE at once, each that succeeds has packed it
 }
 
 test "a BASE that's another hard link to FILE stays, and restores it" with scenarios {
-  base = each("twin", "dir/big", "to_twin")
+  base = each("twin", "dir/file", "to_twin")
   with_paths(() => {
     main_host().run_function(() => {
-      file_details.make_hard_link("big", "twin")
-      file_details.make_hard_link("big", "dir/big")
+      file_details.make_hard_link("file", "twin")
+      file_details.make_hard_link("file", "dir/file")
       file_details.make_symlink("twin", "to_twin")
-      file_details.make_symlink("big", "to_big")
+      file_details.make_symlink("file", "to_file")
     })
 
     main_host().edit_disk(disk => { disk.ignores_case = true })
-    for same in ["big", "BIG", "to_big", "link/../big"] {
-      expect run_command("pack big --base {same} -o new --remove")
+    for same in ["file", "FILE", "to_file", "link/../file"] {
+      expect run_command("pack file --base {same} -o new --remove")
         == failure(2, "--remove would delete the base file, which restoring needs")
     }
 
-    expect run_command("pack big --base {base} -o new --remove") == CommandResult {}
-    expect read_file("big") is none
-    expect run_command("restore new --base {base} -o big") == CommandResult {}
-    expect read_file("big") == "abc".repeat(400)
+    expect run_command("pack file --base {base} -o new --remove") == CommandResult {}
+    expect read_file("file") is none
+    expect run_command("restore new --base {base} -o file") == CommandResult {}
+    expect is_file_kept()
   })
 }
 
@@ -828,11 +841,11 @@ test "FILE can be had after a power cut, even if BASE had only just been written
 
     _ = simulate(() => run_command("{removal_to_dir} --base {base}"))
     cut_power_after_deletion()
-    if read_file("big") is none {
-      expect run_command("restore dir/new --base bases/new -o big") == CommandResult {}
+    if read_file("file") is none {
+      expect run_command("restore dir/new --base bases/new -o file") == CommandResult {}
     }
 
-    expect read_file("big") == "abc".repeat(400)
+    expect is_file_kept()
   })
 }
 
@@ -840,8 +853,8 @@ test "a BASE that can't be synced only stops --remove if its disk is failing" wi
   (reason, exit_code) = each((system.FsError.invalid, 0), (:read_only, 0), (:other, 3))
   with_paths(() => {
     Disk.sync_yielding.answer_next(:failed(reason))
-    expect run_command("{removal_to_dir} --base in").exit_code == exit_code
-    expect (read_file("big") is none) == (exit_code == 0)
+    expect run_command("{removal_to_dir} --base base").exit_code == exit_code
+    expect (read_file("file") is none) == (exit_code == 0)
     expect (read_file("dir/new") is none) == (exit_code == 3)
   })
 }
@@ -851,15 +864,15 @@ test "FILE stays if BASE is changed or lost after its last reading" with scenari
   with_paths(() => {
     // BASE takes two syncs, and the command is held up by the next.
     scenarios.set_disk_fault(:slow(10s))
-    process = scenarios.start_command("pack in --base big -o dir/new --remove")
+    process = scenarios.start_command("pack file --base base -o dir/new --remove")
     scenarios.wait(21s)
     scenarios.set_disk_fault(:ok)
-    _ = meddle(how)
-    if is_lost { scenarios.remove_file("big") }
+    _ = meddle("base", how)
+    if is_lost { scenarios.remove_file("base") }
     expect process.wait_for_exit(1m) == 3
     expect process.stderr()
-      == "distant: can't remove \"in\", because of {io.error("big", :changed)}\n"
-    expect read_file("in") == "abc" and read_file_bytes("dir/new") is not none
+      == "distant: can't remove \"file\", because of {io.error("base", :changed)}\n"
+    expect is_file_kept() and read_file_bytes("dir/new") is not none
   })
 }
 
@@ -887,11 +900,11 @@ test "a second --remove to one --out keeps the first file, and a plain pack repl
   })
 }
 
-// Starts a pack of "in" against "big", whose every sync takes 10 s, and returns during the given
+// Starts a pack of "file" against "base", whose every sync takes 10 s, and returns during the given
 // one. The first two are BASE's, the third is the packed file's, and the last two are its folder's.
 fn start_removal_until(sync: Int, options: Str) -> scenarios.HostProcess {
   scenarios.set_disk_fault(:slow(10s))
-  process = scenarios.start_command("pack in --remove {options}")
+  process = scenarios.start_command("pack file --remove {options}")
   scenarios.wait(10s * (sync - 1) + 1s)
   scenarios.set_disk_fault(:ok)
   process
@@ -904,24 +917,25 @@ test "a file that has or takes the output's name stays, and so does FILE" with s
   with_paths(() => {
     main_host().run_function(() => file_details.make_symlink("dir/new", "to_new"))
     write_file("other", contents)
-    options = "--base big -o {out}"
+    options = "--base base -o {out}"
     running = if sync > 0 { start_removal_until(sync, options) } else { none }
     main_host().run_function(() => io.rename("other", system.any_path(taken), durable: false))
     if running is some(process) {
       expect process.wait_for_exit(1m) == 3
     } else {
-      expect run_command("pack in --remove {options}") == existing_out()
+      expect run_command("pack file --remove {options}") == existing_out()
     }
 
-    expect read_file(taken) == contents and read_file("in") == "abc"
+    expect read_file(taken) == contents and is_file_kept()
     expect not all_names().any(name => name.ends_with("~"))
   })
 }
 
 test "of two runs that remove their files to one --out at once, neither loses its file"
     with scenarios {
-  files = [("in", "abc"), ("out", "old")]
-  with_packed_file(() => {
+  files = [("file", file_text), ("other", "mine")]
+  with_tool(() => {
+    write_file("other", "mine")
     results = simulate(only: [], () => tasks.map_index(2, i => {
       run_command("pack {files[i].0} -o new --remove")
     }))
@@ -937,7 +951,7 @@ test "a --remove that runs out of disk says so, and keeps FILE" with scenarios {
   with_paths(() => {
     Disk.write_at.answer_next(:failed(:full))
     expect run_command(removal_to_dir) == failure(3, "\"dir/new\": the disk is full")
-    expect read_file("dir/new") is none and read_file("big") == "abc".repeat(400)
+    expect read_file("dir/new") is none and is_file_kept()
   })
 }
 
@@ -945,9 +959,9 @@ test "FILE stays after an edit to BASE that keeps its size and its modification 
     with scenarios {
   option = each("", "--read-once")
   with_paths(() => {
-    process = start_removal_until(3, "--base big -o dir/new {option}")
-    _ = meddle(:edit_and_backdate)
-    expect process.wait_for_exit(1m) == 3 and read_file("in") == "abc"
+    process = start_removal_until(3, "--base base -o dir/new {option}")
+    _ = meddle("base", :edit_and_backdate)
+    expect process.wait_for_exit(1m) == 3 and is_file_kept()
   })
 }
 
@@ -956,22 +970,22 @@ test "FILE stays after any edit to BASE, at any stage of the pack" (
   is_backdated: Bool,
   is_read_once: Bool,
 ) with scenarios {
-  (sync, base) = (each(1..=5), each("big", "to_big", "twin"))
+  (sync, base) = (each(1..=5), each("base", "to_base", "twin"))
   with_paths(() => {
     main_host().run_function(() => {
-      file_details.make_symlink("big", "to_big")
-      file_details.make_hard_link("big", "twin")
+      file_details.make_symlink("base", "to_base")
+      file_details.make_hard_link("base", "twin")
     })
 
     option = if is_read_once { "--read-once" } else { "" }
     process = start_removal_until(sync, "--base {base} -o dir/new {option}")
-    had = details_of("big")
+    had = details_of("base")
     main_host().run_function(() => {
-      io.open_to_write("big", durable: false).write_at(Int(at) % (had.size + 1), "x")
-      if is_backdated { file_details.set_times("big", had.modified, had.accessed) }
+      io.open_to_write("base", durable: false).write_at(Int(at) % (had.size + 1), "x")
+      if is_backdated { file_details.set_times("base", had.modified, had.accessed) }
     })
 
-    expect process.wait_for_exit(1m) == 3 and read_file("in") == "abc"
+    expect process.wait_for_exit(1m) == 3 and is_file_kept()
   })
 }
 
@@ -1001,7 +1015,7 @@ test "a FILE, a BASE or an output with a temporary file's name is refused" with 
 // Finds the name that a save of this file uses, by killing one.
 fn temporary_name_for(name: Str) -> Text {
   scenarios.set_disk_fault(:slow(10s))
-  process = scenarios.start_command("pack in -o {name}")
+  process = scenarios.start_command("pack packed -o {name}")
   scenarios.wait(1s)
   process.signal(:kill)
   _ = process.wait_for_exit(1m)
@@ -1015,19 +1029,19 @@ fn temporary_name_for(name: Str) -> Text {
 }
 
 // In each of these, "X" stands for a file that's given another name.
-table Renaming | arguments: Str                      | file: Str {
-  pack_file    | "pack X -o new"                     | "big"
-  pack_base    | "pack big --base X -o new"          | "in"
-  removal_file | "pack X -o new --remove"            | "big"
-  removal_base | "pack big --base X -o new --remove" | "in"
-  removal_out  | "pack big -o X --remove"            | "new"
-  restore_file | "restore X -o new"                  | "packed"
-  restore_base | "restore based --base X -o new"     | "in"
+table Renaming | arguments: Str                       | file: Str {
+  pack_file    | "pack X -o new"                      | "file"
+  pack_base    | "pack file --base X -o new"          | "base"
+  removal_file | "pack X -o new --remove"             | "file"
+  removal_base | "pack file --base X -o new --remove" | "base"
+  removal_out  | "pack file -o X --remove"            | "new"
+  restore_file | "restore X -o new"                   | "packed"
+  restore_base | "restore based --base X -o new"      | "base"
 }
 
 // The names come from the library itself, so this would notice if it chose others.
 test "no file is lost by having a name that a save would use, however it's reached" with scenarios {
-  (command, saved) = (each(Renaming.all), each("new", "big"))
+  (command, saved) = (each(Renaming.all), each("new", "file"))
   (way, is_shouted) = (each("NAME", "dir/../NAME", "to_it", "dir/to_link"), each(false, true))
   with_paths(() => {
     temporary = temporary_name_for(saved)
@@ -1042,7 +1056,7 @@ test "no file is lost by having a name that a save would use, however it's reach
 
     result = run_command(command.arguments.replace("X", way.replace("NAME", name)))
     if contents is some(bytes) { expect read_file_bytes(name) == bytes }
-    if command.file != "big" { expect read_file("big") == "abc".repeat(400) }
+    if command.file != "file" { expect is_file_kept() }
 
     // Only a file that's there can show that its disk ignores case.
     expect result.exit_code == if is_shouted and contents is none { 3 } else { 2 }
@@ -1056,13 +1070,13 @@ test "only a name that starts with a dot and ends in .saving~ is taken for a tem
     for name in [
       "x.saving~", ".x.saving", ".x.saving~.drr", ".saving", ".x.SAVING~", ".folder.saving~/x",
     ] {
-      expect run_command("pack in -o {name}") == CommandResult {}
+      expect run_command("pack file -o {name}") == CommandResult {}
       expect run_command("restore {name} --base {name} -o back") == CommandResult {}
     }
 
     for name in [".saving~", "..saving~", "dir/.x.saving~", "new/.x.saving~"] {
       expect run_command("pack {name}") == temporary_name("FILE")
-      expect run_command("pack in -o {name}") == temporary_name("--out")
+      expect run_command("pack file -o {name}") == temporary_name("--out")
       expect run_command("restore packed -o {name}") == temporary_name("--out")
     }
   })
@@ -1136,8 +1150,8 @@ test "pack makes its refusals in order" with scenarios {
     ("dir --base gone -o dir", failure(2, "--out is the input file")),
     ("dir --base gone -o new/", irregular("FILE")),
     ("new --base gone -o new/", missing("new")),
-    ("in --base gone -o new/", missing("gone")),
-    ("in -o new/", invalid("new/")),
+    ("file --base gone -o new/", missing("gone")),
+    ("file -o new/", invalid("new/")),
   ])
 }
 
@@ -1153,18 +1167,18 @@ test "pack --remove makes its refusals in order" with scenarios {
       failure(2, "--remove would free nothing, since FILE is a symbolic link"),
     ),
     (
-      "in --base in -o in",
+      "file --base file -o file",
       failure(2, "--remove would delete the base file, which restoring needs"),
     ),
     ("dir --base out -o out", failure(2, "--out is the base file")),
-    ("in --base dir -o in", irregular("BASE")),
-    ("in --base gone -o in", failure(2, "--out is the input file")),
+    ("file --base dir -o file", irregular("BASE")),
+    ("file --base gone -o file", failure(2, "--out is the input file")),
     ("dir --base gone -o out", irregular("FILE")),
     ("new --base gone -o out", missing("new")),
-    ("in --base gone -o out", missing("gone")),
-    ("in --base gone -o new/", missing("gone")),
-    ("in -o new/", invalid("new/")),
-    ("in -o out", existing_out()),
+    ("file --base gone -o out", missing("gone")),
+    ("file --base gone -o new/", missing("gone")),
+    ("file -o new/", invalid("new/")),
+    ("file -o out", existing_out()),
   ])
 }
 
@@ -1179,6 +1193,6 @@ test "restore makes its refusals in order" with scenarios {
     ("packed --base gone -o packed", failure(2, "--out is the input file")),
     ("new --base gone -o lost/x", missing("new")),
     ("packed --base gone -o lost/x", missing("gone")),
-    ("in -o lost/x", missing("lost/x")),
+    ("file -o lost/x", missing("lost/x")),
   ])
 }
