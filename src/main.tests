@@ -231,6 +231,54 @@ test "an --out whose folder can't be opened is named in full" with scenarios {
   })
 }
 
+// The syncs that a command makes, in order.
+type Sync = base | base_name | output | output_name | before_deletion
+
+fn syncs_of(arguments: Str) -> List<Sync> {
+  is_removal = arguments.contains("--remove")
+  Sync.all.filter(sync => match sync {
+    :base | :base_name => is_removal and arguments.contains("--base")
+    :output | :output_name => true
+    :before_deletion => is_removal
+  })
+}
+
+const slow_sync = 2s  // That's less than a command is given to clean up after a signal.
+
+// Starts a command, and returns while it's held up by this sync. The disk is then quick again, so
+// whatever the test does next is over before the command goes on.
+fn hold_at(sync: Sync, arguments: Str, input: [u8] = []) -> scenarios.HostProcess {
+  earlier_syncs = syncs_of(arguments).find(sync) else panic("it makes no such sync")
+  scenarios.set_disk_fault(:slow(slow_sync))
+  process = scenarios.start_command(arguments)
+  process.type_bytes(input)
+  process.close_input()
+  scenarios.wait(slow_sync * earlier_syncs + slow_sync / 2)
+  scenarios.set_disk_fault(:ok)
+  expect process.exit_code() is none
+  process
+}
+
+// The names in the working folder that start with a dot, as an unfinished output's does.
+fn hidden_names() -> List<Text> {
+  main_host().run_function(() => io.list_names(".")).filter(name => name.starts_with("."))
+}
+
+test "hold_at holds a command at the sync that it names" with scenarios {
+  options = each("", "--base base", "--remove", "--base base --remove")
+  arguments = "pack file -o new {options}"
+  sync = each(syncs_of(arguments))
+  with_tool(() => {
+    process = hold_at(sync, arguments)
+    expect hidden_names().size == Int(sync is :output)
+    expect (read_file_bytes("new") is not none) == (sync is :output_name | :before_deletion)
+
+    // Only the last sync is all that stands between the command and its end.
+    scenarios.set_disk_fault(:slow(10 * slow_sync), optional: true)
+    expect (process.wait_for_exit(slow_sync) is not none) == (sync == syncs_of(arguments).last())
+  })
+}
+
 // Each of these makes "new" from FILE. "to_file" and the like are links, and "new" is missing.
 table Making        | arguments: Str {
   pack              | "pack file -o new"
@@ -303,17 +351,9 @@ test "a new output gives just what FILE does, even while it's unfinished" (
 }
 
 // Checks "new" while it's unfinished and afterward. The command's standard input has "packed".
-fn expect_mode_and_group(arguments: Str, expected: (Int, Int), earlier_syncs: Int = 0) {
-  input = read_file_bytes("packed")
-
-  // The command is held up by its output's first sync.
-  scenarios.set_disk_fault(:slow(10s))
-  process = scenarios.start_command(arguments)
-  process.type_bytes(input else [])
-  process.close_input()
-  scenarios.wait(10s * earlier_syncs + 1s)
-  names = main_host().run_function(() => io.list_names("."))
-  unfinished = names.filter(name => name.starts_with(".new")).map(name => details_of(name))
+fn expect_mode_and_group(arguments: Str, expected: (Int, Int)) {
+  process = hold_at(:output, arguments, input: read_file_bytes("packed") else [])
+  unfinished = hidden_names().map(name => details_of(name))
   expect unfinished.map(details => (details.mode, details.group)) == [expected]
 
   expect process.wait_for_exit(1m) == 0
@@ -349,8 +389,7 @@ test "a new output gives just what both FILE and BASE do, even while it's unfini
       expected &= expected_mode(modes.0, of_user == of_file, umask)
     }
 
-    syncs_of_base = if command is :pack_and_remove { 2 } else { 0 }
-    expect_mode_and_group(command.arguments, (expected, of_user), syncs_of_base)
+    expect_mode_and_group(command.arguments, (expected, of_user))
   })
 }
 
@@ -736,17 +775,15 @@ test "FILE is removed from a folder that can't be listed, and from a full disk" 
   })
 }
 
-// The syncs are of the packed file, and then twice of its folder.
 test "a signal during any sync keeps FILE" with scenarios {
-  (signal, delay) = (each(unix.SignalKind.int, :term, :hup), each(1s, 3s, 5s))
+  (signal, sync) = (each(unix.SignalKind.int, :term, :hup), each(syncs_of(removal_to_dir)))
   with_paths(() => {
-    scenarios.set_disk_fault(:slow(2s))
-    process = scenarios.start_command(removal_to_dir)
-    scenarios.wait(delay)
+    process = hold_at(sync, removal_to_dir)
+    scenarios.set_disk_fault(:slow(slow_sync), optional: true)  // It stays slow for the cleanup.
     process.signal(signal)
     expect process.wait_for_exit(1m) == Int(signal.exit_code())
     expect is_file_kept()
-    expect if delay < 2s { read_file("dir/new") is none } else { is_packed_in_dir() }
+    expect if sync is :output { read_file("dir/new") is none } else { is_packed_in_dir() }
   })
 }
 
@@ -779,11 +816,7 @@ fn read_through_links(path: Path) -> Text { main_host().run_function(() => io.re
 test "a FILE that's replaced or changed after its last reading stays" with scenarios {
   how = each(Meddling.all)
   with_paths(() => {
-    // The command is held up by its first sync, and the other program isn't.
-    scenarios.set_disk_fault(:slow(10s))
-    process = scenarios.start_command(removal_to_dir)
-    scenarios.wait(1s)
-    scenarios.set_disk_fault(:ok)
+    process = hold_at(:output, removal_to_dir)
     contents = meddle("file", how)
     expect process.wait_for_exit(1m) == 3
     expect process.stderr() == "distant: can't remove {io.error("file", :changed)}\n"
@@ -862,11 +895,7 @@ test "a BASE that can't be synced only stops --remove if its disk is failing" wi
 test "FILE stays if BASE is changed or lost after its last reading" with scenarios {
   (how, is_lost) = (each(Meddling.all), each(false, true))
   with_paths(() => {
-    // BASE takes two syncs, and the command is held up by the next.
-    scenarios.set_disk_fault(:slow(10s))
-    process = scenarios.start_command("pack file --base base -o dir/new --remove")
-    scenarios.wait(21s)
-    scenarios.set_disk_fault(:ok)
+    process = hold_at(:output, "{removal_to_dir} --base base")
     _ = meddle("base", how)
     if is_lost { scenarios.remove_file("base") }
     expect process.wait_for_exit(1m) == 3
@@ -900,30 +929,21 @@ test "a second --remove to one --out keeps the first file, and a plain pack repl
   })
 }
 
-// Starts a pack of "file" against "base", whose every sync takes 10 s, and returns during the given
-// one. The first two are BASE's, the third is the packed file's, and the last two are its folder's.
-fn start_removal_until(sync: Int, options: Str) -> scenarios.HostProcess {
-  scenarios.set_disk_fault(:slow(10s))
-  process = scenarios.start_command("pack file --remove {options}")
-  scenarios.wait(10s * (sync - 1) + 1s)
-  scenarios.set_disk_fault(:ok)
-  process
-}
-
 // The output is "dir/new", and the other file takes either that name or that of a link to it.
 test "a file that has or takes the output's name stays, and so does FILE" with scenarios {
   (out, taken) = each(("dir/new", "dir/new"), ("to_new", "dir/new"), ("to_new", "to_new"))
-  (sync, contents) = (each(0..=5), each("", "mine"))
+  (sync, contents) = (each(Sync.all), each("", "mine"))
+  is_there_first = sync is :base and each(false, true)
   with_paths(() => {
     main_host().run_function(() => file_details.make_symlink("dir/new", "to_new"))
     write_file("other", contents)
-    options = "--base base -o {out}"
-    running = if sync > 0 { start_removal_until(sync, options) } else { none }
+    arguments = "pack file --base base -o {out} --remove"
+    running = if is_there_first { none } else { hold_at(sync, arguments) }
     main_host().run_function(() => io.rename("other", system.any_path(taken), durable: false))
     if running is some(process) {
       expect process.wait_for_exit(1m) == 3
     } else {
-      expect run_command("pack file --remove {options}") == existing_out()
+      expect run_command(arguments) == existing_out()
     }
 
     expect read_file(taken) == contents and is_file_kept()
@@ -955,30 +975,16 @@ test "a --remove that runs out of disk says so, and keeps FILE" with scenarios {
   })
 }
 
-test "FILE stays after an edit to BASE that keeps its size and its modification time"
-    with scenarios {
-  option = each("", "--read-once")
-  with_paths(() => {
-    process = start_removal_until(3, "--base base -o dir/new {option}")
-    _ = meddle("base", :edit_and_backdate)
-    expect process.wait_for_exit(1m) == 3 and is_file_kept()
-  })
-}
-
-test "FILE stays after any edit to BASE, at any stage of the pack" (
-  at: u16,
-  is_backdated: Bool,
-  is_read_once: Bool,
-) with scenarios {
-  (sync, base) = (each(1..=5), each("base", "to_base", "twin"))
+test "FILE stays after any edit to BASE, at any stage of the pack" (at: u16) with scenarios {
+  (sync, base) = (each(Sync.all), each("base", "to_base", "twin"))
+  (is_backdated, option) = (each(false, true), each("", "--read-once"))
   with_paths(() => {
     main_host().run_function(() => {
       file_details.make_symlink("base", "to_base")
       file_details.make_hard_link("base", "twin")
     })
 
-    option = if is_read_once { "--read-once" } else { "" }
-    process = start_removal_until(sync, "--base {base} -o dir/new {option}")
+    process = hold_at(sync, "{removal_to_dir} --base {base} {option}")
     had = details_of("base")
     main_host().run_function(() => {
       io.open_to_write("base", durable: false).write_at(Int(at) % (had.size + 1), "x")
@@ -1014,16 +1020,10 @@ test "a FILE, a BASE or an output with a temporary file's name is refused" with 
 
 // Finds the name that a save of this file uses, by killing one.
 fn temporary_name_for(name: Str) -> Text {
-  scenarios.set_disk_fault(:slow(10s))
-  process = scenarios.start_command("pack packed -o {name}")
-  scenarios.wait(1s)
+  process = hold_at(:output, "pack packed -o {name}")
   process.signal(:kill)
   _ = process.wait_for_exit(1m)
-  scenarios.set_disk_fault(:ok)
-  [left] = main_host()
-      .run_function(() => io.list_names("."))
-      .filter(entry => entry.starts_with("."))
-    else panic("a kill leaves one file")
+  [left] = hidden_names() else panic("a kill leaves one file")
   scenarios.remove_file(left)
   left
 }
