@@ -1,29 +1,18 @@
 // These tests run the real main on a simulated machine.
-import codec
 import file_details
-import random
-import system { FakeDisk }
 import tasks
 import unix { FileInfo }
 import xxh
 import server/scenarios {
-  CommandResult, read_file, read_file_bytes, check_all_or_nothing, check_concurrent, run_command,
-  write_file, main_host,
+  CommandResult, check_all_or_nothing, check_concurrent, main_host, read_file, read_file_bytes,
+  run_command, write_file,
 }
-
-const file_text = "abc".repeat(400)
-const base_text = "def".repeat(400)
-
-// The machine starts with "file" and "base", for use as FILE and BASE.
-fn with_tool(scene: fn()) {
-  scenarios.run(main, autostart: false, files: [("file", file_text), ("base", base_text)], scene)
+import ./fixtures { noise }
+import ./machine {
+  all_names, details_of, failure, file_text, hidden_names, is_file_kept, listing, monday,
+  with_packed_file, with_paths, with_tool,
 }
-
-fn is_file_kept() -> Bool { read_file("file") == file_text }
-
-fn failure(exit_code: Int, message: Str) -> CommandResult {
-  CommandResult { exit_code, stderr: "distant: {message}\n" }
-}
+import ./syncs { Sync, hold_at, slow_sync, syncs_of }
 
 test "a small file is packed as one remainder" with scenarios {
   with_tool(() => {
@@ -91,9 +80,8 @@ test "restore says which base it needs, as xxhsum would print it" with scenarios
 
 // Has 40,000 bytes of noise, and then the first 30,000 of them again.
 fn file_with_repeat() -> List<u8> {
-  var rng = random.new(1)
-  noise = rng.bytes(40_000)
-  concat([noise, noise[..30_000]])
+  start = noise(1, 40_000)
+  concat([start, start[..30_000]])
 }
 
 test "--memory limits the index, and --verbose says what was found" with scenarios {
@@ -142,16 +130,6 @@ test "a memory limit that's too small or isn't a size is refused" with scenarios
   })
 }
 
-// Adds FILE's packed forms without and with BASE, and an old "out" that a command would replace.
-fn with_packed_file(scene: fn()) {
-  with_tool(() => {
-    write_file("out", "old")
-    expect run_command("pack file -o packed") == CommandResult {}
-    expect run_command("pack file --base base -o based") == CommandResult {}
-    scene()
-  })
-}
-
 table Writing       | arguments: Str {
   pack              | "pack file -o out"
   restore           | "restore packed -o out"
@@ -188,21 +166,6 @@ table PathPart | text: Str {
   dots         | ".."
 }
 
-fn with_paths(scene: fn()) {
-  with_packed_file(() => {
-    main_host().run_function(() => {
-      io.make_folders("dir")
-      file_details.make_symlink("dir", "link")
-    })
-
-    scene()
-  })
-}
-
-fn all_names() -> List<Text> {
-  main_host().run_function(() => io.walk("/here", _ => true).map(entry => entry.path.display()))
-}
-
 test "any --out that can only be a folder is refused as typed, and makes nothing" (
   parts: List<PathPart>,
 ) with scenarios {
@@ -228,54 +191,6 @@ test "an --out whose folder can't be opened is named in full" with scenarios {
 
   with_paths(() => {
     expect run_command("{command} -o {out}") == failure(3, "\"{out}\": {reason}")
-  })
-}
-
-// The syncs that a command makes, in order.
-type Sync = base | base_name | output | output_name | before_deletion
-
-fn syncs_of(arguments: Str) -> List<Sync> {
-  is_removal = arguments.contains("--remove")
-  Sync.all.filter(sync => match sync {
-    :base | :base_name => is_removal and arguments.contains("--base")
-    :output | :output_name => true
-    :before_deletion => is_removal
-  })
-}
-
-const slow_sync = 2s  // That's less than a command is given to clean up after a signal.
-
-// Starts a command, and returns while it's held up by this sync. The disk is then quick again, so
-// whatever the test does next is over before the command goes on.
-fn hold_at(sync: Sync, arguments: Str, input: [u8] = []) -> scenarios.HostProcess {
-  earlier_syncs = syncs_of(arguments).find(sync) else panic("it makes no such sync")
-  scenarios.set_disk_fault(:slow(slow_sync))
-  process = scenarios.start_command(arguments)
-  process.type_bytes(input)
-  process.close_input()
-  scenarios.wait(slow_sync * earlier_syncs + slow_sync / 2)
-  scenarios.set_disk_fault(:ok)
-  expect process.exit_code() is none
-  process
-}
-
-// The names in the working folder that start with a dot, as an unfinished output's does.
-fn hidden_names() -> List<Text> {
-  main_host().run_function(() => io.list_names(".")).filter(name => name.starts_with("."))
-}
-
-test "hold_at holds a command at the sync that it names" with scenarios {
-  options = each("", "--base base", "--remove", "--base base --remove")
-  arguments = "pack file -o new {options}"
-  sync = each(syncs_of(arguments))
-  with_tool(() => {
-    process = hold_at(sync, arguments)
-    expect hidden_names().size == Int(sync is :output)
-    expect (read_file_bytes("new") is not none) == (sync is :output_name | :before_deletion)
-
-    // Only the last sync is all that stands between the command and its end.
-    scenarios.set_disk_fault(:slow(10 * slow_sync), optional: true)
-    expect (process.wait_for_exit(slow_sync) is not none) == (sync == syncs_of(arguments).last())
   })
 }
 
@@ -309,11 +224,6 @@ fn with_source(mode: Mode, group: Group, scene: fn()) {
 
     scene()
   })
-}
-
-fn details_of(path: Str) -> unix.Metadata {
-  main_host().run_function(() => file_details.metadata(system.any_path(path), false))
-    else panic("it's missing")
 }
 
 // The rule for a new output, a permission at a time.
@@ -549,20 +459,17 @@ test "FILE may be its own base, and a base may be empty, but it's still needed" 
     ("empty", "base    0 bytes, 0 copied from it"),
   )
 
-  var rng = random.new(1)
-  noise = rng.bytes(70_000)
+  bytes = noise(1, 70_000)
   with_tool(() => {
-    write_file("file", noise)
+    write_file("file", bytes)
     write_file("empty", "")
     expect run_command("pack file --base {base} -o packed -v").stderr.lines()[4..] == [line]
     expect run_command("restore packed -o out").exit_code == 4
     expect run_command("restore packed --base {base} -o out") == CommandResult {}
-    expect read_file_bytes("out") == noise
+    expect read_file_bytes("out") == bytes
     expect run_command("pack file --base {base} -o {base}") == failure(2, "--out is the base file")
   })
 }
-
-const monday: [u8] = embed "../test/monday.txt"
 
 test "Tuesday's dump is packed against Monday's, and only restores with that" with scenarios {
   tuesday = concat(["-- Tuesday\n", monday[..10_000], "-- end\n"])
@@ -904,8 +811,6 @@ test "FILE stays if BASE is changed or lost after its last reading" with scenari
     expect is_file_kept() and read_file_bytes("dir/new") is not none
   })
 }
-
-const listing: [u8] = embed "../test/listing.txt"
 
 fn existing_out() -> CommandResult {
   failure(2, "--remove never replaces a file, and --out already exists")
