@@ -12,6 +12,9 @@ import ./machine {
   all_names, details_of, failure, file_text, hidden_names, is_file_kept, listing, monday,
   with_packed_file, with_paths, with_tool,
 }
+import ./refusals {
+  existing_out, file_is_base, irregular, irregular_out, missing, out_is, temporary_name,
+}
 import ./syncs { Sync, hold_at, slow_sync, syncs_of }
 
 test "a small file is packed as one remainder" with scenarios {
@@ -22,18 +25,6 @@ test "a small file is packed as one remainder" with scenarios {
     // The published XXH64 of "abc" is 44bc2cf5ad770999.
     expect codec.hex(read_file_bytes("out") else [])
       == "4452520103" + "06616263" + "990977adf52cbc44"
-  })
-}
-
-test "pack refuses what it can't do" with scenarios {
-  with_tool(() => {
-    expect run_command("pack x") == failure(3, "\"x\": no such file or folder")
-    expect run_command("pack file -o ./file") == failure(2, "--out is the input file")
-    expect is_file_kept()
-    expect run_command("pack .")
-      == failure(2, "FILE has to be a regular file, since parts of it are reread")
-    expect run_command("pack").exit_code == 2
-    expect run_command("--help").stdout.contains("usage")
   })
 }
 
@@ -54,18 +45,9 @@ test "a restore that fails leaves its output as it was" with scenarios {
       == failure(1, "can't restore: it isn't packed data")
     expect run_command("restore -o out", input: "DRR\u{1}\u{1}\u{2}xchecksum")
       == failure(1, "can't restore: it's damaged: the checksum doesn't match")
-    expect run_command("restore x -o out") == failure(3, "\"x\": no such file or folder")
-    expect run_command("restore out -o out") == failure(2, "--out is the input file")
+    expect run_command("restore x -o out") == missing("x")
+    expect run_command("restore out -o out") == out_is("input")
     expect read_file("out") == "old"
-  })
-}
-
-test "restore refuses an --out that can only be a folder, and names it as typed" with scenarios {
-  out = each("new/", ".", "..")
-  with_tool(() => {
-    expect run_command("pack file -o packed") == CommandResult {}
-    expect run_command("restore packed -o {out}")
-      == failure(3, "\"{out}\": the path or the operation is invalid")
   })
 }
 
@@ -110,7 +92,7 @@ test "--read-once is an option of pack alone" with scenarios {
 
     refusal = run_command("restore a.drr -o c.txt --read-once")
     expect refusal.exit_code == 2 and refusal.stderr.contains("--read-once")
-    expect run_command("pack a.txt -o a.txt --read-once") == failure(2, "--out is the input file")
+    expect run_command("pack a.txt -o a.txt --read-once") == out_is("input")
   })
 }
 
@@ -154,44 +136,6 @@ test "a restore that runs out of disk says so, and leaves its output as it was" 
 test "two commands that write one file act as if one ran after the other" with scenarios {
   (first, second) = (each(Writing.all), each(Writing.all))
   with_packed_file(() => check_concurrent(first.arguments, second.arguments))
-}
-
-// The machine has a folder, a link to it and a file by these names, and nothing named "new".
-table PathPart | text: Str {
-  folder       | "dir"
-  link         | "link"
-  file         | "out"
-  missing      | "new"
-  dot          | "."
-  dots         | ".."
-}
-
-test "any --out that can only be a folder is refused as typed, and makes nothing" (
-  parts: List<PathPart>,
-) with scenarios {
-  command = each("pack file", "restore packed")
-  out = (
-    parts.first_items(3).map(part => part.text) + [each(".", "..", "new/", "link/", "./")]
-  ).join("/")
-  with_paths(() => {
-    names = all_names()
-    expect run_command("{command} -o {out}")
-      == failure(3, "\"{out}\": the path or the operation is invalid")
-    expect all_names() == names
-  })
-}
-
-test "an --out whose folder can't be opened is named in full" with scenarios {
-  command = each("pack file", "restore packed")
-  (out, reason) = each(
-    ("new/x", "no such file or folder"),
-    ("dir/new/x", "no such file or folder"),
-    ("out/x", "it isn't a folder"),
-  )
-
-  with_paths(() => {
-    expect run_command("{command} -o {out}") == failure(3, "\"{out}\": {reason}")
-  })
 }
 
 // Each of these makes "new" from FILE. "to_file" and the like are links, and "new" is missing.
@@ -432,27 +376,6 @@ test "a base that changes during a restore is blamed, and gives no file" with sc
   })
 }
 
-test "a base that's the output, isn't a regular file or can't be read is refused" with scenarios {
-  command = each("pack file", "restore packed")
-  with_paths(() => {
-    main_host().run_function(() => {
-      file_details.make_symlink("out", "to_out")
-      file_details.chmod("base", 0)
-    })
-
-    for (base, out) in [("out", "./out"), ("to_out", "out"), ("out", "to_out")] {
-      expect run_command("{command} --base {base} -o {out}") == failure(2, "--out is the base file")
-    }
-
-    expect run_command("{command} --base link -o out")
-      == failure(2, "BASE has to be a regular file, since parts of it are reread")
-    expect run_command("{command} --base new -o out")
-      == failure(3, "\"new\": no such file or folder")
-    expect run_command("{command} --base base -o out") == failure(3, "{io.error("base", :denied)}")
-    expect read_file("out") == "old"
-  })
-}
-
 test "FILE may be its own base, and a base may be empty, but it's still needed" with scenarios {
   (base, line) = each(
     ("file", "base    70,000 bytes, 70,000 copied from it"),
@@ -467,7 +390,7 @@ test "FILE may be its own base, and a base may be empty, but it's still needed" 
     expect run_command("restore packed -o out").exit_code == 4
     expect run_command("restore packed --base {base} -o out") == CommandResult {}
     expect read_file_bytes("out") == bytes
-    expect run_command("pack file --base {base} -o {base}") == failure(2, "--out is the base file")
+    expect run_command("pack file --base {base} -o {base}") == out_is("base")
   })
 }
 
@@ -498,8 +421,7 @@ test "Tuesday's dump is packed against Monday's, and only restores with that" wi
     expect run_command("restore tue.drr -o no.txt") == failure(4, needs)
     expect run_command("restore tue.drr --base other.txt -o no.txt")
       == failure(4, "{needs}, and \"other.txt\" isn't that file")
-    expect run_command("restore tue.drr --base mon.txt -o mon.txt")
-      == failure(2, "--out is the base file")
+    expect run_command("restore tue.drr --base mon.txt -o mon.txt") == out_is("base")
 
     plain = run_command("pack tue.txt -o plain.drr -v")
     expect plain.exit_code == 0 and plain.stderr.contains("left    10,018 bytes")
@@ -522,14 +444,12 @@ test "Tuesday's dump is removed once it's packed, and stays if it isn't" with sc
     write_file("tue.txt", tuesday)
     expect run_command("pack tue.txt --base mon.txt -o tue.drr --remove") == CommandResult {}
     expect read_file("tue.txt") is none
-    expect run_command("pack tue.txt -o no.drr")
-      == failure(3, "\"tue.txt\": no such file or folder")
+    expect run_command("pack tue.txt -o no.drr") == missing("tue.txt")
     expect run_command("restore tue.drr --base mon.txt -o tue.txt") == CommandResult {}
 
     expect run_command("pack tue.txt --remove") == failure(2, "--remove needs --out")
     expect run_command("pack tue.txt -o /dev/null --remove") == irregular_out()
-    expect run_command("pack tue.txt --base gone.txt -o no.drr --remove")
-      == failure(3, "\"gone.txt\": no such file or folder")
+    expect run_command("pack tue.txt --base gone.txt -o no.drr --remove") == missing("gone.txt")
     expect read_file_bytes("tue.txt") == tuesday
 
     plain = run_command("pack tue.txt -o plain.drr --remove --read-once -v")
@@ -538,10 +458,6 @@ test "Tuesday's dump is removed once it's packed, and stays if it isn't" with sc
     expect run_command("restore plain.drr -o back.txt") == CommandResult {}
     expect read_file_bytes("back.txt") == tuesday and read_file("no.drr") is none
   })
-}
-
-fn irregular_out() -> CommandResult {
-  failure(2, "--remove needs --out to be a regular file, and not a device or a stream")
 }
 
 test "--remove changes neither the packed bytes nor the summary, and takes one name"
@@ -560,50 +476,6 @@ test "--remove changes neither the packed bytes nor the summary, and takes one n
     expect run_command("pack file -o {out} -v {options} --remove") == usual
     expect read_file_bytes("new") == read_file_bytes("usual")
     expect Set.of(all_names()) == names and read_file("twin") == file_text
-  })
-}
-
-test "--remove is refused before anything is written" with scenarios {
-  link = failure(2, "--remove would free nothing, since FILE is a symbolic link")
-  base = failure(2, "--remove would delete the base file, which restoring needs")
-  with_paths(() => {
-    main_host().run_function(() => {
-      file_details.make_symlink("file", "to_file")
-      file_details.make_symlink("new", "to_new")
-      file_details.make_symlink("out", "to_out")
-      file_details.make_pipe("pipe", 0o600)
-      file_details.make_symlink("pipe", "to_pipe")
-    })
-
-    names = all_names()
-    for out in ["dir", "link", ".", "pipe", "to_pipe", "/dev/stdout", "/dev/nul"] {
-      expect run_command("pack file -o {out} --remove") == irregular_out()
-    }
-
-    for file in ["to_file", "to_new", "link"] {
-      expect run_command("pack {file} -o out --remove") == link
-    }
-
-    for name in ["file", "./file", "link/../file", "to_file"] {
-      expect run_command("pack file --base {name} -o out --remove") == base
-      expect run_command("pack file -o {name} --remove") == failure(2, "--out is the input file")
-    }
-
-    expect run_command("pack file -o new/ --remove")
-      == failure(3, "\"new/\": the path or the operation is invalid")
-
-    // An output that exists is the last thing to be refused.
-    for out in ["out", "to_out"] {
-      expect run_command("pack file -o {out} --remove") == existing_out()
-      expect run_command("pack file --base out -o {out} --remove")
-        == failure(2, "--out is the base file")
-      expect run_command("pack dir -o {out} --remove")
-        == failure(2, "FILE has to be a regular file, since parts of it are reread")
-      expect run_command("pack new -o {out} --remove")
-        == failure(3, "\"new\": no such file or folder")
-    }
-
-    expect all_names() == names and read_file("out") == "old"
   })
 }
 
@@ -758,8 +630,7 @@ test "a BASE that's another hard link to FILE stays, and restores it" with scena
 
     main_host().edit_disk(disk => { disk.ignores_case = true })
     for same in ["file", "FILE", "to_file", "link/../file"] {
-      expect run_command("pack file --base {same} -o new --remove")
-        == failure(2, "--remove would delete the base file, which restoring needs")
+      expect run_command("pack file --base {same} -o new --remove") == file_is_base()
     }
 
     expect run_command("pack file --base {base} -o new --remove") == CommandResult {}
@@ -810,10 +681,6 @@ test "FILE stays if BASE is changed or lost after its last reading" with scenari
       == "distant: can't remove \"file\", because of {io.error("base", :changed)}\n"
     expect is_file_kept() and read_file_bytes("dir/new") is not none
   })
-}
-
-fn existing_out() -> CommandResult {
-  failure(2, "--remove never replaces a file, and --out already exists")
 }
 
 test "a second --remove to one --out keeps the first file, and a plain pack replaces it"
@@ -898,10 +765,6 @@ test "FILE stays after any edit to BASE, at any stage of the pack" (at: u16) wit
 
     expect process.wait_for_exit(1m) == 3 and is_file_kept()
   })
-}
-
-fn temporary_name(operand: Str) -> CommandResult {
-  failure(2, "{operand} has or leads to the name of a temporary file")
 }
 
 test "a FILE, a BASE or an output with a temporary file's name is refused" with scenarios {
@@ -1020,84 +883,7 @@ test "rows are packed in 128 bytes of memory, and a refused pack leaves no trace
     too_small = run_command("pack rows.txt -o no.drr --memory 63")
     expect too_small.exit_code == 2 and too_small.stderr.contains("at least 64 bytes")
     expect run_command("pack dir -o no.drr") == irregular("FILE")
-    expect run_command("pack rows.txt --base ./rows.txt -o no.drr --remove")
-      == failure(2, "--remove would delete the base file, which restoring needs")
+    expect run_command("pack rows.txt --base ./rows.txt -o no.drr --remove") == file_is_base()
     expect all_names() == names and read_file_bytes("rows.txt") == numbered_rows
   })
-}
-
-fn irregular(operand: Str) -> CommandResult {
-  failure(2, "{operand} has to be a regular file, since parts of it are reread")
-}
-
-fn missing(path: Str) -> CommandResult { failure(3, "\"{path}\": no such file or folder") }
-
-fn invalid(path: Str) -> CommandResult {
-  failure(3, "\"{path}\": the path or the operation is invalid")
-}
-
-// Each line also has the fault of the next, or of a later one where the two can't meet.
-fn expect_in_order(command: Str, lines: [(Str, CommandResult)]) {
-  with_paths(() => {
-    names = all_names()
-    for (arguments, expected) in lines { expect run_command("{command} {arguments}") == expected }
-    expect all_names() == names
-  })
-}
-
-test "pack makes its refusals in order" with scenarios {
-  expect_in_order("pack", [
-    (".a.saving~ --base .b.saving~ -o .c.saving~", temporary_name("FILE")),
-    ("dir --base .b.saving~ -o .c.saving~", temporary_name("BASE")),
-    ("dir --base dir -o .c.saving~", temporary_name("--out")),
-    ("dir --base dir -o dir", failure(2, "--out is the base file")),
-    ("dir --base link/.. -o dir", irregular("BASE")),
-    ("dir --base gone -o dir", failure(2, "--out is the input file")),
-    ("dir --base gone -o new/", irregular("FILE")),
-    ("new --base gone -o new/", missing("new")),
-    ("file --base gone -o new/", missing("gone")),
-    ("file -o new/", invalid("new/")),
-  ])
-}
-
-test "pack --remove makes its refusals in order" with scenarios {
-  expect_in_order("pack --remove", [
-    (".a.saving~ --base .b.saving~ -o .c.saving~", temporary_name("FILE")),
-    ("link --base .b.saving~", temporary_name("BASE")),
-    ("link --base link -o .c.saving~", temporary_name("--out")),
-    ("link --base link", failure(2, "--remove needs --out")),
-    ("link --base link -o dir", irregular_out()),
-    (
-      "link --base link -o out",
-      failure(2, "--remove would free nothing, since FILE is a symbolic link"),
-    ),
-    (
-      "file --base file -o file",
-      failure(2, "--remove would delete the base file, which restoring needs"),
-    ),
-    ("dir --base out -o out", failure(2, "--out is the base file")),
-    ("file --base dir -o file", irregular("BASE")),
-    ("file --base gone -o file", failure(2, "--out is the input file")),
-    ("dir --base gone -o out", irregular("FILE")),
-    ("new --base gone -o out", missing("new")),
-    ("file --base gone -o out", missing("gone")),
-    ("file --base gone -o new/", missing("gone")),
-    ("file -o new/", invalid("new/")),
-    ("file -o out", existing_out()),
-  ])
-}
-
-test "restore makes its refusals in order" with scenarios {
-  expect_in_order("restore", [
-    (".a.saving~ --base .b.saving~ -o .c.saving~", temporary_name("FILE")),
-    ("dir --base .b.saving~ -o dir/", temporary_name("BASE")),
-    ("dir --base dir -o .c.saving~", temporary_name("--out")),
-    ("dir --base dir -o dir/", invalid("dir/")),
-    ("dir --base dir -o dir", failure(2, "--out is the base file")),
-    ("packed --base dir -o packed", irregular("BASE")),
-    ("packed --base gone -o packed", failure(2, "--out is the input file")),
-    ("new --base gone -o lost/x", missing("new")),
-    ("packed --base gone -o lost/x", missing("gone")),
-    ("file -o lost/x", missing("lost/x")),
-  ])
 }
