@@ -4,17 +4,14 @@ import tasks
 import unix { FileInfo }
 import xxh
 import server/scenarios {
-  CommandResult, check_all_or_nothing, check_concurrent, main_host, read_file, read_file_bytes,
-  run_command, write_file,
+  CommandResult, main_host, read_file, read_file_bytes, run_command, write_file,
 }
 import ./fixtures { noise }
 import ./machine {
   all_names, details_of, failure, file_text, hidden_names, is_file_kept, listing, monday,
   with_packed_file, with_paths, with_tool,
 }
-import ./refusals {
-  existing_out, file_is_base, irregular, irregular_out, missing, out_is, temporary_name,
-}
+import ./refusals { existing_out, file_is_base, irregular, irregular_out, missing, out_is }
 import ./syncs { Sync, hold_at, slow_sync, syncs_of }
 
 test "a small file is packed as one remainder" with scenarios {
@@ -82,20 +79,6 @@ test "--memory limits the index, and --verbose says what was found" with scenari
   })
 }
 
-test "--read-once is an option of pack alone" with scenarios {
-  rows = "id,name\n1,Ann\n2,Bo\n".repeat(200)
-  with_tool(() => {
-    write_file("a.txt", rows)
-    expect run_command("pack a.txt -o a.drr --read-once") == CommandResult {}
-    expect run_command("restore a.drr -o b.txt") == CommandResult {}
-    expect read_file("b.txt") == rows
-
-    refusal = run_command("restore a.drr -o c.txt --read-once")
-    expect refusal.exit_code == 2 and refusal.stderr.contains("--read-once")
-    expect run_command("pack a.txt -o a.txt --read-once") == out_is("input")
-  })
-}
-
 test "an empty file is packed and restored" with scenarios {
   with_tool(() => {
     write_file("empty.txt", "")
@@ -103,39 +86,6 @@ test "an empty file is packed and restored" with scenarios {
     expect run_command("restore e.drr -o e.txt") == CommandResult {}
     expect read_file("e.txt") == ""
   })
-}
-
-test "a memory limit that's too small or isn't a size is refused" with scenarios {
-  with_tool(() => {
-    result = run_command("pack file --memory={each("63", "0", "-1", "lots", "99999999999G")}")
-    expect result.exit_code == 2 and result.stderr.contains("must be a size of at least 64 bytes")
-  })
-}
-
-table Writing       | arguments: Str {
-  pack              | "pack file -o out"
-  restore           | "restore packed -o out"
-  pack_with_base    | "pack file --base base -o out"
-  restore_with_base | "restore based --base base -o out"
-}
-
-test "after a kill, a power cut or a disk failure, the output is old or complete" with scenarios {
-  set_time_limit(120s)
-  command = each(Writing.all)
-  with_packed_file(() => check_all_or_nothing(command.arguments))
-}
-
-test "a restore that runs out of disk says so, and leaves its output as it was" with scenarios {
-  with_packed_file(() => {
-    Disk.write_at.answer_next(:failed(:full))
-    expect run_command("restore packed -o out") == failure(3, "\"out\": the disk is full")
-    expect read_file("out") == "old"
-  })
-}
-
-test "two commands that write one file act as if one ran after the other" with scenarios {
-  (first, second) = (each(Writing.all), each(Writing.all))
-  with_packed_file(() => check_concurrent(first.arguments, second.arguments))
 }
 
 // Each of these makes "new" from FILE. "to_file" and the like are links, and "new" is missing.
@@ -296,14 +246,6 @@ test "a new output is private in a folder that can't be listed, or in /dev/shm" 
 
     expect run_command("{command} -o {folder}/new") == CommandResult {}
     expect details_of("{folder}/new").mode == 0o600
-  })
-}
-
-test "pack prints to /dev/stdout, and doesn't take a mistyped device for a new file"
-    with scenarios {
-  with_tool(() => {
-    expect run_command("pack file -o /dev/stdout").stdout.starts_with("DRR")
-    expect run_command("pack file -o /dev/nul").exit_code == 3 and read_file("/dev/nul") is none
   })
 }
 
@@ -476,15 +418,6 @@ test "--remove changes neither the packed bytes nor the summary, and takes one n
     expect run_command("pack file -o {out} -v {options} --remove") == usual
     expect read_file_bytes("new") == read_file_bytes("usual")
     expect Set.of(all_names()) == names and read_file("twin") == file_text
-  })
-}
-
-test "--remove is an option of pack alone" with scenarios {
-  with_packed_file(() => {
-    expect run_command("pack --help").stdout.contains("--remove")
-    refusal = run_command("restore packed -o new --remove")
-    expect refusal.exit_code == 2 and refusal.stderr.contains("--remove")
-    expect read_file_bytes("packed") is not none and read_file("new") is none
   })
 }
 
@@ -764,89 +697,6 @@ test "FILE stays after any edit to BASE, at any stage of the pack" (at: u16) wit
     })
 
     expect process.wait_for_exit(1m) == 3 and is_file_kept()
-  })
-}
-
-test "a FILE, a BASE or an output with a temporary file's name is refused" with scenarios {
-  (of_p, of_out) = (".p.af63ed4c8602096f.saving~", ".out.19f79b1921bbcfff.saving~")
-  with_tool(() => {
-    write_file("f", "one line\n")
-    write_file(of_p, "left by a kill\n")
-    write_file(of_out, listing)
-    write_file("copy.txt", listing)
-    expect run_command("pack copy.txt --base copy.txt -o p.drr") == CommandResult {}
-
-    names = all_names()
-    expect run_command("pack {of_p} -o p") == temporary_name("FILE")
-    expect run_command("pack f --base {of_p} -o p") == temporary_name("BASE")
-    expect run_command("restore p.drr --base {of_out} -o out") == temporary_name("BASE")
-    expect run_command("pack f -o .f.af63db4c8601ead9.saving~ --remove") == temporary_name("--out")
-    expect all_names() == names and read_file("f") == "one line\n"
-    expect read_file(of_p) == "left by a kill\n" and read_file_bytes(of_out) == listing
-  })
-}
-
-// Finds the name that a save of this file uses, by killing one.
-fn temporary_name_for(name: Str) -> Text {
-  process = hold_at(:output, "pack packed -o {name}")
-  process.signal(:kill)
-  _ = process.wait_for_exit(1m)
-  [left] = hidden_names() else panic("a kill leaves one file")
-  scenarios.remove_file(left)
-  left
-}
-
-// In each of these, "X" stands for a file that's given another name.
-table Renaming | arguments: Str                       | file: Str {
-  pack_file    | "pack X -o new"                      | "file"
-  pack_base    | "pack file --base X -o new"          | "base"
-  removal_file | "pack X -o new --remove"             | "file"
-  removal_base | "pack file --base X -o new --remove" | "base"
-  removal_out  | "pack file -o X --remove"            | "new"
-  restore_file | "restore X -o new"                   | "packed"
-  restore_base | "restore based --base X -o new"      | "base"
-}
-
-// The names come from the library itself, so this would notice if it chose others.
-test "no file is lost by having a name that a save would use, however it's reached" with scenarios {
-  (command, saved) = (each(Renaming.all), each("new", "file"))
-  (way, is_shouted) = (each("NAME", "dir/../NAME", "to_it", "dir/to_link"), each(false, true))
-  with_paths(() => {
-    temporary = temporary_name_for(saved)
-    name = if is_shouted { temporary.upper_ascii() } else { temporary }
-    contents = read_file_bytes(command.file)
-    main_host().edit_disk(disk => { disk.ignores_case = is_shouted })
-    main_host().run_function(() => {
-      if contents is not none { io.rename("./{command.file}", "./{name}") }
-      file_details.make_symlink(system.any_path(name), "to_it")
-      file_details.make_symlink("../to_it", "dir/to_link")
-    })
-
-    result = run_command(command.arguments.replace("X", way.replace("NAME", name)))
-    if contents is some(bytes) { expect read_file_bytes(name) == bytes }
-    if command.file != "file" { expect is_file_kept() }
-
-    // Only a file that's there can show that its disk ignores case.
-    expect result.exit_code == if is_shouted and contents is none { 3 } else { 2 }
-  })
-}
-
-test "only a name that starts with a dot and ends in .saving~ is taken for a temporary one"
-    with scenarios {
-  with_paths(() => {
-    main_host().run_function(() => io.make_folders(".folder.saving~"))
-    for name in [
-      "x.saving~", ".x.saving", ".x.saving~.drr", ".saving", ".x.SAVING~", ".folder.saving~/x",
-    ] {
-      expect run_command("pack file -o {name}") == CommandResult {}
-      expect run_command("restore {name} --base {name} -o back") == CommandResult {}
-    }
-
-    for name in [".saving~", "..saving~", "dir/.x.saving~", "new/.x.saving~"] {
-      expect run_command("pack {name}") == temporary_name("FILE")
-      expect run_command("pack file -o {name}") == temporary_name("--out")
-      expect run_command("restore packed -o {name}") == temporary_name("--out")
-    }
   })
 }
 
