@@ -5,11 +5,10 @@ import server/scenarios {
   CommandResult, main_host, read_file, read_file_bytes, run_command, write_file,
 }
 import ./fixtures { noise }
-import ./machine { failure, monday, with_tool }
+import ./machine { failure, monday, tuesday, with_tool }
 import ./refusals { out_is }
 
 test "Tuesday's dump is packed against Monday's, and only restores with that" with scenarios {
-  tuesday = concat(["-- Tuesday\n", monday[..10_000], "-- end\n"])
   needs = "can't restore: it needs a --base of 12,000 bytes with XXH64 6f809a024ec007a7"
   with_tool(() => {
     write_file("mon.txt", monday)

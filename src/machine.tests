@@ -9,6 +9,7 @@ import ./main
 pub const file_text = "abc".repeat(400)
 const base_text = "def".repeat(400)
 pub const monday: [u8] = embed "../test/monday.txt"
+pub const tuesday: List<u8> = concat(["-- Tuesday\n", monday[..10_000], "-- end\n"])
 pub const listing: [u8] = embed "../test/listing.txt"
 
 // The machine starts with "file" and "base", for use as FILE and BASE.

@@ -3,8 +3,8 @@ import server/scenarios {
   CommandResult, main_host, read_file, read_file_bytes, run_command, write_file,
 }
 import ./machine {
-  all_names, details_of, failure, file_text, is_file_kept, listing, monday, with_packed_file,
-  with_paths, with_tool,
+  all_names, details_of, failure, file_text, is_file_kept, listing, monday, tuesday,
+  with_packed_file, with_paths, with_tool,
 }
 import ./refusals { existing_out, file_is_base, irregular_out, missing }
 import ./syncs { Sync, hold_at, slow_sync, syncs_of }
@@ -52,7 +52,6 @@ fn read_through_links(path: Path) -> Text { main_host().run_function(() => io.re
 // --- Deleting FILE ---
 
 test "Tuesday's dump is removed once it's packed, and stays if it isn't" with scenarios {
-  tuesday = concat(["-- Tuesday\n", monday[..10_000], "-- end\n"])
   with_tool(() => {
     write_file("mon.txt", monday)
     write_file("tue.txt", tuesday)
@@ -216,13 +215,13 @@ test "a second --remove to one --out keeps the first file, and a plain pack repl
 // The output is "dir/new", and the other file takes either that name or that of a link to it.
 test "a file that has or takes the output's name stays, and so does FILE" with scenarios {
   (out, taken) = each(("dir/new", "dir/new"), ("to_new", "dir/new"), ("to_new", "to_new"))
-  (sync, contents) = (each(Sync.all), each("", "mine"))
-  is_there_first = sync is :base and each(false, true)
+  before_start: List<Sync?> = [none]
+  (moment, contents) = (each(before_start + Sync.all.map(sync => some(sync))), each("", "mine"))
   with_paths(() => {
     main_host().run_function(() => file_details.make_symlink("dir/new", "to_new"))
     write_file("other", contents)
     arguments = "pack file --base base -o {out} --remove"
-    running = if is_there_first { none } else { hold_at(sync, arguments) }
+    running = moment.map(sync => hold_at(sync, arguments))
     main_host().run_function(() => io.rename("other", system.any_path(taken), durable: false))
     if running is some(process) {
       expect process.wait_for_exit(1m) == 3
