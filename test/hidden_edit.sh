@@ -2,6 +2,7 @@
 # Edits a file in the middle of a pack, and puts its modification time back. The edit makes the
 # first MiB the same as the last, so pack copies bytes that differ from those that it has sent.
 set -eu
+. "$(dirname "$0")/expect_exit.sh"
 
 trap 'rm -f part original packed' EXIT
 
@@ -29,10 +30,7 @@ echo "pack exited with $(cat code): $(cat err)"
 [ "$(cat code)" = 3 ]
 grep -q '^distant: "original": .*changed' err
 
-code=0
-"$PROGRAM" restore packed -o restored 2> err || code=$?
-[ "$code" = 1 ]
-grep -q 'cut short$' err
+expect_exit 1 'cut short$' '"$PROGRAM" restore packed -o restored'
 
 # Without the second reading, nothing notices.
 pack_with_edit --read-once

@@ -1,6 +1,7 @@
 #!/bin/sh
 # Tries --remove with real streams, links and signals, which a simulated machine lacks.
 set -eu
+. "$(dirname "$0")/expect_exit.sh"
 
 trap 'rm -f in large packed' EXIT
 head -c 300000 /dev/urandom > original
@@ -10,26 +11,25 @@ ln -s /dev/null to_null
 ln -s /dev/stdout to_stdout
 ln in hard
 
-# Runs pack with --remove and the rest of a shell line, and checks that nothing was written or lost.
-expect_refusal() {
+# Like expect_exit, for pack with --remove and the rest of a shell line. It also checks that nothing
+# was written or lost.
+try_to_remove() {
   : > shells
-  code=0
-  eval "\"\$PROGRAM\" pack --remove $3" 2> err || code=$?
-  if [ "$code" != "$1" ] || ! grep -qF -- "$2" err || ! cmp -s original in || [ -s shells ] ||
-    [ -e packed ]; then
-    echo "$3: expected exit code $1 and '$2', but got $code: $(cat err)"
+  expect_exit "$1" "$2" "\"\$PROGRAM\" pack --remove $3"
+  if ! cmp -s original in || [ -s shells ] || [ -e packed ]; then
+    echo "$3: it wrote or lost a file"
     exit 1
   fi
 }
 
-expect_refusal 2 --out 'in > shells'
+try_to_remove 2 --out 'in > shells'
 for out in pipe to_null /dev/null '/dev/stdout > shells' '//dev/stdout > shells' \
   '/dev/fd/3 3> shells'; do
-  expect_refusal 2 regular "in -o $out"
+  try_to_remove 2 regular "in -o $out"
 done
-expect_refusal 3 denied 'in -o to_stdout > shells'
-expect_refusal 2 link '/dev/stdin -o packed < in'
-expect_refusal 2 base 'in -o packed --base /dev/stdin < in'
+try_to_remove 3 denied 'in -o to_stdout > shells'
+try_to_remove 2 link '/dev/stdin -o packed < in'
+try_to_remove 2 base 'in -o packed --base /dev/stdin < in'
 
 # Only the name that was given goes, so another hard link can be the base.
 "$PROGRAM" pack in -o packed --base /dev/stdin --remove < hard
@@ -50,24 +50,22 @@ pause_once_writing() {
   kill -STOP $!
 }
 
-expect_exit() {
+# The paused pack's messages go to "err" too, where expect_exit looks for them.
+resume() {
   kill -CONT $!
-  code=0
-  wait $! || code=$?
-  [ "$code" = "$1" ] || { echo "expected exit code $1, but got $code: $(cat err)"; exit 1; }
+  wait $!
 }
 
 start_and_pause
 kill -TERM $!
-expect_exit 143
+expect_exit 143 '' resume
 [ -e large ]
 [ ! -e packed ]
 
 # Another file takes FILE's name.
 start_and_pause
 mv in large
-expect_exit 3
-grep -q '^distant: can.t remove "large"' err
+expect_exit 3 '^distant: can.t remove "large"' resume
 cmp original large
 [ -s packed ]
 
@@ -78,5 +76,5 @@ dd if=/dev/null of=large bs=1048576 seek=4096 2> /dev/null
 "$PROGRAM" pack large --base /dev/stdin -o packed --remove < base 2> err &
 pause_once_writing
 rm base
-expect_exit 3
+expect_exit 3 '' resume
 [ -e large ]

@@ -1,18 +1,7 @@
 #!/bin/sh
 # Tries the built program, $PROGRAM, with what a simulated machine lacks. It runs in an empty folder.
 set -eu
-
-# Runs a command, and checks its exit code and that its message has the given words.
-expect_failure() {
-  expected_code=$1 words=$2
-  shift 2
-  code=0
-  "$@" 2> err > /dev/null || code=$?
-  if [ "$code" != "$expected_code" ] || ! grep -qF -- "$words" err; then
-    echo "$*: expected exit code $expected_code and '$words', but got $code: $(cat err)"
-    exit 1
-  fi
-}
+. "$(dirname "$0")/expect_exit.sh"
 
 head -c 3000000 /dev/urandom > part
 { cat part; echo between; cat part; } > original
@@ -23,14 +12,14 @@ cmp original restored
 [ "$(wc -c < packed)" -lt 3000100 ]
 
 # A pipe whose writer died isn't taken for the whole.
-head -c 2000000 packed | expect_failure 1 'cut short' "$PROGRAM" restore -o restored
+expect_exit 1 'cut short' 'head -c 2000000 packed | "$PROGRAM" restore -o restored'
 cmp original restored
 
 mkfifo pipe
-expect_failure 2 'regular file' "$PROGRAM" pack pipe
-expect_failure 2 'regular file' "$PROGRAM" pack original --base pipe
-expect_failure 2 'regular file' "$PROGRAM" restore packed --base pipe -o restored
-if [ -e /dev/full ]; then expect_failure 3 'full' "$PROGRAM" pack original -o /dev/full; fi
+expect_exit 2 'regular file' '"$PROGRAM" pack pipe'
+expect_exit 2 'regular file' '"$PROGRAM" pack original --base pipe'
+expect_exit 2 'regular file' '"$PROGRAM" restore packed --base pipe -o restored'
+if [ -e /dev/full ]; then expect_exit 3 'full' '"$PROGRAM" pack original -o /dev/full'; fi
 
 # A restore that's stopped halfway leaves nothing behind. The pipe holds much less than what's
 # written to it, so the program is at work by the time that `head` ends.
@@ -39,7 +28,5 @@ mkdir stopped
 exec 3> pipe
 head -c 2000000 packed >&3
 kill -TERM $!
-code=0
-wait $! || code=$?
-[ "$code" = 143 ]
+expect_exit 143 '' 'wait $!'
 [ -z "$(ls -A stopped)" ]
