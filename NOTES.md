@@ -20,8 +20,7 @@ These are the ones that neither SPEC.md nor README.md gives.
 
 ### Packed data
 - The same bytes in FILE and BASE, with the same `--memory`, always give the same packed bytes, on any number of cores, and with or without `--read-once`.
-- The packed data only has a file's bytes, and not its name, permissions, times or holes.
-- `--memory` counts in powers of 1,024, and has to be at least 64 bytes. A small file takes less than the limit.
+- A small file takes less memory than `--memory` allows.
 - A copy is at least 512 bytes. It may start in BASE and run on into FILE, and only the bytes that it reads from BASE count as "copied from it".
 - Nothing is sent until all of BASE has been read. What a failed pack has sent has no checksum, so restoring it says that it's cut short.
 - Damage to the part that says which base is needed gives exit code 1, with any `--base` or none. If that part is whole, a wrong or missing base gives 4 before any later damage is seen.
@@ -36,7 +35,7 @@ These are the ones that neither SPEC.md nor README.md gives.
 ### Refusals
 - A temporary file's name is refused before anything else, even if no such file is there. That goes for each link on the way to FILE, BASE or `--out`, and for a file that `restore` reads as its standard input, but not for a folder that they're in.
 - On a disk that ignores case, `.SAVING~` counts as such a name too. A new `--out` that has it is written, but `--remove` then keeps FILE, with exit code 3.
-- The output may not be FILE or BASE, whether by its name, a link or a redirection. If it's both, the message says "base". The shell's `>` empties a file before the program starts, so `pack dump > dump` is refused too late to save it. `restore` also refuses an `--out` that's a symbolic link.
+- An output that's FILE or BASE is refused whether that's by its name, a link or a redirection. If it's both, the message says "base". `restore` also refuses an `--out` that's a symbolic link.
 - An `--out` that ends in a slash, or whose last part is `.` or `..`, gives exit code 3 and the path as it was typed, unless `--remove` has refused it as a folder.
 
 ### Outputs
